@@ -1,0 +1,73 @@
+// The records to examine, as a table of text.
+
+import csv
+
+// A table of records. A cell is blank if it's empty. One column may say which source each record
+// came from, and that column is never examined or blanked.
+pub type Dataset {
+  pub readonly columns: List<Text>,
+  pub readonly rows: List<List<Text>>,
+  pub readonly source_column: Size?,
+}
+  claim every row in @rows { row.size == @columns.size }
+  claim if @source_column is some(column) { column < @columns.size }
+
+pub Dataset is Equal
+
+// Rows are counted from 0, and the header isn't one of them.
+pub type DatasetError = duplicate_column(Text) | unknown_column(Text) | wrong_cell_count(row: Size)
+
+pub DatasetError is Shown {
+  fn text(self) -> Text {
+    match self {
+      :duplicate_column(name) => "two columns are named \"{name}\""
+      :unknown_column(name) => "no column is named \"{name}\""
+      :wrong_cell_count(row) => "row {row} doesn't have one cell for each column"
+    }
+  }
+}
+
+pub fn Dataset.new(
+  take columns: List<Text>,
+  take rows: List<List<Text>>,
+  source_column: Str? = none,
+) -> Dataset fails DatasetError {
+  var seen = Set<Text>()
+  for name in columns {
+    if seen.has(name) { fail :duplicate_column(name) }
+    seen.add(name)
+  }
+
+  if rows.find_where(row => row.size != columns.size) is some(row) { fail :wrong_cell_count(row) }
+  source: Size? = if source_column is some(name) { position_of(name, columns) } else { none }
+  Dataset { columns, rows, source_column: source }
+}
+
+// Reads CSV whose first row names the columns. Cells are kept as they are, spaces included.
+pub fn Dataset.from_csv(
+  text: Str,
+  source_column: Str? = none,
+  separator: csv.Separator = ',',
+) -> Dataset fails DatasetError | csv.ParseError {
+  var reader = csv.named_reader(text, separator)
+  rows = reader.read_all()
+  Dataset.new(reader.names, rows, source_column)
+}
+
+// Writes CSV that `from_csv` reads back with the same cells. A cell that looks like a formula isn't
+// escaped, since that would change a value that nobody confirmed.
+pub fn Dataset.to_csv(self, separator: csv.Separator = ',') -> Text {
+  var writer = csv.Writer.for_programs(separator, line_ending: :lf)
+  writer.write_row(@columns)
+  for row in @rows { writer.write_row(row) }
+  writer.take_text()
+}
+
+// Returns the source of one of this dataset's rows, which is "" if there's no source column.
+internal fn Dataset.source_of(self, row: [Text]) -> Str {
+  if @source_column is some(column) { row[column] } else { "" }
+}
+
+internal fn position_of(name: Str, columns: [Text]) -> Size fails DatasetError {
+  columns.find_where(column => column == name) else fail :unknown_column(name)
+}
