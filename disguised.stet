@@ -7,3 +7,7 @@ import ./src/dataset
 
 pub type Dataset = dataset.Dataset
 pub type DatasetError = dataset.DatasetError
+pub type Confirmation = dataset.Confirmation
+pub type Change = dataset.Change
+pub type Cleaned = dataset.Cleaned
+pub type CleanError = dataset.CleanError

@@ -1,5 +1,7 @@
 // The records to examine, as a table of text.
 
+part cleaning
+
 import csv
 
 // A table of records. A cell is blank if it's empty. One column may say which source each record

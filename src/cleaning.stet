@@ -1,0 +1,75 @@
+// Blanks the values that the user confirmed, and lists each cell that changed.
+
+part of dataset
+
+import json { Json }
+
+// The user's word that a value in a column stands for "missing". With a source, it only applies to
+// the records from that source.
+pub data Confirmation { column: Text, value: Text, source: Text? = none }
+
+// A cell that was blanked, and the value that it held. Rows are counted from 0.
+pub data Change { row: Size, column: Text, value: Text, source: Text }
+
+pub Change is Json
+
+pub data Cleaned { dataset: Dataset, changes: List<Change> }
+
+pub type CleanError = unknown_column(Text) | is_source_column(Text) | no_source_column
+
+pub CleanError is Shown {
+  fn text(self) -> Text {
+    match self {
+      :unknown_column(name) => "no column is named \"{name}\""
+      :is_source_column(name) => "\"{name}\" is the source column, which can't be blanked"
+      :no_source_column => "a confirmation names a source, but the dataset has no source column"
+    }
+  }
+}
+
+// Returns a copy in which the confirmed values are blank, with the changes in reading order. A
+// confirmation may match no cell, so that one list can be used on each new batch of records.
+pub fn Dataset.clean(self, confirmations: [Confirmation]) -> Cleaned fails CleanError {
+  for confirmation in confirmations {
+    if @refusal(confirmation) is some(reason) { fail reason }
+  }
+
+  changes = @changes_for(confirmations)
+  var rows = @rows
+  for change in changes {
+    column = @column_named(change.column) else panic("a change is in one of the columns")
+    rows[change.row][column] = ""
+  }
+
+  Cleaned { dataset: Dataset { columns: @columns, rows, source_column: @source_column }, changes }
+}
+
+fn Dataset.refusal(self, confirmation: Confirmation) -> CleanError? {
+  column = @column_named(confirmation.column) else return :unknown_column(confirmation.column)
+  if @source_column == column { return :is_source_column(confirmation.column) }
+  if confirmation.source is not none and @source_column is none { return :no_source_column }
+  none
+}
+
+fn Dataset.changes_for(self, confirmations: [Confirmation]) -> List<Change> {
+  confirmed = Set.of(confirmations)
+
+  // Most cells are ruled out by their value alone, which saves building a key for them.
+  values = Set.of(confirmations.map(confirmation => confirmation.value))
+  var changes = List<Change>()
+  for row, cells in @rows {
+    source = @source_of(cells)
+    for at, value in cells {
+      if value.is_empty() or not values.has(value) { continue }
+      column = @columns[at]
+      if confirmed.has(Confirmation { column, value })
+          or confirmed.has(Confirmation { column, value, source }) {
+        changes.push(Change { row, column, value, source })
+      }
+    }
+  }
+
+  changes
+}
+
+fn Dataset.column_named(self, name: Str) -> Size? { @columns.find_where(column => column == name) }

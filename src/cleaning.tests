@@ -1,0 +1,91 @@
+fn visits() -> Dataset {
+  text = """
+    clinic,age,weight
+    north,99,70
+    south,99,99
+    north,41,
+    """
+  Dataset.from_csv(text, "clinic")
+}
+
+test "a confirmed value is blanked in its own column, and each change is listed" {
+  cleaned = visits().clean([Confirmation { column: "age", value: "99" }])
+  expect cleaned.dataset.rows == [["north", "", "70"], ["south", "", "99"], ["north", "41", ""]]
+  expect cleaned.changes == [
+    Change { row: 0, column: "age", value: "99", source: "north" },
+    Change { row: 1, column: "age", value: "99", source: "south" },
+  ]
+}
+
+test "a confirmation for one source leaves the others alone" {
+  cleaned = visits().clean([Confirmation { column: "age", value: "99", source: "south" }])
+  expect cleaned.dataset.rows == [["north", "99", "70"], ["south", "", "99"], ["north", "41", ""]]
+}
+
+test "confirmations that match no value change nothing" {
+  cleaned = visits().clean([
+    Confirmation { column: "age", value: "99.0" },
+    Confirmation { column: "age", value: "99", source: "east" },
+    Confirmation { column: "age", value: "99", source: "" },
+    Confirmation { column: "weight", value: "" },
+  ])
+
+  expect cleaned.dataset == visits() and cleaned.changes.is_empty()
+}
+
+test "a confirmation that can't apply is refused" {
+  expect visits().clean([Confirmation { column: "Age", value: "99" }]) fails :unknown_column("Age")
+  expect visits()
+    .clean([Confirmation { column: "clinic", value: "north" }]) fails :is_source_column("clinic")
+
+  unsourced = Dataset.from_csv("age\n99\n")
+  expect unsourced.clean([
+    Confirmation { column: "age", value: "99", source: "north" },
+  ]) fails :no_source_column
+}
+
+// With so few words, generated cells, sources and confirmations often coincide.
+table Word | spelling: Str {
+  blank    | ""
+  nines    | "99"
+  zero     | "0"
+}
+
+data Wish { is_left: Bool, value: Word, source: Word? }
+
+fn dataset_of(records: [(Word, Word, Word)]) -> Dataset {
+  rows: List<List<Text>> = records.map(((left, source, right)) => {
+    [Text(left.spelling), Text(source.spelling), Text(right.spelling)]
+  })
+
+  Dataset.new(["left", "source", "right"], rows, "source")
+}
+
+fn Wish.confirmation(self) -> Confirmation {
+  Confirmation {
+    column: if @is_left { "left" } else { "right" },
+    value: @value.spelling,
+    source: @source?.spelling,
+  }
+}
+
+test "exactly the confirmed cells are blanked" (
+  records: List<(Word, Word, Word)>,
+  wishes: List<Wish>,
+) {
+  cleaned = dataset_of(records).clean(wishes.map(wish => wish.confirmation()))
+  var expected = copy records, changed = 0
+  for wish in wishes {
+    for edit record in expected {
+      if wish.source is some(source) and source != record.1 { continue }
+      edit cell = if wish.is_left { record.0 } else { record.2 }
+      if cell == wish.value and cell != :blank {
+        cell = :blank
+        changed += 1
+      }
+    }
+  }
+
+  expect cleaned.dataset == dataset_of(expected)
+  expect cleaned.changes.size == changed
+}
