@@ -11,3 +11,4 @@ pub type Confirmation = dataset.Confirmation
 pub type Change = dataset.Change
 pub type Cleaned = dataset.Cleaned
 pub type CleanError = dataset.CleanError
+pub type Conflict = dataset.Conflict

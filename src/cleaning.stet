@@ -1,4 +1,4 @@
-// Blanks the values that the user confirmed, and lists each cell that changed.
+// Blanks the values that the user confirmed, and lists each cell that changed, and puts them back.
 
 part of dataset
 
@@ -27,6 +27,16 @@ pub CleanError is Shown {
   }
 }
 
+// A change that can't be undone, because its cell is gone, is in a record from another source, or
+// has been given another value.
+pub data Conflict { change: Change }
+
+pub Conflict is Shown {
+  fn text(self) -> Text {
+    "row {@change.row}, column \"{@change.column}\" is no longer the cell that was blanked"
+  }
+}
+
 // Returns a copy in which the confirmed values are blank, with the changes in reading order. A
 // confirmation may match no cell, so that one list can be used on each new batch of records.
 pub fn Dataset.clean(self, confirmations: [Confirmation]) -> Cleaned fails CleanError {
@@ -42,6 +52,23 @@ pub fn Dataset.clean(self, confirmations: [Confirmation]) -> Cleaned fails Clean
   }
 
   Cleaned { dataset: Dataset { columns: @columns, rows, source_column: @source_column }, changes }
+}
+
+// Returns a copy with these changes undone. They may be any of those that `clean` listed, in any
+// order. A change finds its record by position, so the rows have to be in their original order.
+pub fn Dataset.restore(self, changes: [Change]) -> Dataset fails Conflict {
+  var rows = @rows
+  for change in changes {
+    column = @column_named(change.column) else fail Conflict { change }
+    if change.row >= rows.size or @source_column == column { fail Conflict { change } }
+    if @source_of(@rows[change.row]) != change.source { fail Conflict { change } }
+
+    cell = rows[change.row][column]
+    if not cell.is_empty() and cell != change.value { fail Conflict { change } }
+    rows[change.row][column] = change.value
+  }
+
+  Dataset { columns: @columns, rows, source_column: @source_column }
 }
 
 fn Dataset.refusal(self, confirmation: Confirmation) -> CleanError? {

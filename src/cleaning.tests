@@ -1,3 +1,5 @@
+import json
+
 fn visits() -> Dataset {
   text = """
     clinic,age,weight
@@ -44,6 +46,30 @@ test "a confirmation that can't apply is refused" {
   ]) fails :no_source_column
 }
 
+test "some changes can be undone and the rest kept, and undoing one twice does no harm" {
+  cleaned = visits().clean([Confirmation { column: "age", value: "99" }])
+  partly = cleaned.dataset.restore(cleaned.changes[1..])
+  expect partly.rows.map(row => row[1]) == ["", "99", "41"]
+  expect partly.restore(cleaned.changes) == visits()
+}
+
+test "a change that no longer fits is refused, so nothing is overwritten" {
+  change = each(
+    Change { row: 2, column: "age", value: "99", source: "north" },
+    Change { row: 2, column: "weight", value: "99", source: "south" },
+    Change { row: 3, column: "weight", value: "99", source: "north" },
+    Change { row: 2, column: "height", value: "99", source: "north" },
+    Change { row: 2, column: "clinic", value: "north", source: "north" },
+  )
+
+  expect visits().restore([change]) fails Conflict { .. }
+}
+
+test "two changes that disagree about a cell are refused" {
+  first = Change { row: 2, column: "weight", value: "99", source: "north" }
+  expect visits().restore([first, Change { ..first, value: "0" }]) fails Conflict { .. }
+}
+
 // With so few words, generated cells, sources and confirmations often coincide.
 table Word | spelling: Str {
   blank    | ""
@@ -88,4 +114,13 @@ test "exactly the confirmed cells are blanked" (
 
   expect cleaned.dataset == dataset_of(expected)
   expect cleaned.changes.size == changed
+}
+
+test "saved changes undo the cleaning" (records: List<(Word, Word, Word)>, wishes: List<Wish>) {
+  original = dataset_of(records)
+  cleaned = original.clean(wishes.map(wish => wish.confirmation()))
+  reloaded = Dataset.from_csv(cleaned.dataset.to_csv(), "source")
+  changes = json.decode<List<Change>>(json.encode(cleaned.changes))
+  expect reloaded.restore(changes) == original
+  expect reloaded.restore(changes.reversed()) == original
 }
