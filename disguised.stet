@@ -4,11 +4,30 @@
 pub module
 
 import ./src/dataset
+import ./src/evidence
+import ./src/patterns
+import ./src/suspects
 
 pub type Dataset = dataset.Dataset
 pub type DatasetError = dataset.DatasetError
+
+pub type Legitimate = suspects.Legitimate
+pub type Suspect = suspects.Suspect
+pub type SourceUse = suspects.SourceUse
+pub type Evidence = evidence.Evidence
+pub type Sign = evidence.Sign
+pub type Strength = patterns.Strength
+pub type Pattern = patterns.Pattern
+
 pub type Confirmation = dataset.Confirmation
 pub type Change = dataset.Change
 pub type Cleaned = dataset.Cleaned
 pub type CleanError = dataset.CleanError
 pub type Conflict = dataset.Conflict
+
+// Returns the values that look like disguises, ranked by score and then by how many records hold
+// them. It changes nothing: pass the suspects that you confirm to `Dataset.clean`.
+pub fn find_suspects(records: Dataset, legitimate: [Legitimate] = []) -> List<Suspect>
+    fails DatasetError {
+  suspects.find(records, legitimate)
+}

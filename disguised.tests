@@ -1,0 +1,55 @@
+fn contacts() -> Dataset {
+  text = """
+    office,surname,phone
+    north,Null,999-999-9999
+    south,Okafor,999-999-9999
+    south,asdf,999-999-9999
+    south,Null,212-555-0187
+    unknown,,null
+    """
+  Dataset.from_csv(text, "office")
+}
+
+fn labels(found: [Suspect]) -> List<Text> {
+  found.map(suspect => "{suspect.column}={suspect.value}")
+}
+
+test "suspects are ranked, and blanks and the source column are left out" {
+  expect labels(find_suspects(contacts()))
+    == ["phone=999-999-9999", "surname=Null", "phone=null", "surname=asdf"]
+}
+
+test "a suspect shows its evidence and the sources that use it" {
+  expected = """
+    phone = "999-999-9999" in 3 records (score 2)
+      - repeats the same keys
+      used by "south" (2 of 3), "north" (1 of 1)
+    """
+  expect "{find_suspects(contacts())[0]}" == expected
+}
+
+test "a value can be legitimate in one column or in all" {
+  legitimate = [
+    Legitimate { value: "Null", column: "surname" },
+    Legitimate { value: "asdf", column: "phone" },
+    Legitimate { value: "999-999-9999" },
+  ]
+
+  expect labels(find_suspects(contacts(), legitimate)) == ["phone=null", "surname=asdf"]
+}
+
+test "a declaration for a column that doesn't exist is refused" {
+  expect find_suspects(contacts(), [
+    Legitimate { value: "Null", column: "name" },
+  ]) fails :unknown_column("name")
+}
+
+test "a suspect can be confirmed for one source or for all" {
+  phone = find_suspects(contacts())[0]
+  expect contacts().clean([phone.confirm("south")]).changes.map(change => change.row) == [1, 2]
+  expect contacts().clean([phone.confirm()]).changes.size == phone.count
+}
+
+test "an empty dataset has no suspects" {
+  expect find_suspects(Dataset.from_csv(each("", "a,b\n", "a,b\n,\n"))).is_empty()
+}
