@@ -1,0 +1,89 @@
+// Reads dates in the forms that people and programs write them.
+
+import time { Date }
+
+// How to read 03/04/1980. A date that starts with its year or names its month is the same in both.
+internal type DateOrder = day_first | month_first
+
+// The seconds count from midnight.
+internal data DateTime { date: Date, seconds: Int }
+
+const month_names: List<Text> = [
+  "january", "february", "march", "april", "may", "june", "july", "august", "september", "october",
+  "november", "december",
+]
+
+const separators = ascii_set("-/., ")
+const digits = ascii_set("0123456789")
+const letters = ascii_set_where(byte => byte.is_letter())
+
+// Reads 1980-04-03, 19800403, 3/4/1980, 3.4.80, 3 Apr 1980 or April 3, 1980, and a time after it.
+internal fn read_date(value: Str, order: DateOrder) -> DateTime? {
+  var scanner = Scanner { rest: value.trim().bytes }
+  first = scanner.field()
+  date = if first.size == 8 and first[0].is_digit() {
+    try date_of(first[..4], first[4..6], first[6..])
+  } else {
+    second = scanner.field()
+    third = scanner.field()
+    try date_in_order(first, second, third, order)
+  }
+
+  DateTime { date, seconds: try scanner.seconds() }
+}
+
+fn date_in_order(first: [u8], second: [u8], third: [u8], order: DateOrder) -> Date? {
+  if is_word(first) { return date_of(third, first, second) }
+  if first.size == 4 { return date_of(first, second, third) }
+  if is_word(second) or order == :day_first { return date_of(third, second, first) }
+  date_of(third, first, second)
+}
+
+fn is_word(field: [u8]) -> Bool { field.any(byte => byte.is_letter()) }
+
+fn date_of(year: [u8], month: [u8], day: [u8]) -> Date? {
+  if (year.size != 2 and year.size != 4) or day.size > 2 { return none }
+
+  // A missing century only affects which dates are neighbors, so any guess will do.
+  century = if year.size == 2 { 2000 } else { 0 }
+  Date.of(century + try year.to_int(), try month_of(month), try day.to_int())
+}
+
+fn month_of(field: [u8]) -> Int? {
+  if field.size <= 2 { return field.to_int() }
+  lower = field.lower_ascii()
+  1 + try month_names.find_where(name => name.bytes.starts_with(lower))
+}
+
+type Scanner { rest: [u8] }
+
+// Takes a run of digits or of letters, and the separators after it.
+fn Scanner.field(edit self) -> [u8] {
+  end = max(@rest.skip(0, digits), @rest.skip(0, letters))
+  field = @rest[..end]
+  if end > 0 { @rest = @rest[@rest.skip(end, separators)..] }
+  field
+}
+
+// Reads the time after a date, if there's one. Fractions of a second and zones are ignored, since a
+// default looks like midnight in whatever zone it was written.
+fn Scanner.seconds(edit self) -> Int? {
+  if @rest.is_empty() { return 0 }
+  var hour = try (@number_after("T") else @number_after(""))
+  minute = try @number_after(":")
+  second = if @rest.starts_with(":") { try @number_after(":") } else { 0 }
+
+  suffix = @rest.trim().lower_ascii()
+  if suffix.ends_with("am") { hour %= 12 }
+  if suffix.ends_with("pm") { hour = hour % 12 + 12 }
+  if hour < 24 and minute < 60 and second <= 60 { (hour * 60 + minute) * 60 + second } else { none }
+}
+
+// Takes the prefix and a number of one or two digits.
+fn Scanner.number_after(edit self, prefix: Str) -> Int? {
+  text = try @rest.strip_prefix(prefix)
+  end = text.skip(0, digits)
+  if end > 2 { return none }
+  @rest = text[end..]
+  text[..end].to_int()
+}

@@ -1,0 +1,38 @@
+fn shown(value: Str, order: DateOrder = :day_first) -> Text? {
+  found = try read_date(value, order)
+  "{found.date} +{found.seconds}"
+}
+
+test "a date that starts with its year or names its month is read in either order" {
+  value = each("1980-04-03", " 1980/4/3 ", "19800403", "3 Apr 1980", "03-APR-1980", "April 3, 1980")
+  expect shown(value, each(DateOrder.all)) == "1980-04-03 +0"
+}
+
+test "other dates depend on the order" {
+  expect shown("3.4.1980", :day_first) == "1980-04-03 +0"
+  expect shown("03/04/80", :month_first) == "2080-03-04 +0"
+  expect shown("31/12/1980", :month_first) is none
+}
+
+test "a time may follow" {
+  expect shown(each("1980-04-03T00:00:00.000Z", "3/4/1980 12:00:00 AM")) == "1980-04-03 +0"
+  expect shown(each("1980-04-03 13:01", "1980-04-03T13:01:00+02:00", "3/4/1980 1:01 pm"))
+    == "1980-04-03 +46860"
+}
+
+test "the dates that programs use as limits are read" {
+  expect shown("0001-01-01") == "0001-01-01 +0"
+  expect shown("9999-12-31 23:59:59") == "9999-12-31 +86399"
+}
+
+test "other text isn't a date" {
+  value =
+    each("", "1980", "12.5", "1981-02-29", "0000-00-00", "-1980-04-03", "10.1.10.7", "212-555-0187")
+  expect shown(value) is none
+  expect shown("1980-04-03 25:00") is none
+}
+
+test "any text can be tried" (value: Text, order: DateOrder) {
+  _ = read_date(value, order)
+  _ = read_date("1980-04-03 {value}", order)
+}
