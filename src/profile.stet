@@ -23,3 +23,6 @@ internal fn profile_of(dataset: Dataset, column: Size) -> Profile {
 
 internal fn Profile.value(self, id: Size) -> Str { @counts.key_at(id) }
 internal fn Profile.count(self, id: Size) -> Int { @counts.value_at(id) }
+
+// The number of cells that aren't blank.
+internal fn Profile.filled(self) -> Int { @row_ids.count(id => id is not none) }

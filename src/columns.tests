@@ -1,0 +1,17 @@
+// Helpers that build columns for tests.
+
+import ./dataset { Dataset }
+import ./profile { Profile, profile_of }
+
+pub fn times(count: Size, value: Str) -> List<Text> { List.filled(count, Text(value)) }
+
+// Returns each number from first to last, `count` times.
+pub fn numbers(first: Int, last: Int, count: Size = 1) -> List<Text> {
+  var values = List<Text>()
+  for number in first..=last { values.append(times(count, "{number}")) }
+  values
+}
+
+pub fn column(values: [Text]) -> Dataset { Dataset.new(["value"], values.map(value => [value])) }
+
+internal fn profile(values: [Text]) -> Profile { profile_of(column(values), 0) }
