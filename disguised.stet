@@ -18,6 +18,9 @@ pub type Evidence = evidence.Evidence
 pub type Sign = evidence.Sign
 pub type Strength = patterns.Strength
 pub type Pattern = patterns.Pattern
+pub type Misfit = evidence.Misfit
+pub type Expected = evidence.Expected
+pub type Range = evidence.Range
 
 pub type Confirmation = dataset.Confirmation
 pub type Change = dataset.Change

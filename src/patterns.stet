@@ -1,5 +1,6 @@
 // Recognizes values by their shape alone: what people type when they have nothing to say.
 
+import time { Date }
 import unicode
 
 pub table Pattern  | description: Str {
@@ -9,6 +10,7 @@ pub table Pattern  | description: Str {
   sequence         | "runs through digits or letters in order"
   keyboard_run     | "follows the keyboard"
   sentinel_number  | "is a number that programs use for \"missing\""
+  default_date     | "is January 1, or another date that programs default to"
 }
 
 // Strong evidence makes a suspect by itself. Weak evidence is common in real values too.
@@ -66,6 +68,20 @@ internal fn shape_of(value: Str) -> Shape? {
     shape_of_word(keys_of(text))
   } else {
     shape_of_digits(text)
+  }
+}
+
+// Somebody really was born on each of these dates, so the evidence is weak.
+internal fn shape_of_date(date: Date) -> Shape? {
+  match (date.year, date.month, date.day) {
+    (_, 1, 1) | (9999, _, _) => weak(:default_date)
+
+    // A spreadsheet's day zero, Unix's west of Greenwich, and the usual ways to write "never".
+    (1899, 12, 30 | 31) | (1969 | 2099 | 2999, 12, 31) => weak(:default_date)
+
+    // Two-digit years are read as this century's, so these include 11/11/11 and 9/9/99.
+    (1111 | 1911 | 2011, 11, 11) | (1999 | 2099, 9, 9) => weak(:repetition)
+    else => none
   }
 }
 

@@ -76,3 +76,10 @@ test "real values have no shape" {
 test "case and surrounding spaces make no difference" (value: Text) {
   expect shape_of(" {value.upper_ascii()} ") == shape_of(value)
 }
+
+test "default dates are weak" {
+  default =
+    Date.parse(each("1984-01-01", "9999-12-31", "1899-12-30", "1969-12-31")) else panic("a date")
+  expect shape_of_date(default) == weak(:default_date)
+  expect shape_of_date(Date { year: 1984, month: 12, day: 31 }) is none
+}

@@ -1,7 +1,7 @@
 // Turns the evidence into a ranked list of suspects, with the sources that use each one.
 
 import ./dataset { Confirmation, Dataset, DatasetError, position_of }
-import ./evidence { Evidence, is_enough, score }
+import ./evidence { Evidence, is_enough, records, score }
 import ./examine
 import ./profile { profile_of }
 
@@ -29,8 +29,7 @@ pub fn Suspect.confirm(self, source: Str? = none) -> Confirmation {
 
 pub Suspect is Shown {
   fn text(self) -> Text {
-    var text =
-      "{@column} = \"{@value}\" in {@count.with_noun("record", "records")} (score {@score})"
+    var text = "{@column} = \"{@value}\" in {records(@count)} (score {@score})"
     for piece in @evidence { text.add("\n  - {piece}") }
 
     // There's nothing to add if the dataset doesn't name its sources.

@@ -1,0 +1,66 @@
+// Finds numbers and dates that sit far from the rest.
+
+import ./evidence { Evidence, Finding, Range, min_repeats }
+import ./patterns { strong_if }
+import ./profile { Profile }
+import ./scale { Scale }
+
+// More points than this beyond one end are a second population, and not a few disguises.
+const max_outliers = 5
+
+// With fewer points than this, the rest may be a list of codes, whose gaps mean little.
+const min_points_for_strong = 10
+
+// The points in `first..end` are the ordinary ones, and those outside it are far from them.
+internal data Ordinary { first: Size, end: Size }
+
+// Starts from the middle, which outliers can't distort, and grows it to the first wide gap each
+// way.
+internal fn ordinary_points(scale: Scale) -> Ordinary {
+  points = scale.points
+  margin = min(max_outliers, points.size / 4)
+  if scale.kind is :text or margin == 0 { return Ordinary { first: 0, end: points.size } }
+
+  var first = margin, end = points.size - margin
+  wide = wide_gap(points[first..end].map(point => point.position))
+  while first > 0 and points[first].position - points[first - 1].position < wide { first -= 1 }
+  while end < points.size and points[end].position - points[end - 1].position < wide { end += 1 }
+
+  // However near it is, the only negative number in a column of amounts is on the wrong side of 0.
+  is_lone_negative = points[0].position < 0.0 <= points[1].position
+  if scale.kind is :numbers and is_lone_negative { first = max(first, 1) }
+  Ordinary { first, end }
+}
+
+// A wide gap is large beside both the spread of these positions and their usual spacing.
+fn wide_gap(positions: [F64]) -> F64 {
+  var gaps = List.filled_by(positions.size - 1, at => positions[at + 1] - positions[at])
+  gaps.sort_by(gap => gap)
+  max((positions[positions.size - 1] - positions[0]) / 5.0, 4.0 * gaps[gaps.size / 2])
+}
+
+internal fn outliers_in(profile: Profile, scale: Scale, ordinary: Ordinary) -> List<Finding> {
+  rest = scale.points[ordinary.first..ordinary.end]
+  if rest.size == scale.points.size { return [] }
+
+  (low, high) = (rest[0], rest[rest.size - 1])
+  range = Range {
+    low: profile.value(low.ids[0]),
+    high: profile.value(high.ids[0]),
+    records: rest.sum(point => point.count(profile)),
+  }
+
+  var findings = List<Finding>()
+  for point in scale.points[..ordinary.first] + scale.points[ordinary.end..] {
+    distance = max(low.position - point.position, point.position - high.position)
+    is_remote =
+      rest.size >= min_points_for_strong and distance >= 2.0 * (high.position - low.position)
+    for id in point.ids {
+      // A real extreme, such as one billionaire, seldom comes up again to the digit.
+      strength = strong_if(is_remote and profile.count(id) >= min_repeats)
+      findings.push(Finding { id, evidence: Evidence { sign: :far_from(range), strength } })
+    }
+  }
+
+  findings
+}

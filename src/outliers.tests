@@ -1,0 +1,45 @@
+import ./columns { column, flagged, numbers, times, verdicts }
+
+fn ages() -> List<Text> { numbers(18, 90, 10) }
+
+test "a repeated value far from the rest is a suspect, whatever its shape" {
+  expect verdicts(column(ages() + times(5, "450")))
+    == ["450: is far from the 730 records that lie between 18 and 90"]
+}
+
+test "one extreme value isn't a suspect unless it also has a pattern" {
+  expect flagged(ages() + ["450"]).is_empty()
+  expect flagged(ages() + ["999"]) == ["999"]
+}
+
+test "several disguises don't hide each other" {
+  expect flagged(ages() + ["0", "-99", "998", "999", "9999"]) == ["-99", "0", "998", "999", "9999"]
+}
+
+test "the only negative number is far from the rest, but one of several isn't" {
+  expect flagged(numbers(0, 90, 10) + ["-1"]) == ["-1"]
+  expect flagged(numbers(-10, 90, 10)).is_empty()
+}
+
+test "a survey code is found beyond a short scale" {
+  expect flagged(numbers(1, 5, 20) + times(3, "9")) == ["9"]
+}
+
+test "a second population isn't a set of outliers" {
+  expect flagged(ages() + numbers(990, 999, 10)).is_empty()
+}
+
+test "the top of a price list isn't a suspect" {
+  prices: List<Text> = ["5", "10", "20", "50", "100", "200", "500", "1000"]
+  expect flagged(prices.flat_map(price => times(30, price))).is_empty()
+}
+
+test "default dates are far from real ones" {
+  days: List<Text> = List.filled_by(50, n => "{1950 + n}-06-{1 + n % 28}")
+  expect flagged(days + ["1900-01-01", "9999-12-31"]) == ["1900-01-01", "9999-12-31"]
+}
+
+test "numbers at the limits of a float are handled" {
+  values = ages() + times(5, "1.7e308") + times(5, "-1.7e308")
+  expect flagged(values) == ["-1.7e308", "1.7e308"]
+}

@@ -1,0 +1,73 @@
+// Judges the shape of each value in the light of its column, since 1234567 is suspicious among
+// phone numbers and inevitable among invoice numbers.
+
+import ./dates { read_date }
+import ./evidence { Evidence, Finding, Misfit, min_repeats }
+import ./patterns { Shape, shape_of, shape_of_date, strong_if }
+import ./profile { Profile }
+import ./scale { Scale, reach }
+
+// A pattern of digits is no accident where fewer than one in this many numbers is in use.
+const min_sparseness = 1000.0
+
+internal fn patterns_in(profile: Profile, scale: Scale) -> List<Finding> {
+  var findings = List<Finding>()
+  for at, point in scale.points {
+    for id in point.ids {
+      if shape_at(scale, at, profile.value(id)) is some(shape) { findings.push(finding(id, shape)) }
+    }
+  }
+
+  for id in scale.misfits {
+    if shape_of(profile.value(id)) is some(shape) { findings.push(finding(id, shape)) }
+  }
+
+  findings
+}
+
+fn finding(id: Size, shape: Shape) -> Finding {
+  Finding { id, evidence: Evidence { sign: :pattern(shape.pattern), strength: shape.strength } }
+}
+
+fn shape_at(scale: Scale, at: Size, value: Str) -> Shape? {
+  match scale.kind {
+    :text => shape_of(value)
+    :dates(order) => {
+      moment = read_date(value, order) else panic("a value on a scale of dates is a date")
+
+      // Programs default to the start or the end of a day, and real events happen during it.
+      if moment.seconds is 0 | 86_399 { shape_of_date(moment.date) } else { none }
+    }
+    :numbers => {
+      shape = try shape_of(value)
+
+      // Division makes fractions such as 3.3333333.
+      position = scale.points[at].position
+      is_telling = position == position.floor() and is_sparse(scale, at)
+      if is_telling { shape } else { Shape { ..shape, strength: :weak } }
+    }
+  }
+}
+
+// Each side is measured by itself, since the last of a block of serial numbers has a gap after it.
+fn is_sparse(scale: Scale, at: Size) -> Bool {
+  [max(at - reach, 0), min(at + reach, scale.points.size - 1)].all(other => {
+    span = (scale.points[other].position - scale.points[at].position).abs()
+    span >= min_sparseness * F64((other - at).abs())
+  })
+}
+
+// Finds what isn't a number among numbers, or a date among dates.
+internal fn misfits_in(profile: Profile, scale: Scale) -> List<Finding> {
+  misfit = Misfit {
+    expected: if scale.kind is :numbers { :number } else { :date },
+    records: scale.points.sum(point => point.count(profile)),
+  }
+
+  scale.misfits.map(id => {
+    // "3+" and "12A" say something about a number.
+    may_be_real = scale.kind is :numbers and profile.value(id).bytes.any(byte => byte.is_digit())
+    strength = strong_if(profile.count(id) >= min_repeats and not may_be_real)
+    Finding { id, evidence: Evidence { sign: :misfit(misfit), strength } }
+  })
+}

@@ -1,0 +1,34 @@
+import ./columns { column, flagged, numbers, times, verdicts }
+
+test "a pattern of digits is a suspect where numbers are sparse, even if it's used once" {
+  phones: List<Text> = List.filled_by(50, n => "{2_120_000_000 + n * 104_729_331}")
+  expect flagged(phones + ["5555555555"]) == ["5555555555"]
+}
+
+test "the same pattern is no suspect among serial numbers" {
+  expect flagged(numbers(1_234_560, 1_234_570) + numbers(1_111_100, 1_111_111)).is_empty()
+}
+
+test "a recurring fraction is no suspect" {
+  expect flagged(["3.3333333", "20000", "70000"]).is_empty()
+}
+
+test "a date isn't judged as a row of digits" {
+  expect flagged(["10/11/11 09:30:00", "11/11/11 11:11:11", "12/11/11 16:05:00"]).is_empty()
+}
+
+test "a word that keeps turning up among numbers is a suspect, and a typo or a range isn't" {
+  values = numbers(1, 100) + times(5, "ask later") + times(5, "100+") + ["ten"]
+  expect verdicts(column(values)) == ["ask later: isn't a number, unlike 100 records"]
+}
+
+test "two weak signs add up" {
+  expect verdicts(column(numbers(1, 100) + ["NA"]))
+    == ["NA: is a placeholder word; isn't a number, unlike 100 records"]
+}
+
+test "an impossible date that's repeated is a suspect" {
+  days: List<Text> = List.filled_by(28, day => "1980-02-{day + 1}")
+  expect verdicts(column(days + times(5, "1980-00-00")))
+    == ["1980-00-00: isn't a date, unlike 28 records"]
+}
