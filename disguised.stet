@@ -21,6 +21,8 @@ pub type Pattern = patterns.Pattern
 pub type Misfit = evidence.Misfit
 pub type Expected = evidence.Expected
 pub type Range = evidence.Range
+pub type Spike = evidence.Spike
+pub type Tally = evidence.Tally
 
 pub type Confirmation = dataset.Confirmation
 pub type Change = dataset.Change

@@ -5,7 +5,13 @@ import ./patterns { Pattern, Strength }
 // One reason to doubt a value.
 pub data Evidence { sign: Sign, strength: Strength }
 
-pub type Sign = pattern(Pattern) | misfit(Misfit) | far_from(Range)
+pub type Sign = pattern(Pattern) | misfit(Misfit) | far_from(Range) | spike(Spike)
+
+// A value, and the number of records that hold it in the suspect's column.
+pub data Tally { value: Text, count: Int }
+
+// The nearest ordinary values, by size, date or alphabetical order, which are all much rarer.
+pub data Spike { neighbors: List<Tally> } where not neighbors.is_empty()
 
 // The column's ordinary values run from low to high, and this many records hold one of them.
 pub data Range { low: Text, high: Text, records: Int }
@@ -29,6 +35,11 @@ pub Evidence is Shown {
       :far_from(range) => {
         "is far from the {records(range.records)} that lie between {range.low} and {range.high}"
       }
+      :spike(spike) => {
+        most =
+          spike.neighbors.map(neighbor => neighbor.count).max() else panic("a spike has neighbors")
+        "spikes above its {spike.neighbors.size} neighbors, which have at most {records(most)} each"
+      }
     }
   }
 }
@@ -37,5 +48,15 @@ internal fn records(count: Int) -> Text { count.with_noun("record", "records") }
 
 internal fn score(evidence: [Evidence]) -> Int { evidence.sum(piece => piece.strength.points) }
 
-// A suspect needs one strong piece of evidence or two weak ones.
-internal fn is_enough(evidence: [Evidence]) -> Bool { score(evidence) >= Strength.strong.points }
+// Whether this says only that a value is common.
+internal fn is_frequency(sign: Sign) -> Bool {
+  match sign {
+    :spike(_) => true
+    :pattern(_) | :misfit(_) | :far_from(_) => false
+  }
+}
+
+// A suspect needs one strong piece of evidence or two weak ones, and more than its frequency.
+internal fn is_enough(evidence: [Evidence]) -> Bool {
+  score(evidence) >= Strength.strong.points and evidence.any(piece => not is_frequency(piece.sign))
+}

@@ -1,22 +1,27 @@
 // Gathers the evidence against each value in a column.
 
-import ./evidence { Evidence }
+import ./evidence { Evidence, Finding, is_enough }
 import ./outliers { ordinary_points, outliers_in }
 import ./profile { Profile }
 import ./scale { scale_of }
 import ./shapes { misfits_in, patterns_in }
+import ./spikes { spikes_in }
 
 // Returns the values that there's any evidence against.
 internal fn evidence_in(profile: Profile) -> Map<Text, List<Evidence>> {
   scale = scale_of(profile)
   ordinary = ordinary_points(scale)
-  findings =
-    patterns_in(profile, scale) + misfits_in(profile, scale) + outliers_in(profile, scale, ordinary)
 
-  var found = Map<Text, List<Evidence>>()
-  for finding in findings {
-    found.get_or_insert(profile.value(finding.id), []).push(finding.evidence)
-  }
+  var found = Map<Size, List<Evidence>>()
+  add(edit found, patterns_in(profile, scale))
+  add(edit found, misfits_in(profile, scale))
+  add(edit found, outliers_in(profile, scale, ordinary))
 
-  found
+  doubted = Set.of(found.filter((_, evidence) => is_enough(evidence)).keys())
+  add(edit found, spikes_in(profile, scale, ordinary, doubted))
+  Map.of_pairs(found.map((id, evidence) => (Text(profile.value(id)), evidence)))
+}
+
+fn add(edit found: Map<Size, List<Evidence>>, take findings: List<Finding>) {
+  for finding in take findings { found.get_or_insert(finding.id, []).push(finding.evidence) }
 }

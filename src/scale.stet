@@ -82,15 +82,5 @@ fn position_of(value: Str, kind: Kind) -> F64? {
   }
 }
 
-// Returns the points on each side of this one, leaving out any that aren't in `first..end`.
-internal fn neighbors_of(at: Size, first: Size, end: Size) -> List<Size> {
-  var neighbors = List<Size>()
-  below = min(at, end)
-  above = max(at + 1, first)
-  for point in max(first, below - reach)..below { neighbors.push(point) }
-  for point in above..min(end, above + reach) { neighbors.push(point) }
-  neighbors
-}
-
 // The number of records at a point, however they spell its value.
 internal fn Point.count(self, profile: Profile) -> Int { @ids.sum(id => profile.count(id)) }

@@ -24,9 +24,3 @@ test "disguises don't hide a column's kind" {
   values = each(numbers(1, 20) + times(50, "n/a"), numbers(1, 3, 10) + ["n/a", "?", "none"])
   expect scale_of(profile(values)).kind == :numbers
 }
-
-test "neighbors are the nearest points within the given range" {
-  expect neighbors_of(1, 0, 20) == [0, 2, 3, 4, 5, 6]
-  expect neighbors_of(0, 2, 4) == [2, 3]
-  expect neighbors_of(19, 0, 18) == [13, 14, 15, 16, 17]
-}

@@ -41,8 +41,11 @@ fn shape_at(scale: Scale, at: Size, value: Str) -> Shape? {
     :numbers => {
       shape = try shape_of(value)
 
-      // Division makes fractions such as 3.3333333.
+      // Where 1 comes next, zero is a count like any other, and often by far the most common.
       position = scale.points[at].position
+      if position == 0.0 and scale.points.get(at + 1)?.position == 1.0 { return none }
+
+      // Division makes fractions such as 3.3333333.
       is_telling = position == position.floor() and is_sparse(scale, at)
       if is_telling { shape } else { Shape { ..shape, strength: :weak } }
     }

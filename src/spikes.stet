@@ -1,0 +1,63 @@
+// Finds values that are far more common than their neighbors. That's only ever weak evidence.
+
+import ./evidence { Evidence, Finding, Spike, Tally, min_repeats }
+import ./outliers { Ordinary }
+import ./profile { Profile }
+import ./scale { Scale, reach }
+
+// `doubted` has the ids of the values that are suspects already. They and the outliers aren't used
+// as neighbors, or two disguises side by side would hide each other.
+internal fn spikes_in(
+  profile: Profile,
+  scale: Scale,
+  ordinary: Ordinary,
+  doubted: Set<Size>,
+) -> List<Finding> {
+  var trusted = List<Size>()
+  for at in ordinary.first..ordinary.end {
+    if not doubted.has(scale.points[at].ids[0]) { trusted.push(at) }
+  }
+
+  var findings = List<Finding>()
+  for at, point in scale.points {
+    if profile.count(point.ids[0]) < min_repeats { continue }
+    below = trusted[..trusted.partition_point(other => other < at)].last_items(reach)
+    above = trusted[trusted.partition_point(other => other <= at)..].first_items(reach)
+
+    // In a column of a few choices, one of them is often the usual answer.
+    if below.size + above.size < reach { continue }
+
+    ids = (below + above).map(other => scale.points[other].ids[0])
+    counts = ids.map(id => profile.count(id))
+    var expected = F64(counts.max() else panic("there are neighbors"))
+    if scale.kind is not :text and ordinary.first <= at < ordinary.end {
+      if below.is_empty() {
+        expected = max(expected, next_on_slope(counts[1], counts[0]))
+      }
+
+      if above.is_empty() {
+        expected = max(expected, next_on_slope(counts[counts.size - 2], counts[counts.size - 1]))
+      }
+    }
+
+    for id in point.ids {
+      if not stands_out(profile.count(id), expected) { continue }
+      spike = Spike { neighbors: ids.map(neighbor => tally(profile, neighbor)) }
+      findings.push(Finding { id, evidence: Evidence { sign: :spike(spike), strength: :weak } })
+    }
+  }
+
+  findings
+}
+
+// Counts often climb toward one end of a scale, and the top of that slope isn't a spike.
+fn next_on_slope(farther: Int, nearer: Int) -> F64 { F64(nearer) * F64(nearer) / F64(farther) }
+
+// A spike is twice what's expected, and four standard deviations above it.
+fn stands_out(count: Int, expected: F64) -> Bool {
+  F64(count) >= max(2.0 * expected, expected + 4.0 * expected.sqrt())
+}
+
+fn tally(profile: Profile, id: Size) -> Tally {
+  Tally { value: profile.value(id), count: profile.count(id) }
+}
