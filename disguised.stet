@@ -23,6 +23,8 @@ pub type Expected = evidence.Expected
 pub type Range = evidence.Range
 pub type Spike = evidence.Spike
 pub type Tally = evidence.Tally
+pub type NewYearSpike = evidence.NewYearSpike
+pub type DayTally = evidence.DayTally
 
 pub type Confirmation = dataset.Confirmation
 pub type Change = dataset.Change

@@ -5,13 +5,26 @@ import ./patterns { Pattern, Strength }
 // One reason to doubt a value.
 pub data Evidence { sign: Sign, strength: Strength }
 
-pub type Sign = pattern(Pattern) | misfit(Misfit) | far_from(Range) | spike(Spike)
+pub type Sign =
+  | pattern(Pattern)
+  | misfit(Misfit)
+  | far_from(Range)
+  | spike(Spike)
+  | new_year_spike(NewYearSpike)
 
 // A value, and the number of records that hold it in the suspect's column.
 pub data Tally { value: Text, count: Int }
 
 // The nearest ordinary values, by size, date or alphabetical order, which are all much rarer.
 pub data Spike { neighbors: List<Tally> } where not neighbors.is_empty()
+
+// The number of records on one day of the calendar, in any year. A time other than midnight shows
+// that a date wasn't a default, so such records aren't counted.
+pub data DayTally { month: Int, day: Int, count: Int }
+
+// January 1 has this many records, counted in the same way, and the next days in use have far
+// fewer.
+pub data NewYearSpike { records: Int, next_days: List<DayTally> } where not next_days.is_empty()
 
 // The column's ordinary values run from low to high, and this many records hold one of them.
 pub data Range { low: Text, high: Text, records: Int }
@@ -40,6 +53,11 @@ pub Evidence is Shown {
           spike.neighbors.map(neighbor => neighbor.count).max() else panic("a spike has neighbors")
         "spikes above its {spike.neighbors.size} neighbors, which have at most {records(most)} each"
       }
+      :new_year_spike(spike) => {
+        most = spike.next_days.map(day => day.count).max() else panic("a spike has neighbors")
+        "January 1 has {records(spike.records)} over all years, "
+          + "and the next {spike.next_days.size} days in use have at most {most} each"
+      }
     }
   }
 }
@@ -51,7 +69,7 @@ internal fn score(evidence: [Evidence]) -> Int { evidence.sum(piece => piece.str
 // Whether this says only that a value is common.
 internal fn is_frequency(sign: Sign) -> Bool {
   match sign {
-    :spike(_) => true
+    :spike(_) | :new_year_spike(_) => true
     :pattern(_) | :misfit(_) | :far_from(_) => false
   }
 }

@@ -1,6 +1,7 @@
 // Gathers the evidence against each value in a column.
 
 import ./evidence { Evidence, Finding, is_enough }
+import ./new_year { new_year_spikes_in }
 import ./outliers { ordinary_points, outliers_in }
 import ./profile { Profile }
 import ./scale { scale_of }
@@ -17,11 +18,15 @@ internal fn evidence_in(profile: Profile) -> Map<Text, List<Evidence>> {
   add(edit found, misfits_in(profile, scale))
   add(edit found, outliers_in(profile, scale, ordinary))
 
-  doubted = Set.of(found.filter((_, evidence) => is_enough(evidence)).keys())
-  add(edit found, spikes_in(profile, scale, ordinary, doubted))
+  add(edit found, spikes_in(profile, scale, ordinary, suspects_so_far(found)))
+  add(edit found, new_year_spikes_in(profile, scale, suspects_so_far(found)))
   Map.of_pairs(found.map((id, evidence) => (Text(profile.value(id)), evidence)))
 }
 
 fn add(edit found: Map<Size, List<Evidence>>, take findings: List<Finding>) {
   for finding in take findings { found.get_or_insert(finding.id, []).push(finding.evidence) }
+}
+
+fn suspects_so_far(found: Map<Size, List<Evidence>>) -> Set<Size> {
+  Set.of(found.filter((_, evidence) => is_enough(evidence)).keys())
 }

@@ -54,7 +54,7 @@ internal fn spikes_in(
 fn next_on_slope(farther: Int, nearer: Int) -> F64 { F64(nearer) * F64(nearer) / F64(farther) }
 
 // A spike is twice what's expected, and four standard deviations above it.
-fn stands_out(count: Int, expected: F64) -> Bool {
+internal fn stands_out(count: Int, expected: F64) -> Bool {
   F64(count) >= max(2.0 * expected, expected + 4.0 * expected.sqrt())
 }
 

@@ -1,0 +1,46 @@
+// Finds January 1 standing in for an unknown day. The years are usually real, so each year's
+// January 1 may be too rare to spike, and the excess only shows when the years are added up.
+
+import ./dates { read_date }
+import ./evidence { DayTally, Evidence, Finding, NewYearSpike }
+import ./profile { Profile }
+import ./scale { Scale, reach }
+import ./spikes { stands_out }
+
+// `explained` has the ids of the values that stand out by themselves. They get no finding here, and
+// don't add to the excess, or a flood of 1970-01-01 would cast doubt on every other year.
+internal fn new_year_spikes_in(
+  profile: Profile,
+  scale: Scale,
+  explained: Set<Size>,
+) -> List<Finding> {
+  :dates(order) = scale.kind else return []
+  var by_day = Map<(Int, Int), Int>(), candidates = List<Size>()
+  for point in scale.points {
+    moment = read_date(profile.value(point.ids[0]), order)
+      else panic("a value on a scale of dates is a date")
+    if moment.seconds != 0 { continue }
+    day = (Int(moment.date.month), Int(moment.date.day))
+    by_day.get_or_insert(day, 0) += point.count(profile)
+    if day == (1, 1) {
+      candidates.extend(point.ids.filter(id => not explained.has(id)))
+    }
+  }
+
+  // The days are those in use, so monthly data compares January 1 with the other months' firsts.
+  records = by_day.swap_remove((1, 1)) else return []
+  next_days = by_day.keys()
+    .sorted()
+    .first_items(2 * reach)
+    .map(((month, day)) => { DayTally { month, day, count: by_day[(month, day)] } })
+
+  busiest = next_days.map(day => day.count).max() else return []
+  if not stands_out(candidates.sum(id => profile.count(id)), F64(busiest)) { return [] }
+
+  evidence = Evidence {
+    sign: :new_year_spike(NewYearSpike { records, next_days }),
+    strength: :weak,
+  }
+
+  candidates.map(id => Finding { id, evidence })
+}

@@ -1,0 +1,32 @@
+import ./columns { column, flagged, times, verdicts }
+
+// One birthday on each of the first 20 days of January, in each year from 1950 to 1959.
+fn birthdays() -> List<Text> {
+  List.filled_by(200, n => "{1950 + n / 20}-01-{(1 + n % 20).zero_pad(2)}")
+}
+
+fn new_years() -> List<Text> { List.filled_by(10, n => "{1950 + n}-01-01") }
+
+test "January 1 is a suspect in every year if the years together have too many" {
+  values = birthdays() + new_years() + new_years()
+  expect flagged(values) == new_years()
+  expect verdicts(column(values))[0].ends_with(
+    "January 1 has 30 records over all years, and the next 10 days in use have at most 10 each"
+  )
+}
+
+test "a fair share of January 1 isn't suspected" { expect flagged(birthdays()).is_empty() }
+
+test "one default date doesn't cast doubt on the other years" {
+  expect flagged(birthdays() + times(100, "1955-01-01")) == ["1955-01-01"]
+}
+
+test "monthly and yearly data are expected to have January 1" {
+  months: List<Text> = List.filled_by(240, n => "{1950 + n / 12}-{1 + n % 12}-1")
+  expect flagged(each(months, new_years()).flat_map(date => times(8, date))).is_empty()
+}
+
+test "events during New Year's Day aren't defaults" {
+  parties = new_years().flat_map(date => times(4, "{date} 00:30"))
+  expect flagged(birthdays() + parties).is_empty()
+}
