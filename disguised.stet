@@ -25,6 +25,8 @@ pub type Spike = evidence.Spike
 pub type Tally = evidence.Tally
 pub type NewYearSpike = evidence.NewYearSpike
 pub type DayTally = evidence.DayTally
+pub type Companions = evidence.Companions
+pub type Norm = evidence.Norm
 
 pub type Confirmation = dataset.Confirmation
 pub type Change = dataset.Change

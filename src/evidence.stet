@@ -11,6 +11,7 @@ pub type Sign =
   | far_from(Range)
   | spike(Spike)
   | new_year_spike(NewYearSpike)
+  | varied_companions(Companions)
 
 // A value, and the number of records that hold it in the suspect's column.
 pub data Tally { value: Text, count: Int }
@@ -25,6 +26,18 @@ pub data DayTally { month: Int, day: Int, count: Int }
 // January 1 has this many records, counted in the same way, and the next days in use have far
 // fewer.
 pub data NewYearSpike { records: Int, next_days: List<DayTally> } where not next_days.is_empty()
+
+// This many of the suspect's records have something in the other column, and `distinct` is how many
+// different values they have there.
+pub data Companions { column: Text, records: Int, distinct: Int, norm: Norm }
+
+// How the other values in the suspect's column behave, which makes its variety implausible.
+pub type Norm =
+  // Of the `peers` that have a companion in two or more records, `values` have the same one in more
+  // than two thirds of those.
+  | one_companion(values: Int, peers: Int)
+  // Of all the `peers`, `values` are in just one record.
+  | used_once(values: Int, peers: Int)
 
 // The column's ordinary values run from low to high, and this many records hold one of them.
 pub data Range { low: Text, high: Text, records: Int }
@@ -58,6 +71,15 @@ pub Evidence is Shown {
         "January 1 has {records(spike.records)} over all years, "
           + "and the next {spike.next_days.size} days in use have at most {most} each"
       }
+      :varied_companions(found) => {
+        norm = match found.norm {
+          :one_companion(values, peers) => "{values} of {peers} other repeated values keep to one"
+          :used_once(values, peers) => "{values} of {peers} other values are used only once"
+        }
+
+        "has {found.distinct} different values of {found.column} in {records(found.records)}, "
+          + "while {norm}"
+      }
     }
   }
 }
@@ -70,7 +92,7 @@ internal fn score(evidence: [Evidence]) -> Int { evidence.sum(piece => piece.str
 internal fn is_frequency(sign: Sign) -> Bool {
   match sign {
     :spike(_) | :new_year_spike(_) => true
-    :pattern(_) | :misfit(_) | :far_from(_) => false
+    :pattern(_) | :misfit(_) | :far_from(_) | :varied_companions(_) => false
   }
 }
 

@@ -1,5 +1,6 @@
 // Gathers the evidence against each value in a column.
 
+import ./companions { varied_companions_in }
 import ./evidence { Evidence, Finding, is_enough }
 import ./new_year { new_year_spikes_in }
 import ./outliers { ordinary_points, outliers_in }
@@ -8,8 +9,9 @@ import ./scale { scale_of }
 import ./shapes { misfits_in, patterns_in }
 import ./spikes { spikes_in }
 
-// Returns the values that there's any evidence against.
-internal fn evidence_in(profile: Profile) -> Map<Text, List<Evidence>> {
+// Returns the values in `profiles[own]` that there's any evidence against.
+internal fn evidence_in(profiles: [Profile], own: Size) -> Map<Text, List<Evidence>> {
+  profile = profiles[own]
   scale = scale_of(profile)
   ordinary = ordinary_points(scale)
 
@@ -17,6 +19,7 @@ internal fn evidence_in(profile: Profile) -> Map<Text, List<Evidence>> {
   add(edit found, patterns_in(profile, scale))
   add(edit found, misfits_in(profile, scale))
   add(edit found, outliers_in(profile, scale, ordinary))
+  add(edit found, varied_companions_in(profiles, own, scale.kind))
 
   add(edit found, spikes_in(profile, scale, ordinary, suspects_so_far(found)))
   add(edit found, new_year_spikes_in(profile, scale, suspects_so_far(found)))

@@ -2,8 +2,8 @@
 
 import ./dataset { Dataset }
 
-// A value's id is its position in `counts`. Blank cells aren't counted, and have no id.
-internal data Profile { name: Text, counts: Map<Text, Int>, row_ids: List<Size?> }
+// A value's id is its position in `counts`. Blank cells have no id, and `filled` counts the rest.
+internal data Profile { name: Text, counts: Map<Text, Int>, row_ids: List<Size?>, filled: Int }
 
 internal fn profile_of(dataset: Dataset, column: Size) -> Profile {
   var counts = Map<Text, Int>(), row_ids = List<Size?>()
@@ -18,11 +18,9 @@ internal fn profile_of(dataset: Dataset, column: Size) -> Profile {
     row_ids.push(id)
   }
 
-  Profile { name: dataset.columns[column], counts, row_ids }
+  filled = row_ids.count(id => id is not none)
+  Profile { name: dataset.columns[column], counts, row_ids, filled }
 }
 
 internal fn Profile.value(self, id: Size) -> Str { @counts.key_at(id) }
 internal fn Profile.count(self, id: Size) -> Int { @counts.value_at(id) }
-
-// The number of cells that aren't blank.
-internal fn Profile.filled(self) -> Int { @row_ids.count(id => id is not none) }

@@ -67,7 +67,7 @@ fn fit_of(profile: Profile, kind: Kind) -> F64 {
   }
 
   if values == 0 { return 0.0 }
-  max(F64(values) / F64(profile.counts.size), F64(records) / F64(profile.filled()))
+  max(F64(values) / F64(profile.counts.size), F64(records) / F64(profile.filled))
 }
 
 // A date's position is in days.

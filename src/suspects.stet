@@ -50,10 +50,17 @@ pub fn find(dataset: Dataset, legitimate: [Legitimate]) -> List<Suspect> fails D
 
   declared = Set.of(legitimate)
   source_sizes = records_by_source(dataset)
+
+  // The source isn't a companion either, since a disguise often belongs to just one source.
+  examined = List
+    .filled_by(dataset.columns.size, column => column)
+    .filter(column => dataset.source_column != column)
+  profiles = examined.map(column => profile_of(dataset, column))
+
   var suspects = List<Suspect>()
-  for column, name in dataset.columns {
-    if dataset.source_column == column { continue }
-    var found = examine.evidence_in(profile_of(dataset, column))
+  for at, column in examined {
+    name = dataset.columns[column]
+    var found = examine.evidence_in(profiles, at)
     found.retain(
       (value, evidence) => is_enough(evidence) and not is_declared(declared, name, value)
     )

@@ -1,0 +1,60 @@
+import ./columns { verdicts }
+import ./dataset { Dataset }
+
+fn pairs(count: Size, pair: fn(Int) -> (Text, Text)) -> List<List<Text>> {
+  List.filled_by(count, n => {
+    (left, right) = pair(n)
+    [left, right]
+  })
+}
+
+// Ten towns, with two postcodes each and six records for each postcode.
+fn addresses() -> List<List<Text>> { pairs(120, n => ("P{n % 20}", "Town {n % 10}")) }
+
+fn judged(rows: [List<Text>]) -> List<Text> { verdicts(Dataset.new(["key", "town"], copy rows)) }
+
+test "a postcode that turns up in every town is a suspect, though it looks ordinary" {
+  rows = addresses() + pairs(8, n => ("P77", "Town {n}")) + [["P77", ""]]
+  expect judged(rows) == [
+    "P77: has 8 different values of town in 8 records, while 20 of 20 other repeated values keep to one",
+  ]
+}
+
+test "a common postcode that keeps to its town isn't a suspect" {
+  expect judged(addresses() + pairs(60, _ => ("P77", "Town 3"))).is_empty()
+}
+
+test "a big city isn't a suspect for having many postcodes of its own" {
+  villages = pairs(120, n => ("P{n % 20}", "Village {n % 20}"))
+  city = pairs(90, n => ("Q{n % 30}", "City"))
+  expect judged(villages + city + pairs(30, n => ("Q{n}", ""))).is_empty()
+}
+
+test "variety means nothing where all the values have it" {
+  expect judged(pairs(700, n => ("P{n % 7}", "Town {n % 10}"))).is_empty()
+}
+
+fn customers() -> List<List<Text>> { pairs(100, n => ("212-407-{3100 + n}", "Town {n % 10}")) }
+
+test "a phone number that strangers share is a suspect where the others are unique" {
+  found = judged(customers() + pairs(6, n => ("212-407-8163", "Town {n}")))
+  expect found.size == 1
+  expect found[0].starts_with("212-407-8163: has 6 different values of town in 6 records")
+  expect found[0].contains("while 100 of 100 other values are used only once")
+}
+
+test "a regular customer isn't a suspect for buying varied things" {
+  var rows = customers() + pairs(6, _ => ("212-407-8163", "Town 3"))
+  for n, edit row in rows { row.push("Item {n % 7}") }
+  expect verdicts(Dataset.new(["phone", "town", "item"], rows)).is_empty()
+}
+
+test "strangers may pay the same amount" {
+  rows = pairs(100, n => ("{n}.37", "Town {n % 10}")) + pairs(9, n => ("49.50", "Town {n}"))
+  expect judged(rows).is_empty()
+}
+
+test "sources aren't companions" {
+  rows = addresses() + pairs(8, n => ("P77", "Town {n}"))
+  expect verdicts(Dataset.new(["key", "town"], rows, source_column: "town")).is_empty()
+}
