@@ -32,11 +32,12 @@ internal fn ordinary_points(scale: Scale) -> Ordinary {
   Ordinary { first, end }
 }
 
-// A wide gap is large beside both the spread of these positions and their usual spacing.
+// A wide gap is large beside both the spread of these positions and nearly all of their own gaps.
+// The median gap wouldn't do, since a small sample's tails are much sparser than its middle.
 fn wide_gap(positions: [F64]) -> F64 {
   var gaps = List.filled_by(positions.size - 1, at => positions[at + 1] - positions[at])
   gaps.sort_by(gap => gap)
-  max((positions[positions.size - 1] - positions[0]) / 5.0, 4.0 * gaps[gaps.size / 2])
+  max((positions[positions.size - 1] - positions[0]) / 5.0, 4.0 * gaps[gaps.size * 9 / 10])
 }
 
 internal fn outliers_in(profile: Profile, scale: Scale, ordinary: Ordinary) -> List<Finding> {
@@ -50,13 +51,18 @@ internal fn outliers_in(profile: Profile, scale: Scale, ordinary: Ordinary) -> L
     records: rest.sum(point => point.count(profile)),
   }
 
+  spread = high.position - low.position
   var findings = List<Finding>()
   for point in scale.points[..ordinary.first] + scale.points[ordinary.end..] {
     distance = max(low.position - point.position, point.position - high.position)
-    is_remote =
-      rest.size >= min_points_for_strong and distance >= 2.0 * (high.position - low.position)
+
+    // Any sample may have a straggler just past a gap, though not one that crosses zero.
+    crosses_zero = scale.kind is :numbers and point.position <= 0.0 <= low.position
+    if point.count(profile) == 1 and distance < spread / 2.0 and not crosses_zero { continue }
+
+    // A real extreme, such as one billionaire, seldom comes up again to the digit.
+    is_remote = rest.size >= min_points_for_strong and distance >= 2.0 * spread
     for id in point.ids {
-      // A real extreme, such as one billionaire, seldom comes up again to the digit.
       strength = strong_if(is_remote and profile.count(id) >= min_repeats)
       findings.push(Finding { id, evidence: Evidence { sign: :far_from(range), strength } })
     }

@@ -12,6 +12,11 @@ test "one extreme value isn't a suspect unless it also has a pattern" {
   expect flagged(ages() + ["999"]) == ["999"]
 }
 
+test "a straggler isn't a suspect for landing on a sentinel number, unless it comes up again" {
+  expect flagged(numbers(51, 84) + ["97"]).is_empty()
+  expect flagged(numbers(51, 84) + ["97", "97"]) == ["97"]
+}
+
 test "several disguises don't hide each other" {
   expect flagged(ages() + ["0", "-99", "998", "999", "9999"]) == ["-99", "0", "998", "999", "9999"]
 }
