@@ -28,7 +28,7 @@ pub CleanError is Shown {
 }
 
 // A change that can't be undone, because its cell is gone, is in a record from another source, or
-// has been given another value.
+// has been given another value. So is one with no value, which `clean` never lists.
 pub data Conflict { change: Change }
 
 pub Conflict is Shown {
@@ -40,13 +40,36 @@ pub Conflict is Shown {
 // Returns a copy in which the confirmed values are blank, with the changes in reading order. A
 // confirmation may match no cell, so that one list can be used on each new batch of records.
 pub fn Dataset.clean(self, confirmations: [Confirmation]) -> Cleaned fails CleanError {
+  claim succeeds == every confirmation in confirmations { @can_apply(confirmation) }
+  claim if succeeds { result.dataset.has_layout_of(self) }
+
+  // A cell is blanked if it's confirmed, and is otherwise left as it was.
+  claim if succeeds {
+    every row, cells in @rows {
+      every at, value in cells {
+        result.dataset.rows[row][at]
+          == if @is_confirmed(confirmations, row, at) { "" } else { value }
+      }
+    }
+  }
+
+  // The list has every cell that changed, and nothing else.
+  claim if succeeds { @lists_confirmed(result.changes, confirmations) }
+
   for confirmation in confirmations {
     if @refusal(confirmation) is some(reason) { fail reason }
   }
 
   changes = @changes_for(confirmations)
   var rows = @rows
-  for change in changes {
+  for done, change in changes {
+    invariant rows.size == @rows.size and every cells in rows { cells.size == @columns.size }
+    invariant every row, cells in @rows {
+      every at, value in cells {
+        rows[row][at] == if @is_listed(changes[..done], row, at) { "" } else { value }
+      }
+    }
+
     column = @column_named(change.column) else panic("a change is in one of the columns")
     rows[change.row][column] = ""
   }
@@ -57,10 +80,42 @@ pub fn Dataset.clean(self, confirmations: [Confirmation]) -> Cleaned fails Clean
 // Returns a copy with these changes undone. They may be any of those that `clean` listed, in any
 // order. A change finds its record by position, so the rows have to be in their original order.
 pub fn Dataset.restore(self, changes: [Change]) -> Dataset fails Conflict {
+  claim if succeeds { result.has_layout_of(self) }
+  claim if succeeds {
+    every change in changes { result.holds(change) }
+  }
+
+  // Only a blank cell that's in the list is filled in.
+  claim if succeeds {
+    every row, cells in @rows {
+      every at, value in cells {
+        result.rows[row][at] == value or (value == "" and @is_listed(changes, row, at))
+      }
+    }
+  }
+
+  claim if (every change in changes { @has_room_for(change) }) and agree(changes) { succeeds }
+
   var rows = @rows
-  for change in changes {
+  for done, change in changes {
+    invariant rows.size == @rows.size and every cells in rows { cells.size == @columns.size }
+    invariant every earlier in changes[..done] {
+      earlier.value != "" and earlier.row < rows.size and any at, name in @columns {
+        name == earlier.column and rows[earlier.row][at] == earlier.value
+      }
+    }
+
+    invariant every row, cells in @rows {
+      every at, value in cells {
+        rows[row][at] == value or (value == "" and @is_listed(changes[..done], row, at))
+      }
+    }
+
     column = @column_named(change.column) else fail Conflict { change }
-    if change.row >= rows.size or @source_column == column { fail Conflict { change } }
+    if change.value.is_empty() or change.row >= rows.size or @source_column == column {
+      fail Conflict { change }
+    }
+
     if @source_of(@rows[change.row]) != change.source { fail Conflict { change } }
 
     cell = rows[change.row][column]
@@ -79,14 +134,34 @@ fn Dataset.refusal(self, confirmation: Confirmation) -> CleanError? {
 }
 
 fn Dataset.changes_for(self, confirmations: [Confirmation]) -> List<Change> {
+  claim @lists_confirmed(result, confirmations)
+
   confirmed = Set.of(confirmations)
 
   // Most cells are ruled out by their value alone, which saves building a key for them.
   values = Set.of(confirmations.map(confirmation => confirmation.value))
   var changes = List<Change>()
   for row, cells in @rows {
+    invariant every change in changes { @is_confirmed_change(change, confirmations) }
+    invariant every r in 0..row {
+      every c in 0..@columns.size {
+        @needs_no_change(confirmations, r, c) or @is_listed(changes, r, c)
+      }
+    }
+
     source = @source_of(cells)
     for at, value in cells {
+      invariant every change in changes { @is_confirmed_change(change, confirmations) }
+      invariant every r in 0..row {
+        every c in 0..@columns.size {
+          @needs_no_change(confirmations, r, c) or @is_listed(changes, r, c)
+        }
+      }
+
+      invariant every c in 0..at {
+        @needs_no_change(confirmations, row, c) or @is_listed(changes, row, c)
+      }
+
       if value.is_empty() or not values.has(value) { continue }
       column = @columns[at]
       if confirmed.has(Confirmation { column, value })

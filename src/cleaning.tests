@@ -57,6 +57,7 @@ test "a change that no longer fits is refused, so nothing is overwritten" {
   change = each(
     Change { row: 2, column: "age", value: "99", source: "north" },
     Change { row: 2, column: "weight", value: "99", source: "south" },
+    Change { row: 2, column: "weight", value: "", source: "north" },
     Change { row: 3, column: "weight", value: "99", source: "north" },
     Change { row: 2, column: "height", value: "99", source: "north" },
     Change { row: 2, column: "clinic", value: "north", source: "north" },

@@ -1,6 +1,6 @@
 // The records to examine, as a table of text.
 
-part cleaning
+part cleaning, cleaning_rules
 
 import csv
 
@@ -12,6 +12,9 @@ pub type Dataset {
   pub readonly source_column: Size?,
 }
   claim every row in @rows { row.size == @columns.size }
+  claim every i, a in @columns {
+    every j, b in @columns { a != b or i == j }
+  }
   claim if @source_column is some(column) { column < @columns.size }
 
 pub Dataset is Equal
@@ -35,7 +38,12 @@ pub fn Dataset.new(
   source_column: Str? = none,
 ) -> Dataset fails DatasetError {
   var seen = Set<Text>()
-  for name in columns {
+  for at, name in columns {
+    invariant every earlier in columns[..at] { seen.has(earlier) }
+    invariant every i in 0..at {
+      every j in 0..i { columns[i] != columns[j] }
+    }
+
     if seen.has(name) { fail :duplicate_column(name) }
     seen.add(name)
   }
@@ -68,6 +76,11 @@ pub fn Dataset.to_csv(self, separator: csv.Separator = ',') -> Text {
 // Returns the source of one of this dataset's rows, which is "" if there's no source column.
 internal fn Dataset.source_of(self, row: [Text]) -> Str {
   if @source_column is some(column) { row[column] } else { "" }
+}
+
+// The same for claims, which don't share the code's definition.
+internal spec fn Dataset.source_in(self, row: [Text]) -> Text {
+  if @source_column is some(column) and column < row.size { row[column] } else { "" }
 }
 
 internal fn position_of(name: Str, columns: [Text]) -> Size fails DatasetError {

@@ -1,0 +1,103 @@
+// The terms that the claims about cleaning are written in, and the laws that follow from them.
+
+part of dataset
+
+spec fn Dataset.can_apply(self, confirmation: Confirmation) -> Bool {
+  (any at, name in @columns { name == confirmation.column and @source_column != at })
+    and (confirmation.source is none or @source_column is not none)
+}
+
+spec fn Dataset.has_layout_of(self, other: Dataset) -> Bool {
+  @columns == other.columns
+    and @source_column == other.source_column
+    and @rows.size == other.rows.size
+}
+
+spec fn Dataset.has_cell(self, row: Int, at: Int) -> Bool {
+  0 <= row < @rows.size and 0 <= at < @columns.size and at < @rows[row].size
+}
+
+spec fn Dataset.is_confirmed(self, confirmations: [Confirmation], row: Int, at: Int) -> Bool {
+  @has_cell(row, at) and any confirmation in confirmations {
+    confirmation.column == @columns[at]
+      and confirmation.value == @rows[row][at]
+      and (confirmation.source is none or confirmation.source == @source_in(@rows[row]))
+  }
+}
+
+spec fn Dataset.needs_no_change(self, confirmations: [Confirmation], row: Int, at: Int) -> Bool {
+  not @is_confirmed(confirmations, row, at) or @rows[row][at] == ""
+}
+
+spec fn Dataset.is_listed(self, changes: [Change], row: Int, at: Int) -> Bool {
+  0 <= at < @columns.size
+    and any change in changes { change.row == row and change.column == @columns[at] }
+}
+
+// Whether the change's value is in its cell.
+spec fn Dataset.holds(self, change: Change) -> Bool {
+  any at, name in @columns {
+    name == change.column and @has_cell(change.row, at) and @rows[change.row][at] == change.value
+  }
+}
+
+spec fn Dataset.is_confirmed_change(self, change: Change, confirmations: [Confirmation]) -> Bool {
+  any at, name in @columns {
+    name == change.column
+      and @is_confirmed(confirmations, change.row, at)
+      and change.value == @rows[change.row][at]
+      and change.value != ""
+      and change.source == @source_in(@rows[change.row])
+  }
+}
+
+spec fn Dataset.lists_confirmed(self, changes: [Change], confirmations: [Confirmation]) -> Bool {
+  (every change in changes { @is_confirmed_change(change, confirmations) })
+    and every row in 0..@rows.size {
+      every at in 0..@columns.size {
+        @needs_no_change(confirmations, row, at) or @is_listed(changes, row, at)
+      }
+    }
+}
+
+spec fn Dataset.has_room_for(self, change: Change) -> Bool {
+  change.value != "" and any at, name in @columns {
+    name == change.column
+      and @source_column != at
+      and @has_cell(change.row, at)
+      and @rows[change.row][at] == ""
+      and change.source == @source_in(@rows[change.row])
+  }
+}
+
+spec fn agree(changes: [Change]) -> Bool {
+  every a in changes {
+    every b in changes { a.row != b.row or a.column != b.column or a.value == b.value }
+  }
+}
+
+// Cleaning and then undoing every change gives back the original, and the undoing never fails.
+pub fn clean_and_restore(original: Dataset, confirmations: [Confirmation]) -> Dataset? {
+  claim succeeds
+  claim if every confirmation in confirmations { original.can_apply(confirmation) } {
+    succeeds and result == original
+  }
+
+  cleaned = original.clean(confirmations) catch _ { return none }
+  cleaned.dataset.restore(cleaned.changes)
+}
+
+// A record is untouched if every confirmation was limited to some other source.
+pub fn clean_other_sources(original: Dataset, confirmations: [Confirmation]) -> Dataset {
+  claim if succeeds {
+    every row, cells in original.rows {
+      if every confirmation in confirmations {
+        confirmation.source is some(source) and source != original.source_in(cells)
+      } {
+        result.rows[row] == cells
+      }
+    }
+  }
+
+  original.clean(confirmations).dataset
+}
