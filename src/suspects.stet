@@ -43,6 +43,10 @@ pub Suspect is Shown {
 }
 
 pub fn find(dataset: Dataset, legitimate: [Legitimate]) -> List<Suspect> fails DatasetError {
+  claim if succeeds {
+    every suspect in result { is_sound(suspect, dataset, legitimate) }
+  }
+
   // With a misspelled column, the value that it was meant to protect would be flagged.
   for declared in legitimate {
     if declared.column is some(name) { _ = position_of(name, dataset.columns) }
@@ -59,12 +63,27 @@ pub fn find(dataset: Dataset, legitimate: [Legitimate]) -> List<Suspect> fails D
 
   var suspects = List<Suspect>()
   for at, column in examined {
+    invariant every suspect in suspects { is_sound(suspect, dataset, legitimate) }
+
     name = dataset.columns[column]
     var found = examine.evidence_in(profiles, at)
     found.retain(
       (value, evidence) => is_enough(evidence) and not is_declared(declared, name, value)
     )
-    suspects.append(suspects_in(dataset, column, found, source_sizes))
+    for value, usage in usage_of(dataset, column, found) {
+      invariant every suspect in suspects { is_sound(suspect, dataset, legitimate) }
+
+      evidence = found[value]
+      sources = sources_of(usage, source_sizes)
+      suspects.push(Suspect {
+        column: name,
+        value,
+        count: usage.count,
+        score: score(evidence),
+        evidence,
+        sources,
+      })
+    }
   }
 
   suspects.sort_by(
@@ -78,37 +97,126 @@ fn is_declared(declared: Set<Legitimate>, column: Str, value: Str) -> Bool {
 }
 
 fn records_by_source(dataset: Dataset) -> Map<Text, Int> {
+  claim every source: Text {
+    (result.get(source) else 0) == from_source(dataset, dataset.rows, source)
+  }
+
   var sizes = Map<Text, Int>()
-  for row in dataset.rows { sizes.increment(dataset.source_of(row)) }
+  for done, row in dataset.rows {
+    invariant every source: Text {
+      (sizes.get(source) else 0) == from_source(dataset, dataset.rows[..done], source)
+    }
+
+    sizes.increment(dataset.source_of(row))
+  }
+
   sizes
 }
 
-fn suspects_in(
-  dataset: Dataset,
-  column: Size,
-  found: Map<Text, List<Evidence>>,
-  source_sizes: Map<Text, Int>,
-) -> List<Suspect> {
-  var uses = Map<Text, Map<Text, Int>>()
-  for row in dataset.rows {
-    if found.has(row[column]) {
-      uses.get_or_insert(row[column], Map()).increment(dataset.source_of(row))
-    }
+// How many records hold a value, in all and in each source.
+data Usage { count: Int = 0, by_source: Map<Text, Int> = Map() }
+
+// Counts the wanted values afresh from the rows, so that no detector's mistake can reach a count.
+fn usage_of(dataset: Dataset, column: Size, wanted: Map<Text, List<Evidence>>) -> Map<Text, Usage> {
+  require column < dataset.columns.size
+
+  claim every value, usage in result {
+    wanted.has(value) and is_usage(usage, dataset, dataset.rows, column, value)
   }
 
-  uses.map((value, by_source) => {
-    var sources = by_source.map((source, count) => {
-      SourceUse { source, count, records: source_sizes[source] }
-    })
-
-    sources.sort_by(use => (-use.count, use.source[..]))
-    Suspect {
-      column: dataset.columns[column],
-      value,
-      count: by_source.values().sum(),
-      score: score(found[value]),
-      evidence: found[value],
-      sources,
+  var usages = Map<Text, Usage>()
+  for done, row in dataset.rows {
+    invariant every value, usage in usages {
+      wanted.has(value) and is_usage(usage, dataset, dataset.rows[..done], column, value)
     }
+
+    invariant every earlier in dataset.rows[..done] {
+      usages.has(earlier[column]) or not wanted.has(earlier[column])
+    }
+
+    if not wanted.has(row[column]) { continue }
+    edit usage = usages.get_or_insert(row[column], Usage {})
+    usage.count += 1
+    usage.by_source.increment(dataset.source_of(row))
+  }
+
+  usages
+}
+
+fn sources_of(usage: Usage, source_sizes: Map<Text, Int>) -> List<SourceUse> {
+  claim every use in result {
+    usage.by_source.get(use.source) == use.count and source_sizes.get(use.source) == use.records
+  }
+
+  claim every source, _ in usage.by_source {
+    any use in result { use.source == source }
+  }
+
+  claim result.size == usage.by_source.size
+
+  var sources = usage.by_source.map((source, count) => {
+    SourceUse { source, count, records: source_sizes[source] }
   })
+
+  sources.sort_by(use => (-use.count, use.source[..]))
+  sources
+}
+
+// The claims are written in these terms, which are never compiled.
+
+pub spec fn is_sound(suspect: Suspect, dataset: Dataset, legitimate: [Legitimate]) -> Bool {
+  (every declared in legitimate {
+    declared.value != suspect.value or (declared.column is some(name) and name != suspect.column)
+  })
+    and (any piece in suspect.evidence {
+      piece.sign is not :spike(_) and piece.sign is not :new_year_spike(_)
+    })
+    and any column, name in dataset.columns {
+      name == suspect.column and has_exact_counts(suspect, dataset, column)
+    }
+}
+
+spec fn has_exact_counts(suspect: Suspect, dataset: Dataset, column: Int) -> Bool {
+  suspect.count == holding(dataset.rows, column, suspect.value)
+    and (every use in suspect.sources {
+      use.count > 0
+        and use.count == holding_from(dataset, dataset.rows, column, suspect.value, use.source)
+        and use.records == from_source(dataset, dataset.rows, use.source)
+    })
+    and every source: Text {
+      holding_from(dataset, dataset.rows, column, suspect.value, source) == 0
+        or any use in suspect.sources { use.source == source }
+    }
+}
+
+spec fn is_usage(
+  usage: Usage,
+  dataset: Dataset,
+  rows: [List<Text>],
+  column: Int,
+  value: Text,
+) -> Bool {
+  usage.count == holding(rows, column, value)
+    and (every _, count in usage.by_source { count > 0 })
+    and every source: Text {
+      (usage.by_source.get(source) else 0) == holding_from(dataset, rows, column, value, source)
+    }
+}
+
+spec fn holding(rows: [List<Text>], column: Int, value: Text) -> Int {
+  rows.count(row => row.get(column) == value)
+}
+
+spec fn holding_from(
+  dataset: Dataset,
+  rows: [List<Text>],
+  column: Int,
+  value: Text,
+  source: Text,
+) -> Int {
+  rows.count(row => row.get(column) == value and dataset.source_in(row) == source)
+}
+
+spec fn from_source(dataset: Dataset, rows: [List<Text>], source: Text) -> Int {
+  rows.count(row => dataset.source_in(row) == source)
 }
