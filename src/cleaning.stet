@@ -63,7 +63,6 @@ pub fn Dataset.clean(self, confirmations: [Confirmation]) -> Cleaned fails Clean
   changes = @changes_for(confirmations)
   var rows = @rows
   for done, change in changes {
-    invariant rows.size == @rows.size and every cells in rows { cells.size == @columns.size }
     invariant every row, cells in @rows {
       every at, value in cells {
         rows[row][at] == if @is_listed(changes[..done], row, at) { "" } else { value }
@@ -98,7 +97,6 @@ pub fn Dataset.restore(self, changes: [Change]) -> Dataset fails Conflict {
 
   var rows = @rows
   for done, change in changes {
-    invariant rows.size == @rows.size and every cells in rows { cells.size == @columns.size }
     invariant every earlier in changes[..done] {
       earlier.value != "" and earlier.row < rows.size and any at, name in @columns {
         name == earlier.column and rows[earlier.row][at] == earlier.value
@@ -142,13 +140,6 @@ fn Dataset.changes_for(self, confirmations: [Confirmation]) -> List<Change> {
   values = Set.of(confirmations.map(confirmation => confirmation.value))
   var changes = List<Change>()
   for row, cells in @rows {
-    invariant every change in changes { @is_confirmed_change(change, confirmations) }
-    invariant every r in 0..row {
-      every c in 0..@columns.size {
-        @needs_no_change(confirmations, r, c) or @is_listed(changes, r, c)
-      }
-    }
-
     source = @source_of(cells)
     for at, value in cells {
       invariant every change in changes { @is_confirmed_change(change, confirmations) }

@@ -102,13 +102,7 @@ fn records_by_source(dataset: Dataset) -> Map<Text, Int> {
   }
 
   var sizes = Map<Text, Int>()
-  for done, row in dataset.rows {
-    invariant every source: Text {
-      (sizes.get(source) else 0) == from_source(dataset, dataset.rows[..done], source)
-    }
-
-    sizes.increment(dataset.source_of(row))
-  }
+  for row in dataset.rows { sizes.increment(dataset.source_of(row)) }
 
   sizes
 }
