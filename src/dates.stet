@@ -44,9 +44,10 @@ fn is_word(field: [u8]) -> Bool { field.any(byte => byte.is_letter()) }
 fn date_of(year: [u8], month: [u8], day: [u8]) -> Date? {
   if (year.size != 2 and year.size != 4) or day.size > 2 { return none }
 
-  // A missing century only affects which dates are neighbors, so any guess will do.
-  century = if year.size == 2 { 2000 } else { 0 }
-  Date.of(century + try year.to_int(), try month_of(month), try day.to_int())
+  // The century is guessed as POSIX does. With a single one, 1999 would be far from 2000.
+  number = try year.to_int()
+  century = if year.size == 4 { 0 } else if number >= 69 { 1900 } else { 2000 }
+  Date.of(century + number, try month_of(month), try day.to_int())
 }
 
 fn month_of(field: [u8]) -> Int? {

@@ -10,7 +10,8 @@ test "a date that starts with its year or names its month is read in either orde
 
 test "other dates depend on the order" {
   expect shown("3.4.1980", :day_first) == "1980-04-03 +0"
-  expect shown("03/04/80", :month_first) == "2080-03-04 +0"
+  expect shown("03/04/80", :month_first) == "1980-03-04 +0"
+  expect shown("03/04/05", :month_first) == "2005-03-04 +0"
   expect shown("31/12/1980", :month_first) is none
 }
 

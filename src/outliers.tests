@@ -48,3 +48,8 @@ test "numbers at the limits of a float are handled" {
   values = ages() + times(5, "1.7e308") + times(5, "-1.7e308")
   expect flagged(values) == ["-1.7e308", "1.7e308"]
 }
+
+test "two-digit years run on across the turn of the century" {
+  january: List<Text> = List.filled_by(140, n => "1/{2 + n % 28}/00")
+  expect flagged(january + times(5, "12/30/99")).is_empty()
+}

@@ -77,10 +77,10 @@ internal fn shape_of_date(date: Date) -> Shape? {
     (_, 1, 1) | (9999, _, _) => weak(:default_date)
 
     // A spreadsheet's day zero, Unix's west of Greenwich, and the usual ways to write "never".
-    (1899, 12, 30 | 31) | (1969 | 2099 | 2999, 12, 31) => weak(:default_date)
+    (1899, 12, 30 | 31) | (1969 | 1999 | 2099 | 2999, 12, 31) => weak(:default_date)
 
-    // Two-digit years are read as this century's, so these include 11/11/11 and 9/9/99.
-    (1111 | 1911 | 2011, 11, 11) | (1999 | 2099, 9, 9) => weak(:repetition)
+    // These are typed as 11/11/11 and 9/9/99.
+    (1111 | 1911 | 2011, 11, 11) | (1999, 9, 9) => weak(:repetition)
     else => none
   }
 }
