@@ -46,28 +46,38 @@ internal fn scale_of(profile: Profile) -> Scale {
   Scale { kind, points, misfits }
 }
 
-// Disguises can make up many of a column's records, or many of its few values, but seldom both. So
-// a kind fits if it has four fifths of either. Dates come first, since 19800403 is also a number.
+// Dates come first, since 19800403 is also a number.
 fn kind_of(profile: Profile) -> Kind {
   day_first = fit_of(profile, :dates(:day_first))
   month_first = fit_of(profile, :dates(:month_first))
-  if max(day_first, month_first) >= 0.8 {
-    return :dates(if day_first >= month_first { :day_first } else { :month_first })
+  if day_first.values >= month_first.values {
+    if day_first.covers(profile) { return :dates(:day_first) }
+  } else if month_first.covers(profile) {
+    return :dates(:month_first)
   }
 
-  if fit_of(profile, :numbers) >= 0.8 { :numbers } else { :text }
+  if fit_of(profile, :numbers).covers(profile) { :numbers } else { :text }
 }
 
-fn fit_of(profile: Profile, kind: Kind) -> F64 {
-  var values = 0, records = 0
+// How many of a column's values and records can be read as some kind.
+data Fit { values: Int = 0, records: Int = 0 }
+
+fn fit_of(profile: Profile, kind: Kind) -> Fit {
+  var fit = Fit {}
   for value, count in profile.counts {
     if position_of(value, kind) is none { continue }
-    values += 1
-    records += count
+    fit.values += 1
+    fit.records += count
   }
 
-  if values == 0 { return 0.0 }
-  max(F64(values) / F64(profile.counts.size), F64(records) / F64(profile.filled))
+  fit
+}
+
+// Disguises can make up many of a column's records, or many of its few values, but seldom both. So
+// four fifths of either will do, as long as those records aren't just a flood of "0" among words.
+fn Fit.covers(self, profile: Profile) -> Bool {
+  is_varied = @values >= 3 and 2 * @values >= profile.counts.size
+  5 * @values >= 4 * profile.counts.size or (is_varied and 5 * @records >= 4 * profile.filled)
 }
 
 // A date's position is in days.

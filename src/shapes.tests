@@ -32,3 +32,8 @@ test "an impossible date that's repeated is a suspect" {
   expect verdicts(column(days + times(5, "1980-00-00")))
     == ["1980-00-00: isn't a date, unlike 28 records"]
 }
+
+test "real words aren't misfits just because a number has flooded their column" {
+  teams: List<Text> = ["Sales", "Legal", "Support", "Design", "Finance"]
+  expect flagged(times(500, "0") + teams.flat_map(team => times(10, team))) == ["0"]
+}
