@@ -18,3 +18,27 @@
 4. A confirmation that I limited to one source leaves every other source's records alone.
 5. The change list gives me back exactly the data that I started with.
 6. Every count that I'm shown as evidence is exact.
+
+## Other rules
+- Only an empty cell is blank. A cell of spaces is a value, and a suspect.
+- The source column is never examined, used as a companion or blanked. An empty cell there is the
+  source named "".
+- Suspects with equal scores are ranked by their counts, and then by column name and value. The order
+  of the records makes no difference.
+- A legitimate value still counts as a neighbor or a companion, so declaring one changes no other
+  suspect. It can still be blanked if someone writes a confirmation for it.
+- A declaration that names an unknown column is refused. A confirmation that matches no cell, even for
+  an unknown source, is accepted and changes nothing.
+- Two columns can't have the same name, and every row needs one cell for each column.
+- A column holds numbers or dates if four fifths of its values read that way, or four fifths of its
+  records and at least half (and three) of its values. Numbers with units or thousands separators are
+  text.
+- 03/04/80 is read in whichever order fits more of its column, and day first in a tie. Two-digit years
+  run from 1969 to 2068.
+- Zero has no pattern where the next value up is 1, since it's then an ordinary count. Nor does a price
+  such as 9.99.
+- At most five values at each end of a column can be far from the rest. More are a second population.
+- `restore` refuses the whole list if a change's cell is gone, belongs to another source or holds a
+  different value. A cell that already holds the change's value is accepted.
+- `to_csv` keeps every cell's text, but not the original's quoting or line endings, and doesn't escape
+  formulas.
