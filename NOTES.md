@@ -10,6 +10,9 @@
 - **When are two values the same?** Only when their text is identical. `N/A` and `n/a`, or `0` and
   `0.0`, are counted, declared legitimate and confirmed separately, since `NA` may be Namibia where
   `na` is a disguise.
+- **Is an empty line in a CSV file a record?** In a file of one column it is, anywhere below the
+  header, since that's how a blank cell is often written and dropping it would shift the later rows.
+  So an extra empty line at the end is a blank record too. With more columns, it's skipped.
 
 ## Rules that must always hold
 1. A value is never flagged just because it's common.

@@ -53,15 +53,29 @@ pub fn Dataset.new(
   Dataset { columns, rows, source_column: source }
 }
 
-// Reads CSV whose first row names the columns. Cells are kept as they are, spaces included.
+// Reads CSV whose first row names the columns. Cells are kept as they are, spaces included. If
+// there's only one column, an empty line below the header is a record whose cell is blank.
 pub fn Dataset.from_csv(
   text: Str,
   source_column: Str? = none,
   separator: csv.Separator = ',',
 ) -> Dataset fails DatasetError | csv.ParseError {
   var reader = csv.named_reader(text, separator)
-  rows = reader.read_all()
+  var rows = reader.read_all()
+
+  // That reader has checked every line, but has skipped the empty ones.
+  if reader.names.size == 1 { rows = rows_with_empty_lines(text, separator) }
   Dataset.new(reader.names, rows, source_column)
+}
+
+const line_breaks = ascii_set("\r\n")
+
+// Returns a row for every line below the header.
+fn rows_with_empty_lines(text: Str, separator: csv.Separator) -> List<List<Text>> {
+  body = text.trim_prefix("\u{feff}")
+  var reader = csv.reader_with_blank_lines(body[body.skip(0, line_breaks)..], separator)
+  _ = reader.next()
+  reader.read_all()
 }
 
 // Writes CSV that `from_csv` reads back with the same cells. A cell that looks like a formula isn't

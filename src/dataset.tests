@@ -27,6 +27,37 @@ test "a record whose only cell is blank isn't lost as an empty line" {
   expect Dataset.from_csv(dataset.to_csv()) == dataset
 }
 
+test "an empty line in a single column is a blank record, which a cleaned copy keeps" {
+  dataset = Dataset.from_csv("phone\n614-207-4410\n\n999-999-9999\n")
+  cleaned = dataset.clean([Confirmation { column: "phone", value: "999-999-9999" }])
+  expect cleaned.changes.map(change => change.row) == [2]
+  expect Dataset.from_csv(cleaned.dataset.to_csv()).rows == [["614-207-4410"], [""], [""]]
+}
+
+test "every line below a single column's header is a record, and none above it is" {
+  end = each("\n", "\r\n")
+  (header, name) = each(("a", "a"), (`"a"`, "a"), (`""`, ""))
+  dataset = Dataset.from_csv("{each("", "\u{feff}")}{each("", end)}{header}{end}{end}1{end}{end}")
+  expect dataset.columns == [name] and dataset.rows == [[""], ["1"], [""]]
+}
+
+test "an empty line among several columns isn't a record" {
+  expect Dataset.from_csv("a,b\n1,2\n\n,\n\n").rows == [["1", "2"], ["", ""]]
+}
+
+test "any header comes back from CSV, with any separator" (name: Text, cells: List<Text>) {
+  columns: List<Text> = [name, "{name}2"]
+  width = each(1, 2)
+  dataset = Dataset.new(copy columns[..width], cells.map(cell => List.filled(width, cell)))
+  separator: csv.Separator = each(',', ';', '\t')
+  expect Dataset.from_csv(dataset.to_csv(separator), separator: separator) == dataset
+}
+
+test "a byte-order mark that's part of a name or a cell comes back from CSV" {
+  dataset = Dataset.new(["\u{feff}a"], [["\u{feff}"], ["\u{feff}1"]])
+  expect Dataset.from_csv(dataset.to_csv()) == dataset
+}
+
 test "an empty file is an empty dataset" {
   dataset = Dataset.from_csv("")
   expect dataset.columns.is_empty() and dataset.rows.is_empty()
