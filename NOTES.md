@@ -37,7 +37,7 @@
   records and at least half (and three) of its values. Numbers with units or thousands separators are
   text.
 - 03/04/80 is read in whichever order fits more of its column, and day first in a tie. Two-digit years
-  run from 1969 to 2068.
+  run from 1969 to 2068. A time is taken as it's written, whatever its zone.
 - Zero has no pattern where the next value up is 1, since it's then an ordinary count. Nor does a price
   such as 9.99.
 - At most five values at each end of a column can be far from the rest. More are a second population.

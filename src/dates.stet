@@ -5,8 +5,11 @@ import time { Date }
 // How to read 03/04/1980. A date that starts with its year or names its month is the same in both.
 internal type DateOrder = day_first | month_first
 
-// The seconds count from midnight.
-internal data DateTime { date: Date, seconds: Int }
+// The seconds count from midnight. The fraction is the digits after them, less any zeros at the
+// end.
+internal data DateTime { date: Date, seconds: Int = 0, fraction: [u8] = [] }
+
+internal fn DateTime.is_midnight(self) -> Bool { @seconds == 0 and @fraction.is_empty() }
 
 const month_names: List<Text> = [
   "january", "february", "march", "april", "may", "june", "july", "august", "september", "october",
@@ -16,6 +19,7 @@ const month_names: List<Text> = [
 const separators = ascii_set("-/., ")
 const digits = ascii_set("0123456789")
 const letters = ascii_set_where(byte => byte.is_letter())
+const letters_and_dots = ascii_set_where(byte => byte.is_letter() or byte == '.')
 
 // Reads 1980-04-03, 19800403, 3/4/1980, 3.4.80, 3 Apr 1980 or April 3, 1980, and a time after it.
 internal fn read_date(value: Str, order: DateOrder) -> DateTime? {
@@ -29,7 +33,7 @@ internal fn read_date(value: Str, order: DateOrder) -> DateTime? {
     try date_in_order(first, second, third, order)
   }
 
-  DateTime { date, seconds: try scanner.seconds() }
+  scanner.time_on(date)
 }
 
 fn date_in_order(first: [u8], second: [u8], third: [u8], order: DateOrder) -> Date? {
@@ -66,18 +70,36 @@ fn Scanner.field(edit self) -> [u8] {
   field
 }
 
-// Reads the time after a date, if there's one. Fractions of a second and zones are ignored, since a
-// default looks like midnight in whatever zone it was written.
-fn Scanner.seconds(edit self) -> Int? {
-  if @rest.is_empty() { return 0 }
+// Reads the time after a date, if there's one. Zones are ignored, since a default looks like
+// midnight in whatever zone it was written.
+fn Scanner.time_on(edit self, date: Date) -> DateTime? {
+  if @rest.is_empty() { return DateTime { date } }
   var hour = try (@number_after("T") else @number_after(""))
   minute = try @number_after(":")
   second = if @rest.starts_with(":") { try @number_after(":") } else { 0 }
+  if hour >= 24 or minute >= 60 or second > 60 { return none }
 
-  suffix = @rest.trim().lower_ascii()
-  if suffix.ends_with("am") { hour %= 12 }
-  if suffix.ends_with("pm") { hour = hour % 12 + 12 }
-  if hour < 24 and minute < 60 and second <= 60 { (hour * 60 + minute) * 60 + second } else { none }
+  fraction = @fraction()
+  if @has_word("am", "a.m.") { hour %= 12 }
+  if @has_word("pm", "p.m.") { hour = hour % 12 + 12 }
+  DateTime { date, seconds: (hour * 60 + minute) * 60 + second, fraction }
+}
+
+// Takes a fraction of a second, and returns the digits that matter.
+fn Scanner.fraction(edit self) -> [u8] {
+  if @rest.first() is not some('.' | ',' | ':') { return [] }
+  var end = @rest.skip(1, digits)
+  written = @rest[1..end]
+  @rest = @rest[end..]
+  written[..(written.find_last_where(digit => digit != '0') else -1) + 1]
+}
+
+// Only a whole word counts, so Amsterdam isn't in the morning.
+fn Scanner.has_word(self, plain: Str, dotted: Str) -> Bool {
+  @rest.words().any(word => {
+    name = word[..word.skip(0, letters_and_dots)]
+    name.equals_no_case_ascii(plain) or name.equals_no_case_ascii(dotted)
+  })
 }
 
 // Takes the prefix and a number of one or two digits.

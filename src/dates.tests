@@ -21,6 +21,20 @@ test "a time may follow" {
     == "1980-04-03 +46860"
 }
 
+test "AM or PM counts when a zone follows it, and not when it's part of a zone's name" {
+  expect shown(each("3/4/1980 12:00:00 AM +02:00", "3/4/1980 12:00 a.m.")) == "1980-04-03 +0"
+  afternoon =
+    each("1:01 PM EST", "1:01 p.m.", "1:01:00:000PM", "13:01 Europe/Amsterdam", "13:01 AMT")
+  expect shown("3/4/1980 {afternoon}") == "1980-04-03 +46860"
+}
+
+test "a fraction of a second is kept, and is past midnight" {
+  moment = read_date(each("1980-04-03 00:00:00.050Z", "3/4/80 0:00:00,05"), :day_first)
+    else panic("a date")
+  expect moment.fraction == "05" and not moment.is_midnight()
+  expect read_date("1980-04-03T00:00:00.000Z", :day_first)?.is_midnight() == true
+}
+
 test "the dates that programs use as limits are read" {
   expect shown("0001-01-01") == "0001-01-01 +0"
   expect shown("9999-12-31 23:59:59") == "9999-12-31 +86399"
@@ -30,7 +44,7 @@ test "other text isn't a date" {
   value =
     each("", "1980", "12.5", "1981-02-29", "0000-00-00", "-1980-04-03", "10.1.10.7", "212-555-0187")
   expect shown(value) is none
-  expect shown("1980-04-03 25:00") is none
+  expect shown(each("1980-04-03 25:00", "1980-04-03 25:00 pm")) is none
 }
 
 test "any text can be tried" (value: Text, order: DateOrder) {

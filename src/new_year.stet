@@ -16,15 +16,12 @@ internal fn new_year_spikes_in(
 ) -> List<Finding> {
   :dates(order) = scale.kind else return []
   var by_day = Map<(Int, Int), Int>(), candidates = List<Size>()
-  for point in scale.points {
-    moment = read_date(profile.value(point.ids[0]), order)
-      else panic("a value on a scale of dates is a date")
-    if moment.seconds != 0 { continue }
+  for id in 0..profile.counts.size {
+    moment = read_date(profile.value(id), order) else continue
+    if not moment.is_midnight() { continue }
     day = (Int(moment.date.month), Int(moment.date.day))
-    by_day.get_or_insert(day, 0) += point.count(profile)
-    if day == (1, 1) {
-      candidates.extend(point.ids.filter(id => not explained.has(id)))
-    }
+    by_day.get_or_insert(day, 0) += profile.count(id)
+    if day == (1, 1) and not explained.has(id) { candidates.push(id) }
   }
 
   // The days are those in use, so monthly data compares January 1 with the other months' firsts.

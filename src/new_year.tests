@@ -30,3 +30,10 @@ test "events during New Year's Day aren't defaults" {
   parties = new_years().flat_map(date => times(4, "{date} 00:30"))
   expect flagged(birthdays() + parties).is_empty()
 }
+
+test "the moments next to midnight aren't counted with it, and don't hide it" {
+  nearly = each("1954-12-31 23:59:60", "1955-01-01 00:00:00.5")
+  values = birthdays() + new_years() + new_years() + times(each(1, 4), nearly)
+  expect flagged(values) == new_years()
+  expect verdicts(column(values))[0].contains("January 1 has 30 records")
+}
