@@ -35,7 +35,8 @@
 - Two columns can't have the same name, and every row needs one cell for each column.
 - A column holds numbers or dates if four fifths of its values read that way, or four fifths of its
   records and at least half (and three) of its values. Numbers with units or thousands separators are
-  text.
+  text, and so is one that's too large for a float or whose exponent is beyond 64 bits.
+- The ends of a range are compared to the last digit, and are both included in its count.
 - 03/04/80 is read in whichever order fits more of its column, and day first in a tie. Two-digit years
   run from 1969 to 2068. A time is taken as it's written, whatever its zone.
 - Zero has no pattern where the next value up is 1, since it's then an ordinary count. Nor does a price

@@ -2,8 +2,8 @@
 // real postcode goes with one town, and a made-up one turns up in all of them.
 
 import ./evidence { Companions, Evidence, Finding, Norm, min_repeats }
+import ./places { Kind }
 import ./profile { Profile }
-import ./scale { Kind }
 
 // A value needs this many different companions to be varied.
 const min_distinct = 5

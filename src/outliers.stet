@@ -2,6 +2,7 @@
 
 import ./evidence { Evidence, Finding, Range, min_repeats }
 import ./patterns { strong_if }
+import ./places { Kind, Place, place_of }
 import ./profile { Profile }
 import ./scale { Scale }
 
@@ -45,9 +46,13 @@ internal fn outliers_in(profile: Profile, scale: Scale, ordinary: Ordinary) -> L
   if rest.size == scale.points.size { return [] }
 
   (low, high) = (rest[0], rest[rest.size - 1])
+
+  // The values at a point may differ in their last digits, so the range ends at the outermost.
+  lowest = low.ids.min_by(id => place(profile, id, scale.kind)) else panic("a point has values")
+  highest = high.ids.max_by(id => place(profile, id, scale.kind)) else panic("a point has values")
   range = Range {
-    low: profile.value(low.ids[0]),
-    high: profile.value(high.ids[0]),
+    low: profile.value(lowest),
+    high: profile.value(highest),
     records: rest.sum(point => point.count(profile)),
   }
 
@@ -69,4 +74,8 @@ internal fn outliers_in(profile: Profile, scale: Scale, ordinary: Ordinary) -> L
   }
 
   findings
+}
+
+fn place(profile: Profile, id: Size, kind: Kind) -> Place {
+  place_of(profile.value(id), kind) else panic("a value on a scale has a place")
 }

@@ -53,3 +53,28 @@ test "two-digit years run on across the turn of the century" {
   january: List<Text> = List.filled_by(140, n => "1/{2 + n % 28}/00")
   expect flagged(january + times(5, "12/30/99")).is_empty()
 }
+
+test "the range has its true ends, among numbers that are too long for a float" {
+  cards: List<Text> = List.filled_by(1000, n => "{8_901_260_000_000_000_000 + 37 * n}")
+  expect verdicts(column(cards + times(6, "0")))[0].contains(
+    "is far from the 1,000 records that lie between 8901260000000000000 and 8901260000000036963"
+  )
+
+  debts = cards.map(card => "-{card}")
+  expect verdicts(column(debts + times(6, "0")))[0].contains(
+    "is far from the 1,000 records that lie between -8901260000000036963 and -8901260000000000000"
+  )
+}
+
+test "the range has its true ends, among times within a second of each other" {
+  moments: List<Text> = List.filled_by(300, n => "2020-05-06 10:00:{10 + n / 10}.{n % 10}")
+  values = moments + ["2020-05-06 10:00:10.5"] + times(5, "1970-01-01")
+  expect verdicts(column(values))[0]
+    .contains("the 301 records that lie between 2020-05-06 10:00:10.0 and 2020-05-06 10:00:39.9")
+}
+
+test "the range's ends are written in their most common spelling" {
+  values = ages() + times(11, "18.0") + ["90.0"] + times(5, "450")
+  expect verdicts(column(values))
+    == ["450: is far from the 742 records that lie between 18.0 and 90"]
+}

@@ -1,12 +1,10 @@
 // Puts a column's values in order, so that each has neighbors and a distance from the others.
 
-import ./dates { DateOrder, read_date }
+import ./places { Kind, position_of }
 import ./profile { Profile }
 
-internal type Kind = numbers | dates(DateOrder) | text
-
-// A place on the scale. It has several values if they're spelled differently, as 0 and 0.0 are, and
-// the most common of them comes first.
+// A position on the scale. It has several values if they're spelled differently, as 0 and 0.0 are,
+// or are too close for a float to tell apart. The most common of them comes first.
 internal data Point { position: F64, ids: List<Size> }
 
 // The points are in rising order. Text is in alphabetical order, where distance means nothing. The
@@ -78,18 +76,6 @@ fn fit_of(profile: Profile, kind: Kind) -> Fit {
 fn Fit.covers(self, profile: Profile) -> Bool {
   is_varied = @values >= 3 and 2 * @values >= profile.counts.size
   5 * @values >= 4 * profile.counts.size or (is_varied and 5 * @records >= 4 * profile.filled)
-}
-
-// A date's position is in days.
-fn position_of(value: Str, kind: Kind) -> F64? {
-  match kind {
-    :numbers => value.trim().to_float()
-    :dates(order) => {
-      moment = try read_date(value, order)
-      F64(moment.date.day_number()) + F64(moment.seconds) / 86_400.0
-    }
-    :text => none
-  }
 }
 
 // The number of records at a point, however they spell its value.
