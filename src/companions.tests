@@ -16,7 +16,8 @@ fn judged(rows: [List<Text>]) -> List<Text> { verdicts(Dataset.new(["key", "town
 test "a postcode that turns up in every town is a suspect, though it looks ordinary" {
   rows = addresses() + pairs(8, n => ("P77", "Town {n}")) + [["P77", ""]]
   expect judged(rows) == [
-    "P77: has 8 different values of town in 8 records, while 20 of 20 other repeated values keep to one",
+    "P77: has 8 different values of town in the 8 records where that isn't blank, while 20 of the 20 "
+      + "other values with two or more such records keep to one in over two thirds of them",
   ]
 }
 
@@ -39,7 +40,7 @@ fn customers() -> List<List<Text>> { pairs(100, n => ("212-407-{3100 + n}", "Tow
 test "a phone number that strangers share is a suspect where the others are unique" {
   found = judged(customers() + pairs(6, n => ("212-407-8163", "Town {n}")))
   expect found.size == 1
-  expect found[0].starts_with("212-407-8163: has 6 different values of town in 6 records")
+  expect found[0].starts_with("212-407-8163: has 6 different values of town in the 6 records")
   expect found[0].contains("while 100 of 100 other values are used only once")
 }
 

@@ -24,8 +24,10 @@ pub data Spike { neighbors: List<Tally> } where not neighbors.is_empty()
 pub data DayTally { month: Int, day: Int, count: Int }
 
 // January 1 has this many records, counted in the same way, and the next days in use have far
-// fewer.
-pub data NewYearSpike { records: Int, next_days: List<DayTally> } where not next_days.is_empty()
+// fewer. `left_out` is how many of the column's records have a time other than midnight, on any
+// day.
+pub data NewYearSpike { records: Int, next_days: List<DayTally>, left_out: Int = 0 }
+  where not next_days.is_empty()
 
 // This many of the suspect's records have something in the other column, and `distinct` is how many
 // different values they have there.
@@ -64,21 +66,26 @@ pub Evidence is Shown {
       :spike(spike) => {
         most =
           spike.neighbors.map(neighbor => neighbor.count).max() else panic("a spike has neighbors")
-        "spikes above its {spike.neighbors.size} neighbors, which have at most {records(most)} each"
+        "spikes above {spike.neighbors.size} of its neighbors, which have at most {records(most)} each"
       }
       :new_year_spike(spike) => {
         most = spike.next_days.map(day => day.count).max() else panic("a spike has neighbors")
-        "January 1 has {records(spike.records)} over all years, "
+        text = "January 1 has {records(spike.records)} over all years, "
           + "and the next {spike.next_days.size} days in use have at most {most} each"
+        if spike.left_out == 0 { return text }
+        "{text}, leaving out the column's {records(spike.left_out)} with a time other than midnight"
       }
       :varied_companions(found) => {
         norm = match found.norm {
-          :one_companion(values, peers) => "{values} of {peers} other repeated values keep to one"
+          :one_companion(values, peers) => {
+            "{values} of the {peers} other values with two or more such records "
+              + "keep to one in over two thirds of them"
+          }
           :used_once(values, peers) => "{values} of {peers} other values are used only once"
         }
 
-        "has {found.distinct} different values of {found.column} in {records(found.records)}, "
-          + "while {norm}"
+        "has {found.distinct} different values of {found.column} "
+          + "in the {records(found.records)} where that isn't blank, while {norm}"
       }
     }
   }

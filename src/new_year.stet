@@ -15,10 +15,14 @@ internal fn new_year_spikes_in(
   explained: Set<Size>,
 ) -> List<Finding> {
   :dates(order) = scale.kind else return []
-  var by_day = Map<(Int, Int), Int>(), candidates = List<Size>()
+  var by_day = Map<(Int, Int), Int>(), candidates = List<Size>(), left_out = 0
   for id in 0..profile.counts.size {
     moment = read_date(profile.value(id), order) else continue
-    if not moment.is_midnight() { continue }
+    if not moment.is_midnight() {
+      left_out += profile.count(id)
+      continue
+    }
+
     day = (Int(moment.date.month), Int(moment.date.day))
     by_day.get_or_insert(day, 0) += profile.count(id)
     if day == (1, 1) and not explained.has(id) { candidates.push(id) }
@@ -35,7 +39,7 @@ internal fn new_year_spikes_in(
   if not stands_out(candidates.sum(id => profile.count(id)), F64(busiest)) { return [] }
 
   evidence = Evidence {
-    sign: :new_year_spike(NewYearSpike { records, next_days }),
+    sign: :new_year_spike(NewYearSpike { records, next_days, left_out }),
     strength: :weak,
   }
 

@@ -37,3 +37,11 @@ test "the moments next to midnight aren't counted with it, and don't hide it" {
   expect flagged(values) == new_years()
   expect verdicts(column(values))[0].contains("January 1 has 30 records")
 }
+
+test "the sentence says how many records it left out for having a time" {
+  values = birthdays() + new_years() + new_years() + new_years() + times(3, "1955-01-01 10:30")
+  expect verdicts(column(values))[0].ends_with(
+    "January 1 has 40 records over all years, and the next 10 days in use have at most 10 each, "
+      + "leaving out the column's 3 records with a time other than midnight"
+  )
+}

@@ -2,7 +2,7 @@ import ./columns { column, flagged, numbers, times, verdicts }
 
 test "a spike at a value with a pattern is a suspect" {
   expect verdicts(column(numbers(50, 110, 10) + times(40, "99"))) == [
-    "99: is a number that programs use for \"missing\"; spikes above its 10 neighbors, which have at most 10 records each",
+    "99: is a number that programs use for \"missing\"; spikes above 10 of its neighbors, which have at most 10 records each",
   ]
 }
 
