@@ -56,6 +56,12 @@ pub fn Dataset.clean(self, confirmations: [Confirmation]) -> Cleaned fails Clean
   // The list has every cell that changed, and nothing else.
   claim if succeeds { @lists_confirmed(result.changes, confirmations) }
 
+  // It's in reading order, and has no cell twice.
+  claim if succeeds { @is_in_reading_order(result.changes) }
+  claim if succeeds {
+    result.changes.all_distinct(change => (change.row, change.column))
+  }
+
   for confirmation in confirmations {
     if @refusal(confirmation) is some(reason) { fail reason }
   }
@@ -82,6 +88,17 @@ pub fn Dataset.restore(self, changes: [Change]) -> Dataset fails Conflict {
   claim if succeeds { result.has_layout_of(self) }
   claim if succeeds {
     every change in changes { result.holds(change) }
+  }
+
+  // No change is put into another source's record.
+  claim if succeeds {
+    every change in changes {
+      change.row < @rows.size and change.source == @source_in(@rows[change.row])
+    }
+  }
+
+  claim if succeeds {
+    every row, cells in @rows { result.source_in(result.rows[row]) == @source_in(cells) }
   }
 
   // Only a blank cell that's in the list is filled in.
@@ -133,6 +150,7 @@ fn Dataset.refusal(self, confirmation: Confirmation) -> CleanError? {
 
 fn Dataset.changes_for(self, confirmations: [Confirmation]) -> List<Change> {
   claim @lists_confirmed(result, confirmations)
+  claim @is_in_reading_order(result)
 
   confirmed = Set.of(confirmations)
 
@@ -151,6 +169,11 @@ fn Dataset.changes_for(self, confirmations: [Confirmation]) -> List<Change> {
 
       invariant every c in 0..at {
         @needs_no_change(confirmations, row, c) or @is_listed(changes, row, c)
+      }
+
+      invariant @is_in_reading_order(changes)
+      invariant every change in changes {
+        change.row < row or (change.row == row and @column_position(change.column) < at)
       }
 
       if value.is_empty() or not values.has(value) { continue }

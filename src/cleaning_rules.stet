@@ -60,6 +60,20 @@ spec fn Dataset.lists_confirmed(self, changes: [Change], confirmations: [Confirm
     }
 }
 
+spec fn Dataset.column_position(self, name: Text) -> Int {
+  @columns.find_where(column => column == name) else -1
+}
+
+spec fn Dataset.is_in_reading_order(self, changes: [Change]) -> Bool {
+  every j, later in changes {
+    every i in 0..j {
+      changes[i].row < later.row
+        or (changes[i].row == later.row
+          and @column_position(changes[i].column) < @column_position(later.column))
+    }
+  }
+}
+
 spec fn Dataset.has_room_for(self, change: Change) -> Bool {
   change.value != "" and any at, name in @columns {
     name == change.column

@@ -37,9 +37,24 @@ pub fn Dataset.new(
   take rows: List<List<Text>>,
   source_column: Str? = none,
 ) -> Dataset fails DatasetError {
+  // Every table that's unambiguous is accepted, and is kept as it was given.
+  claim succeeds
+    == ((old columns).all_distinct(name => name)
+      and (every row in old rows { row.size == (old columns).size })
+      and (if source_column is some(name) {
+        any column in old columns { column == name }
+      } else {
+        true
+      }))
+
+  claim if succeeds { result.columns == old columns and result.rows == old rows }
+  claim if succeeds { (result.source_column is none) == (source_column is none) }
+  claim if succeeds and result.source_column is some(at) { source_column == result.columns[at] }
+
   var seen = Set<Text>()
   for at, name in columns {
     invariant every earlier in columns[..at] { seen.has(earlier) }
+    invariant every earlier in seen { columns[..at].has(earlier) }
     invariant every i in 0..at {
       every j in 0..i { columns[i] != columns[j] }
     }

@@ -24,6 +24,8 @@ pub data Suspect {
 
 // Returns a confirmation to pass to `clean`, for every source or for just one.
 pub fn Suspect.confirm(self, source: Str? = none) -> Confirmation {
+  claim result.column == @column and result.value == @value and result.source == source
+
   Confirmation { column: @column, value: @value, source }
 }
 
