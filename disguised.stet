@@ -43,5 +43,12 @@ pub fn find_suspects(records: Dataset, legitimate: [Legitimate] = []) -> List<Su
     every suspect in result { suspects.is_sound(suspect, records, legitimate) }
   }
 
+  // They're in order, and none is listed twice.
+  claim if succeeds {
+    suspects.is_ranked(result) and suspects.has_no_repeats(result)
+  }
+
+  claim succeeds == suspects.names_known_columns(legitimate, records)
+
   suspects.find(records, legitimate)
 }

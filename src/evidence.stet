@@ -93,7 +93,16 @@ pub Evidence is Shown {
 
 internal fn records(count: Int) -> Text { count.with_noun("record", "records") }
 
-internal fn score(evidence: [Evidence]) -> Int { evidence.sum(piece => piece.strength.points) }
+internal fn score(evidence: [Evidence]) -> Int {
+  claim result == points_of(evidence)
+
+  evidence.sum(piece => piece.strength.points)
+}
+
+// The same for claims, which don't share the code's table of points.
+internal spec fn points_of(evidence: [Evidence]) -> Int {
+  evidence.sum(piece => if piece.strength is :strong { 2 } else { 1 })
+}
 
 // Whether this says only that a value is common.
 internal fn is_frequency(sign: Sign) -> Bool {

@@ -1,7 +1,9 @@
 // Turns the evidence into a ranked list of suspects, with the sources that use each one.
 
+part suspects_rules
+
 import ./dataset { Confirmation, Dataset, DatasetError, position_of }
-import ./evidence { Evidence, is_enough, records, score }
+import ./evidence { Evidence, is_enough, points_of, records, score }
 import ./examine
 import ./profile { profile_of }
 
@@ -45,9 +47,12 @@ pub Suspect is Shown {
 }
 
 pub fn find(dataset: Dataset, legitimate: [Legitimate]) -> List<Suspect> fails DatasetError {
+  claim succeeds == names_known_columns(legitimate, dataset)
   claim if succeeds {
     every suspect in result { is_sound(suspect, dataset, legitimate) }
   }
+
+  claim if succeeds { is_ranked(result) and has_no_repeats(result) }
 
   // With a misspelled column, the value that it was meant to protect would be flagged.
   for declared in legitimate {
@@ -58,35 +63,77 @@ pub fn find(dataset: Dataset, legitimate: [Legitimate]) -> List<Suspect> fails D
   source_sizes = records_by_source(dataset)
 
   // The source isn't a companion either, since a disguise often belongs to just one source.
-  examined = List
-    .filled_by(dataset.columns.size, column => column)
-    .filter(column => dataset.source_column != column)
+  examined = examined_columns(dataset)
   profiles = examined.map(column => profile_of(dataset, column))
 
   var suspects = List<Suspect>()
   for at, column in examined {
     invariant every suspect in suspects { is_sound(suspect, dataset, legitimate) }
+    invariant has_no_repeats(suspects)
+    invariant every suspect in suspects {
+      every later in at..examined.size { suspect.column != dataset.columns[examined[later]] }
+    }
 
     name = dataset.columns[column]
     var found = examine.evidence_in(profiles, at)
     found.retain(
       (value, evidence) => is_enough(evidence) and not is_declared(declared, name, value)
     )
-    for value, usage in usage_of(dataset, column, found) {
-      invariant every suspect in suspects { is_sound(suspect, dataset, legitimate) }
-
-      evidence = found[value]
-      sources = sources_of(usage, source_sizes)
-      suspects.push(Suspect {
-        column: name,
-        value,
-        count: usage.count,
-        score: score(evidence),
-        evidence,
-        sources,
-      })
-    }
+    suspects.append(suspects_in(dataset, column, found, source_sizes))
   }
+
+  ranked(suspects)
+}
+
+fn examined_columns(dataset: Dataset) -> List<Size> {
+  claim every column in result {
+    column < dataset.columns.size and dataset.source_column != column
+  }
+
+  claim result.all_distinct(column => column)
+
+  var columns = List<Size>()
+  for column in 0..dataset.columns.size {
+    if dataset.source_column != column { columns.push(column) }
+  }
+
+  columns
+}
+
+// Makes a suspect of each of the column's values that's in `found`.
+fn suspects_in(
+  dataset: Dataset,
+  column: Size,
+  found: Map<Text, List<Evidence>>,
+  source_sizes: Map<Text, Int>,
+) -> List<Suspect> {
+  require column < dataset.columns.size
+  proved require are_source_sizes(source_sizes, dataset)
+
+  claim has_no_repeats(result)
+  claim every suspect in result {
+    suspect.column == dataset.columns[column]
+      and found.has(suspect.value)
+      and identical(suspect.evidence, found[suspect.value])
+      and suspect.score == points_of(suspect.evidence)
+      and has_exact_counts(suspect, dataset, column)
+  }
+
+  usage_of(dataset, column, found).map((value, usage) => {
+    evidence = found[value]
+    Suspect {
+      column: dataset.columns[column],
+      value,
+      count: usage.count,
+      score: score(evidence),
+      evidence,
+      sources: sources_of(usage, source_sizes),
+    }
+  })
+}
+
+fn ranked(take suspects: List<Suspect>) -> List<Suspect> {
+  claim is_permutation(result, old suspects) and is_ranked(result)
 
   suspects.sort_by(
     suspect => (-suspect.score, -suspect.count, suspect.column[..], suspect.value[..])
@@ -99,9 +146,7 @@ fn is_declared(declared: Set<Legitimate>, column: Str, value: Str) -> Bool {
 }
 
 fn records_by_source(dataset: Dataset) -> Map<Text, Int> {
-  claim every source: Text {
-    (result.get(source) else 0) == from_source(dataset, dataset.rows, source)
-  }
+  claim are_source_sizes(result, dataset)
 
   var sizes = Map<Text, Int>()
   for row in dataset.rows { sizes.increment(dataset.source_of(row)) }
@@ -148,7 +193,7 @@ fn sources_of(usage: Usage, source_sizes: Map<Text, Int>) -> List<SourceUse> {
     any use in result { use.source == source }
   }
 
-  claim result.size == usage.by_source.size
+  claim result.all_distinct(use => use.source) and is_heaviest_first(result)
 
   var sources = usage.by_source.map((source, count) => {
     SourceUse { source, count, records: source_sizes[source] }
@@ -156,63 +201,4 @@ fn sources_of(usage: Usage, source_sizes: Map<Text, Int>) -> List<SourceUse> {
 
   sources.sort_by(use => (-use.count, use.source[..]))
   sources
-}
-
-// The claims are written in these terms, which are never compiled.
-
-pub spec fn is_sound(suspect: Suspect, dataset: Dataset, legitimate: [Legitimate]) -> Bool {
-  (every declared in legitimate {
-    declared.value != suspect.value or (declared.column is some(name) and name != suspect.column)
-  })
-    and (any piece in suspect.evidence {
-      piece.sign is not :spike(_) and piece.sign is not :new_year_spike(_)
-    })
-    and any column, name in dataset.columns {
-      name == suspect.column and has_exact_counts(suspect, dataset, column)
-    }
-}
-
-spec fn has_exact_counts(suspect: Suspect, dataset: Dataset, column: Int) -> Bool {
-  suspect.count == holding(dataset.rows, column, suspect.value)
-    and (every use in suspect.sources {
-      use.count > 0
-        and use.count == holding_from(dataset, dataset.rows, column, suspect.value, use.source)
-        and use.records == from_source(dataset, dataset.rows, use.source)
-    })
-    and every source: Text {
-      holding_from(dataset, dataset.rows, column, suspect.value, source) == 0
-        or any use in suspect.sources { use.source == source }
-    }
-}
-
-spec fn is_usage(
-  usage: Usage,
-  dataset: Dataset,
-  rows: [List<Text>],
-  column: Int,
-  value: Text,
-) -> Bool {
-  usage.count == holding(rows, column, value)
-    and (every _, count in usage.by_source { count > 0 })
-    and every source: Text {
-      (usage.by_source.get(source) else 0) == holding_from(dataset, rows, column, value, source)
-    }
-}
-
-spec fn holding(rows: [List<Text>], column: Int, value: Text) -> Int {
-  rows.count(row => row.get(column) == value)
-}
-
-spec fn holding_from(
-  dataset: Dataset,
-  rows: [List<Text>],
-  column: Int,
-  value: Text,
-  source: Text,
-) -> Int {
-  rows.count(row => row.get(column) == value and dataset.source_in(row) == source)
-}
-
-spec fn from_source(dataset: Dataset, rows: [List<Text>], source: Text) -> Int {
-  rows.count(row => dataset.source_in(row) == source)
 }
