@@ -29,6 +29,8 @@ data Group { id: Size, rows: List<Size> }
 // Returns at most one finding for each value in `profiles[own]`, from the column where its
 // companions vary most.
 internal fn varied_companions_in(profiles: [Profile], own: Size, kind: Kind) -> List<Finding> {
+  claim every finding in result { finding.evidence.sign is :varied_companions(_) }
+
   profile = profiles[own]
   if not profile.counts.any((_, count) => count >= min_repeats) { return [] }
 

@@ -112,6 +112,12 @@ internal spec fn Dataset.source_in(self, row: [Text]) -> Text {
   if @source_column is some(column) and column < row.size { row[column] } else { "" }
 }
 
+// The cells of the column with this name, from the first record to the last.
+internal spec fn Dataset.cells_in(self, name: Text) -> [Text] {
+  column = @columns.find_where(other => other == name) else return []
+  @rows.map(row => row.get(column) else "")
+}
+
 internal fn position_of(name: Str, columns: [Text]) -> Size fails DatasetError {
   columns.find_where(column => column == name) else fail :unknown_column(name)
 }

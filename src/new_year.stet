@@ -14,6 +14,8 @@ internal fn new_year_spikes_in(
   scale: Scale,
   explained: Set<Size>,
 ) -> List<Finding> {
+  claim every finding in result { finding.evidence.sign is :new_year_spike(_) }
+
   :dates(order) = scale.kind else return []
   var by_day = Map<(Int, Int), Int>(), candidates = List<Size>(), left_out = 0
   for id in 0..profile.counts.size {

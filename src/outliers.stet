@@ -42,6 +42,8 @@ fn wide_gap(positions: [F64]) -> F64 {
 }
 
 internal fn outliers_in(profile: Profile, scale: Scale, ordinary: Ordinary) -> List<Finding> {
+  claim every finding in result { finding.evidence.sign is :far_from(_) }
+
   rest = scale.points[ordinary.first..ordinary.end]
   if rest.size == scale.points.size { return [] }
 

@@ -3,11 +3,29 @@
 import ./dataset { Dataset }
 
 // A value's id is its position in `counts`. Blank cells have no id, and `filled` counts the rest.
-internal data Profile { name: Text, counts: Map<Text, Int>, row_ids: List<Size?>, filled: Int }
+internal type Profile {
+  pub readonly name: Text,
+  pub readonly counts: Map<Text, Size>,
+  pub readonly row_ids: List<Size?>,
+  pub readonly filled: Size,
+  pub readonly cells: ProofOnly<List<Text>>,
+}
+  claim are_ids_of(@cells, @row_ids, @counts)
+  claim are_counts_of(@cells, @counts)
 
 internal fn profile_of(dataset: Dataset, column: Size) -> Profile {
-  var counts = Map<Text, Int>(), row_ids = List<Size?>()
-  for row in dataset.rows {
+  require column < dataset.columns.size
+
+  claim result.name == dataset.columns[column] and result.is_from(dataset)
+
+  spec cells = dataset.cells_in(dataset.columns[column])
+  prove every at, row in dataset.rows { cells[at] == row[column] }
+
+  var counts = Map<Text, Size>(), row_ids = List<Size?>()
+  for done, row in dataset.rows {
+    invariant are_ids_of(cells[..done], row_ids, counts)
+    invariant are_counts_of(cells[..done], counts)
+
     if row[column].is_empty() {
       row_ids.push(none)
       continue
@@ -19,8 +37,56 @@ internal fn profile_of(dataset: Dataset, column: Size) -> Profile {
   }
 
   filled = row_ids.count(id => id is not none)
-  Profile { name: dataset.columns[column], counts, row_ids, filled }
+  Profile { name: dataset.columns[column], counts, row_ids, filled, cells: proof_only(cells) }
 }
 
-internal fn Profile.value(self, id: Size) -> Str { @counts.key_at(id) }
-internal fn Profile.count(self, id: Size) -> Int { @counts.value_at(id) }
+internal fn Profile.value(self, id: Size) -> Str {
+  require id < @counts.size
+
+  @counts.key_at(id)
+}
+
+internal fn Profile.count(self, id: Size) -> Size {
+  require id < @counts.size
+
+  claim result == @cells.count_of(@counts.keys()[id]) and result > 0
+
+  @counts.value_at(id)
+}
+
+// Returns how many records hold a value that passes the test, which is tried once for each value.
+internal fn Profile.records_where(self, test: pure fn(Str) -> Bool) -> Size {
+  claim result == @cells.count(cell => is_value(cell) and test(cell))
+
+  passes = @counts.map((value, _) => test(value))
+  var records: Size = 0
+  for row, cell in @row_ids {
+    invariant records == @cells[..row].count(cell => is_value(cell) and test(cell))
+
+    if cell is some(id) and passes[id] { records += 1 }
+  }
+
+  records
+}
+
+internal spec fn Profile.is_from(self, dataset: Dataset) -> Bool {
+  @cells == dataset.cells_in(@name)
+}
+
+spec fn are_ids_of(cells: [Text], ids: [Size?], counts: Map<Text, Size>) -> Bool {
+  ids.size == cells.size and every row, cell in ids {
+    if cell is some(id) {
+      id < counts.size and counts.keys()[id] == cells[row]
+    } else {
+      cells[row] == ""
+    }
+  }
+}
+
+spec fn are_counts_of(cells: [Text], counts: Map<Text, Size>) -> Bool {
+  every value, count in counts { value != "" and count > 0 and count == cells.count_of(value) }
+}
+
+// A cell that isn't blank. Real text always fits, but a proof's may not, and code can't be given
+// that.
+internal spec fn is_value(cell: Text) -> Bool { 0 < cell.size <= Size.max_items() }

@@ -3,7 +3,9 @@
 
 import ./dates { read_date }
 import ./evidence { Evidence, Finding, Misfit, min_repeats }
+import ./exactness { is_exact_misfit }
 import ./patterns { Shape, shape_of, shape_of_date, strong_if }
+import ./places { position_of }
 import ./profile { Profile }
 import ./scale { Scale, reach }
 
@@ -11,6 +13,8 @@ import ./scale { Scale, reach }
 const min_sparseness = 1000.0
 
 internal fn patterns_in(profile: Profile, scale: Scale) -> List<Finding> {
+  claim every finding in result { finding.evidence.sign is :pattern(_) }
+
   var findings = List<Finding>()
   for at, point in scale.points {
     for id in point.ids {
@@ -62,9 +66,14 @@ fn is_sparse(scale: Scale, at: Size) -> Bool {
 
 // Finds what isn't a number among numbers, or a date among dates.
 internal fn misfits_in(profile: Profile, scale: Scale) -> List<Finding> {
+  claim every finding in result {
+    finding.evidence.sign is :misfit(misfit) and is_exact_misfit(misfit, profile.cells, scale.kind)
+  }
+
+  if scale.kind is :text or scale.misfits.is_empty() { return [] }
   misfit = Misfit {
     expected: if scale.kind is :numbers { :number } else { :date },
-    records: scale.points.sum(point => point.count(profile)),
+    records: profile.records_where(value => position_of(value, scale.kind) is not none),
   }
 
   scale.misfits.map(id => {

@@ -1,6 +1,7 @@
 // Finds values that are far more common than their neighbors. That's only ever weak evidence.
 
 import ./evidence { Evidence, Finding, Spike, Tally, min_repeats }
+import ./exactness { is_exact_spike }
 import ./outliers { Ordinary }
 import ./profile { Profile }
 import ./scale { Scale, reach }
@@ -13,6 +14,10 @@ internal fn spikes_in(
   ordinary: Ordinary,
   doubted: Set<Size>,
 ) -> List<Finding> {
+  claim every finding in result {
+    finding.evidence.sign is :spike(spike) and is_exact_spike(spike, profile.cells)
+  }
+
   var trusted = List<Size>()
   for at in ordinary.first..ordinary.end {
     if not doubted.has(scale.points[at].ids[0]) { trusted.push(at) }

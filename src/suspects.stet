@@ -4,6 +4,7 @@ part suspects_rules
 
 import ./dataset { Confirmation, Dataset, DatasetError, position_of }
 import ./evidence { Evidence, is_enough, points_of, records, score }
+import ./exactness { are_exact }
 import ./examine
 import ./profile { profile_of }
 
