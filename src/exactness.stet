@@ -1,8 +1,9 @@
 // What it means for the counts in a piece of evidence to be exact, in terms of the records alone.
 // None of this is compiled.
 
-import ./evidence { Evidence, Misfit, Sign, Spike }
-import ./places { Kind, position_of }
+import ./dates { DateOrder, read_date }
+import ./evidence { Evidence, Misfit, NewYearSpike, Range, Sign, Spike }
+import ./places { Kind, place_of, position_of }
 import ./profile { is_value }
 
 internal spec fn are_exact(evidence: [Evidence], cells: [Text]) -> Bool {
@@ -15,7 +16,9 @@ internal spec fn is_exact(sign: Sign, cells: [Text]) -> Bool {
     :pattern(_) => true
     :misfit(misfit) => any kind: Kind { is_exact_misfit(misfit, cells, kind) }
     :spike(spike) => is_exact_spike(spike, cells)
-    :far_from(_) | :new_year_spike(_) | :varied_companions(_) => true
+    :far_from(range) => any kind: Kind { is_exact_range(range, cells, kind) }
+    :new_year_spike(spike) => any order: DateOrder { is_exact_new_year(spike, cells, order) }
+    :varied_companions(_) => true
   }
 }
 
@@ -29,4 +32,45 @@ internal spec fn is_exact_spike(spike: Spike, cells: [Text]) -> Bool {
   every neighbor in spike.neighbors {
     neighbor.count > 0 and neighbor.count == cells.count_of(neighbor.value)
   }
+}
+
+// Both ends are values in the column, and are included.
+internal spec fn is_exact_range(range: Range, cells: [Text], kind: Kind) -> Bool {
+  cells.has(range.low)
+    and cells.has(range.high)
+    and range.records == cells.count(cell => lies_in(range, cell, kind))
+}
+
+spec fn lies_in(range: Range, cell: Text, kind: Kind) -> Bool {
+  is_value(cell)
+    and is_value(range.low)
+    and is_value(range.high)
+    and place_of(range.low, kind) is some(low)
+    and place_of(range.high, kind) is some(high)
+    and place_of(cell, kind) is some(place)
+    and low <= place <= high
+}
+
+internal spec fn is_exact_new_year(spike: NewYearSpike, cells: [Text], order: DateOrder) -> Bool {
+  spike.records == records_on(1, 1, cells, order)
+    and (every next in spike.next_days {
+      next.count > 0 and next.count == records_on(next.month, next.day, cells, order)
+    })
+    and spike.left_out == cells.count(cell => {
+      is_value(cell)
+        and read_date(cell, order) is some(moment)
+        and (moment.seconds != 0 or moment.fraction.size > 0)
+    })
+}
+
+// The records that are at midnight on this day, in any year.
+internal spec fn records_on(month: Int, day: Int, cells: [Text], order: DateOrder) -> Int {
+  cells.count(cell => {
+    is_value(cell)
+      and read_date(cell, order) is some(moment)
+      and moment.date.month == month
+      and moment.date.day == day
+      and moment.seconds == 0
+      and moment.fraction.size == 0
+  })
 }

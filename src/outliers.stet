@@ -1,10 +1,11 @@
 // Finds numbers and dates that sit far from the rest.
 
 import ./evidence { Evidence, Finding, Range, min_repeats }
+import ./exactness { is_exact_range }
 import ./patterns { strong_if }
 import ./places { Kind, Place, place_of }
 import ./profile { Profile }
-import ./scale { Scale }
+import ./scale { Point, Scale }
 
 // More points than this beyond one end are a second population, and not a few disguises.
 const max_outliers = 5
@@ -42,22 +43,15 @@ fn wide_gap(positions: [F64]) -> F64 {
 }
 
 internal fn outliers_in(profile: Profile, scale: Scale, ordinary: Ordinary) -> List<Finding> {
-  claim every finding in result { finding.evidence.sign is :far_from(_) }
+  claim every finding in result {
+    finding.evidence.sign is :far_from(range) and is_exact_range(range, profile.cells, scale.kind)
+  }
 
   rest = scale.points[ordinary.first..ordinary.end]
   if rest.size == scale.points.size { return [] }
 
   (low, high) = (rest[0], rest[rest.size - 1])
-
-  // The values at a point may differ in their last digits, so the range ends at the outermost.
-  lowest = low.ids.min_by(id => place(profile, id, scale.kind)) else panic("a point has values")
-  highest = high.ids.max_by(id => place(profile, id, scale.kind)) else panic("a point has values")
-  range = Range {
-    low: profile.value(lowest),
-    high: profile.value(highest),
-    records: rest.sum(point => point.count(profile)),
-  }
-
+  range = range_from(low, high, profile, scale.kind)
   spread = high.position - low.position
   var findings = List<Finding>()
   for point in scale.points[..ordinary.first] + scale.points[ordinary.end..] {
@@ -65,7 +59,8 @@ internal fn outliers_in(profile: Profile, scale: Scale, ordinary: Ordinary) -> L
 
     // Any sample may have a straggler just past a gap, though not one that crosses zero.
     crosses_zero = scale.kind is :numbers and point.position <= 0.0 <= low.position
-    if point.count(profile) == 1 and distance < spread / 2.0 and not crosses_zero { continue }
+    is_single = point.ids.size == 1 and profile.count(point.ids[0]) == 1
+    if is_single and distance < spread / 2.0 and not crosses_zero { continue }
 
     // A real extreme, such as one billionaire, seldom comes up again to the digit.
     is_remote = rest.size >= min_points_for_strong and distance >= 2.0 * spread
@@ -76,6 +71,22 @@ internal fn outliers_in(profile: Profile, scale: Scale, ordinary: Ordinary) -> L
   }
 
   findings
+}
+
+// The values at a point may differ in their last digits, so the range ends at the outermost.
+fn range_from(first: Point, last: Point, profile: Profile, kind: Kind) -> Range {
+  claim is_exact_range(result, profile.cells, kind)
+
+  lowest = first.ids.min_by(id => place(profile, id, kind)) else panic("a point has values")
+  highest = last.ids.max_by(id => place(profile, id, kind)) else panic("a point has values")
+  (low, high) = (place(profile, lowest, kind), place(profile, highest, kind))
+  Range {
+    low: profile.value(lowest),
+    high: profile.value(highest),
+    records: profile.records_where(
+      value => place_of(value, kind) is some(at) and low <= at <= high
+    ),
+  }
 }
 
 fn place(profile: Profile, id: Size, kind: Kind) -> Place {

@@ -77,6 +77,3 @@ fn Fit.covers(self, profile: Profile) -> Bool {
   is_varied = @values >= 3 and 2 * @values >= profile.counts.size
   5 * @values >= 4 * profile.counts.size or (is_varied and 5 * @records >= 4 * profile.filled)
 }
-
-// The number of records at a point, however they spell its value.
-internal fn Point.count(self, profile: Profile) -> Int { @ids.sum(id => profile.count(id)) }
