@@ -2,8 +2,9 @@
 // real postcode goes with one town, and a made-up one turns up in all of them.
 
 import ./evidence { Companions, Evidence, Finding, Norm, min_repeats }
+import ./exactness { filled_cells, rows_with }
 import ./places { Kind }
-import ./profile { Profile }
+import ./profile { Profile, values_in }
 
 // A value needs this many different companions to be varied.
 const min_distinct = 5
@@ -14,7 +15,7 @@ const min_unique_peers = 20
 
 // What some records hold in another column, leaving out blanks. `borrowed` counts the records whose
 // companion is mostly found outside them.
-data Company { records: Int = 0, distinct: Int = 0, commonest: Int = 0, borrowed: Int = 0 }
+data Company { records: Size = 0, distinct: Size = 0, commonest: Size = 0, borrowed: Size = 0 }
 
 fn Company.is_consistent(self) -> Bool { @records >= 2 and 3 * @commonest > 2 * @records }
 
@@ -75,17 +76,43 @@ fn is_better(found: Companions, rival: Companions) -> Bool {
 }
 
 fn repeated_values(profile: Profile) -> List<Group> {
-  var rows = List.filled(profile.counts.size, List<Size>())
-  for row, cell in profile.row_ids {
-    if cell is some(id) and profile.count(id) >= 2 { rows[id].push(row) }
-  }
+  claim are_groups_of(result, profile)
 
+  rows = rows_by_id(profile)
   var groups = List<Group>()
-  for id, own_rows in take rows {
-    if not own_rows.is_empty() { groups.push(Group { id, rows: own_rows }) }
+  for id, own_rows in rows {
+    invariant every group in groups { group.id < id and is_group_of(group, profile) }
+    invariant groups.map(group => value_of(group, profile))
+      == profile.counts.keys()[..id].filter(value => profile.cells.count_of(value) >= 2)
+
+    if profile.count(id) >= 2 { groups.push(Group { id, rows: own_rows }) }
   }
 
   groups
+}
+
+// A value that's used once gets no rows, which saves making a list for it.
+fn rows_by_id(profile: Profile) -> List<List<Size>> {
+  claim result.size == profile.counts.size
+  claim every id, rows in result {
+    if profile.counts.values()[id] >= 2 {
+      rows == rows_with(profile.counts.keys()[id], profile.cells)
+    }
+  }
+
+  var rows = List.filled(profile.counts.size, List<Size>())
+  for row, cell in profile.row_ids {
+    invariant rows.size == profile.counts.size
+    invariant every id, own_rows in rows {
+      if profile.counts.values()[id] >= 2 {
+        own_rows == rows_with(profile.counts.keys()[id], profile.cells[..row])
+      }
+    }
+
+    if cell is some(id) and profile.count(id) >= 2 { rows[id].push(row) }
+  }
+
+  rows
 }
 
 // Where most records hold the same value, any two of them agree by chance.
@@ -94,29 +121,83 @@ fn is_dominated(profile: Profile) -> Bool {
 }
 
 fn companies_in(other: Profile, groups: [Group]) -> List<Company> {
+  claim result.size == groups.size
+  claim every at, group in groups { describes(result[at], filled_cells(other.cells, group.rows)) }
+
   // These are reused, so that a group costs only as much as its own rows.
-  var counts = List.filled(other.counts.size, 0), seen = List<Size>()
+  var counts = List<Size>.filled(other.counts.size, 0), seen = List<Size>()
   var companies = List<Company>()
-  for group in groups {
-    for row in group.rows {
-      id = other.row_ids[row] else continue
-      if counts[id] == 0 { seen.push(id) }
-      counts[id] += 1
+  for done, group in groups {
+    invariant counts.size == other.counts.size
+      and seen.is_empty()
+      and every count in counts { count == 0 }
+    invariant companies.size == done
+    invariant every at in 0..done {
+      describes(companies[at], filled_cells(other.cells, groups[at].rows))
     }
 
-    var company = Company { distinct: seen.size }
-    for id in seen {
-      count = replace(edit counts[id], 0)
-      company.records += count
-      company.commonest = max(company.commonest, count)
-      if 2 * count < other.count(id) { company.borrowed += count }
-    }
-
-    seen.clear()
+    var company = tally(other, group.rows, edit counts, edit seen)
+    company.borrowed = take_borrowed(other, edit counts, edit seen)
     companies.push(company)
   }
 
   companies
+}
+
+// Counts each of the other column's ids in these rows, and lists those that it has seen.
+fn tally(other: Profile, rows: [Size], edit counts: List<Size>, edit seen: List<Size>) -> Company {
+  proved require counts.size == other.counts.size
+    and seen.is_empty()
+    and every count in counts { count == 0 }
+
+  claim describes(result, filled_cells(other.cells, rows))
+  claim counts.size == other.counts.size
+    and counts.sum() <= rows.size
+    and lists_counted(seen, counts)
+
+  var company = Company {}
+  for done, row in rows {
+    invariant counts.size == other.counts.size and lists_counted(seen, counts)
+    invariant counts.sum() == company.records and company.distinct == seen.size
+    invariant every id, count in counts {
+      count == filled_cells(other.cells, rows[..done]).count_of(other.counts.keys()[id])
+    }
+
+    invariant describes(company, filled_cells(other.cells, rows[..done]))
+
+    id = other.row_ids[row] else continue
+    if counts[id] == 0 { seen.push(id) }
+    counts[id] += 1
+    company.records += 1
+    company.distinct = seen.size
+    company.commonest = max(company.commonest, counts[id])
+  }
+
+  company
+}
+
+// Returns how many of the counted records have a companion that's mostly found elsewhere, and sets
+// the counts back to zero.
+fn take_borrowed(other: Profile, edit counts: List<Size>, edit seen: List<Size>) -> Size {
+  proved require counts.size == other.counts.size
+    and counts.sum() <= Size.max_items()
+    and lists_counted(seen, counts)
+
+  claim counts.size == other.counts.size
+    and seen.is_empty()
+    and every count in counts { count == 0 }
+
+  var borrowed: Size = 0
+  for done, id in seen {
+    invariant counts.size == other.counts.size and borrowed + counts.sum() <= Size.max_items()
+    invariant lists_counted(seen[done..], counts)
+
+    count = replace(edit counts[id], 0)
+    if 2 * count < other.count(id) { borrowed += count }
+  }
+
+  seen.clear()
+  borrowed
 }
 
 // Whether four fifths of a varied value's repeated peers keep to one companion.
@@ -145,4 +226,34 @@ fn is_identifier(value: Str, kind: Kind) -> Bool {
     :numbers => value.size >= 7 and value.trim_prefix("+").bytes.all(byte => byte.is_digit())
     :dates(_) => false
   }
+}
+
+spec fn describes(company: Company, companions: [Text]) -> Bool {
+  company.records == companions.size
+    and company.distinct == values_in(companions).size
+    and (every one in companions { companions.count_of(one) <= company.commonest })
+    and (company.commonest == 0
+      or any one in companions { companions.count_of(one) == company.commonest })
+}
+
+spec fn lists_counted(seen: [Size], counts: [Size]) -> Bool {
+  (every id in seen { id < counts.size })
+    and every id, count in counts { count == 0 or seen.has(id) }
+}
+
+spec fn value_of(group: Group, profile: Profile) -> Text {
+  profile.counts.keys().get(group.id) else ""
+}
+
+spec fn is_group_of(group: Group, profile: Profile) -> Bool {
+  group.id < profile.counts.size
+    and profile.cells.count_of(value_of(group, profile)) >= 2
+    and group.rows == rows_with(value_of(group, profile), profile.cells)
+}
+
+// There's a group for each value that's repeated.
+spec fn are_groups_of(groups: [Group], profile: Profile) -> Bool {
+  (every group in groups { is_group_of(group, profile) })
+    and groups.map(group => value_of(group, profile))
+      == values_in(profile.cells).filter(value => profile.cells.count_of(value) >= 2)
 }

@@ -2,9 +2,9 @@
 // None of this is compiled.
 
 import ./dates { DateOrder, read_date }
-import ./evidence { Evidence, Misfit, NewYearSpike, Range, Sign, Spike }
+import ./evidence { Companions, Evidence, Misfit, NewYearSpike, Norm, Range, Sign, Spike }
 import ./places { Kind, place_of, position_of }
-import ./profile { is_value }
+import ./profile { is_value, values_in }
 
 internal spec fn are_exact(evidence: [Evidence], cells: [Text]) -> Bool {
   every piece in evidence { is_exact(piece.sign, cells) }
@@ -73,4 +73,58 @@ internal spec fn records_on(month: Int, day: Int, cells: [Text], order: DateOrde
       and moment.seconds == 0
       and moment.fraction.size == 0
   })
+}
+
+// `others` has the cells of the column that the evidence names.
+internal spec fn are_exact_companions(
+  found: Companions,
+  value: Text,
+  cells: [Text],
+  others: [Text],
+) -> Bool {
+  found.records == beside(value, cells, others).size
+    and found.distinct == values_in(beside(value, cells, others)).size
+    and is_exact_norm(found.norm, value, cells, others)
+}
+
+internal spec fn is_exact_norm(norm: Norm, value: Text, cells: [Text], others: [Text]) -> Bool {
+  match norm {
+    :one_companion(values, peers) => {
+      peers
+          == values_in(cells).count(peer => peer != value and beside(peer, cells, others).size >= 2)
+        and values == values_in(cells)
+          .count(peer => peer != value and keeps_to_one(beside(peer, cells, others)))
+    }
+    :used_once(values, peers) => {
+      peers == values_in(cells).count(peer => peer != value)
+        and values == values_in(cells).count(peer => peer != value and cells.count_of(peer) == 1)
+    }
+  }
+}
+
+internal spec fn keeps_to_one(companions: [Text]) -> Bool {
+  companions.size >= 2
+    and any one in companions { 3 * companions.count_of(one) > 2 * companions.size }
+}
+
+// What the other column has in the records that hold this value, leaving out blanks.
+internal spec fn beside(value: Text, cells: [Text], others: [Text]) -> [Text] {
+  filled_cells(others, rows_with(value, cells))
+}
+
+internal spec fn rows_with(value: Text, cells: [Text]) -> [Int] {
+  claim result.size == cells.count_of(value)
+  claim every row in result { 0 <= row < cells.size }
+
+  last = cells.last() else return []
+  earlier = rows_with(value, cells[..cells.size - 1])
+  if last == value { earlier + [cells.size - 1] } else { earlier }
+}
+
+internal spec fn filled_cells(cells: [Text], rows: [Int]) -> [Text] {
+  claim result.size <= rows.size
+
+  row = rows.last() else return []
+  earlier = filled_cells(cells, rows[..rows.size - 1])
+  if cells.get(row) is some(cell) and cell != "" { earlier + [cell] } else { earlier }
 }

@@ -12,6 +12,7 @@ internal type Profile {
 }
   claim are_ids_of(@cells, @row_ids, @counts)
   claim are_counts_of(@cells, @counts)
+  claim @counts.keys() == values_in(@cells)
 
 internal fn profile_of(dataset: Dataset, column: Size) -> Profile {
   require column < dataset.columns.size
@@ -25,6 +26,7 @@ internal fn profile_of(dataset: Dataset, column: Size) -> Profile {
   for done, row in dataset.rows {
     invariant are_ids_of(cells[..done], row_ids, counts)
     invariant are_counts_of(cells[..done], counts)
+    invariant counts.keys() == values_in(cells[..done])
 
     if row[column].is_empty() {
       row_ids.push(none)
@@ -71,6 +73,17 @@ internal fn Profile.records_where(self, test: pure fn(Str) -> Bool) -> Size {
 
 internal spec fn Profile.is_from(self, dataset: Dataset) -> Bool {
   @cells == dataset.cells_in(@name)
+}
+
+// The different values in these cells, in the order that they first appear.
+internal spec fn values_in(cells: [Text]) -> [Text] {
+  claim every value in result { value != "" and cells.has(value) }
+  claim every cell in cells { cell == "" or result.has(cell) }
+  claim result.all_distinct(value => value)
+
+  last = cells.last() else return []
+  earlier = values_in(cells[..cells.size - 1])
+  if last == "" or earlier.has(last) { earlier } else { earlier + [last] }
 }
 
 spec fn are_ids_of(cells: [Text], ids: [Size?], counts: Map<Text, Size>) -> Bool {
