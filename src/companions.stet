@@ -1,8 +1,10 @@
 // Finds values that are independent of another column, where the column's other values aren't. A
 // real postcode goes with one town, and a made-up one turns up in all of them.
 
+part companions_rules
+
 import ./evidence { Companions, Evidence, Finding, Norm, min_repeats }
-import ./exactness { filled_cells, rows_with }
+import ./exactness { are_exact_companions, beside, filled_cells, keeps_to_one, rows_with }
 import ./places { Kind }
 import ./profile { Profile, values_in }
 
@@ -30,7 +32,13 @@ data Group { id: Size, rows: List<Size> }
 // Returns at most one finding for each value in `profiles[own]`, from the column where its
 // companions vary most.
 internal fn varied_companions_in(profiles: [Profile], own: Size, kind: Kind) -> List<Finding> {
-  claim every finding in result { finding.evidence.sign is :varied_companions(_) }
+  require own < profiles.size
+  proved require every other in profiles { other.cells.size == profiles[own].cells.size }
+
+  claim every finding in result {
+    finding.evidence.sign is :varied_companions(found)
+      and is_true_of(found, finding.id, profiles[own], profiles)
+  }
 
   profile = profiles[own]
   if not profile.counts.any((_, count) => count >= min_repeats) { return [] }
@@ -39,10 +47,14 @@ internal fn varied_companions_in(profiles: [Profile], own: Size, kind: Kind) -> 
   uniqueness = uniqueness_of(profile, groups.size)
   var best = Map<Size, Companions>(), has_own_companion = Set<Size>()
   for at, other in profiles {
+    invariant every id, found in best { is_true_of(found, id, profile, profiles) }
+
     if at == own or is_dominated(other) { continue }
     companies = companies_in(other, groups)
     dependence = dependence_of(companies)
     for index, company in companies {
+      invariant every id, found in best { is_true_of(found, id, profile, profiles) }
+
       id = groups[index].id
       if uniqueness is not none and company.is_consistent() { has_own_companion.add(id) }
       if not company.is_varied() { continue }
@@ -57,6 +69,14 @@ internal fn varied_companions_in(profiles: [Profile], own: Size, kind: Kind) -> 
         norm,
       }
 
+      proof counts_peers(profile, other.cells, groups, companies, index)
+      proof counts_unique_peers(profile, groups, index)
+      prove are_exact_companions(
+        found,
+        value_of(groups[index], profile),
+        profile.cells,
+        other.cells,
+      )
       if best.get(id) is some(rival) and not is_better(found, rival) { continue }
       best[id] = found
     }
@@ -78,9 +98,8 @@ fn is_better(found: Companions, rival: Companions) -> Bool {
 fn repeated_values(profile: Profile) -> List<Group> {
   claim are_groups_of(result, profile)
 
-  rows = rows_by_id(profile)
   var groups = List<Group>()
-  for id, own_rows in rows {
+  for id, own_rows in take rows_by_id(profile) {
     invariant every group in groups { group.id < id and is_group_of(group, profile) }
     invariant groups.map(group => value_of(group, profile))
       == profile.counts.keys()[..id].filter(value => profile.cells.count_of(value) >= 2)
@@ -202,6 +221,12 @@ fn take_borrowed(other: Profile, edit counts: List<Size>, edit seen: List<Size>)
 
 // Whether four fifths of a varied value's repeated peers keep to one companion.
 fn dependence_of(companies: [Company]) -> Norm? {
+  claim if result is some(norm) {
+    norm is :one_companion(values, peers)
+      and peers == companies.count(company => company.records >= 2) - 1
+      and values == companies.count(company => company.is_consistent())
+  }
+
   peers = companies.count(company => company.records >= 2) - 1
   consistent = companies.count(company => company.is_consistent())
   if peers >= min_repeated_peers and 5 * consistent >= 4 * peers {
@@ -226,34 +251,4 @@ fn is_identifier(value: Str, kind: Kind) -> Bool {
     :numbers => value.size >= 7 and value.trim_prefix("+").bytes.all(byte => byte.is_digit())
     :dates(_) => false
   }
-}
-
-spec fn describes(company: Company, companions: [Text]) -> Bool {
-  company.records == companions.size
-    and company.distinct == values_in(companions).size
-    and (every one in companions { companions.count_of(one) <= company.commonest })
-    and (company.commonest == 0
-      or any one in companions { companions.count_of(one) == company.commonest })
-}
-
-spec fn lists_counted(seen: [Size], counts: [Size]) -> Bool {
-  (every id in seen { id < counts.size })
-    and every id, count in counts { count == 0 or seen.has(id) }
-}
-
-spec fn value_of(group: Group, profile: Profile) -> Text {
-  profile.counts.keys().get(group.id) else ""
-}
-
-spec fn is_group_of(group: Group, profile: Profile) -> Bool {
-  group.id < profile.counts.size
-    and profile.cells.count_of(value_of(group, profile)) >= 2
-    and group.rows == rows_with(value_of(group, profile), profile.cells)
-}
-
-// There's a group for each value that's repeated.
-spec fn are_groups_of(groups: [Group], profile: Profile) -> Bool {
-  (every group in groups { is_group_of(group, profile) })
-    and groups.map(group => value_of(group, profile))
-      == values_in(profile.cells).filter(value => profile.cells.count_of(value) >= 2)
 }

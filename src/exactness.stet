@@ -1,24 +1,32 @@
 // What it means for the counts in a piece of evidence to be exact, in terms of the records alone.
 // None of this is compiled.
 
+import ./dataset { Dataset }
 import ./dates { DateOrder, read_date }
 import ./evidence { Companions, Evidence, Misfit, NewYearSpike, Norm, Range, Sign, Spike }
 import ./places { Kind, place_of, position_of }
 import ./profile { is_value, values_in }
 
-internal spec fn are_exact(evidence: [Evidence], cells: [Text]) -> Bool {
-  every piece in evidence { is_exact(piece.sign, cells) }
+internal spec fn are_exact(
+  evidence: [Evidence],
+  value: Text,
+  column: Text,
+  dataset: Dataset,
+) -> Bool {
+  every piece in evidence { is_exact(piece.sign, value, column, dataset) }
 }
 
-// Whether this evidence against a value is true of the cells in its column.
-internal spec fn is_exact(sign: Sign, cells: [Text]) -> Bool {
+// Whether this evidence against a value in a column is true of the dataset.
+internal spec fn is_exact(sign: Sign, value: Text, column: Text, dataset: Dataset) -> Bool {
+  cells = dataset.cells_in(column)
   match sign {
     :pattern(_) => true
     :misfit(misfit) => any kind: Kind { is_exact_misfit(misfit, cells, kind) }
     :spike(spike) => is_exact_spike(spike, cells)
     :far_from(range) => any kind: Kind { is_exact_range(range, cells, kind) }
     :new_year_spike(spike) => any order: DateOrder { is_exact_new_year(spike, cells, order) }
-    :varied_companions(_) => true
+    :varied_companions(found) =>
+      are_exact_companions(found, value, cells, dataset.cells_in(found.column))
   }
 }
 

@@ -72,7 +72,7 @@ internal fn Profile.records_where(self, test: pure fn(Str) -> Bool) -> Size {
 }
 
 internal spec fn Profile.is_from(self, dataset: Dataset) -> Bool {
-  @cells == dataset.cells_in(@name)
+  @cells == dataset.cells_in(@name) and @cells.size == dataset.rows.size
 }
 
 // The different values in these cells, in the order that they first appear.

@@ -76,7 +76,7 @@ pub fn find(dataset: Dataset, legitimate: [Legitimate]) -> List<Suspect> fails D
     }
 
     name = dataset.columns[column]
-    var found = examine.evidence_in(profiles, at)
+    var found = examine.evidence_in(profiles, at, proof_only(dataset))
     found.retain(
       (value, evidence) => is_enough(evidence) and not is_declared(declared, name, value)
     )

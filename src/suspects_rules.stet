@@ -5,7 +5,7 @@ part of suspects
 pub spec fn is_sound(suspect: Suspect, dataset: Dataset, legitimate: [Legitimate]) -> Bool {
   is_undeclared(suspect, legitimate)
     and is_well_founded(suspect)
-    and are_exact(suspect.evidence, dataset.cells_in(suspect.column))
+    and are_exact(suspect.evidence, suspect.value, suspect.column, dataset)
     and any column, name in dataset.columns {
       name == suspect.column
         and dataset.source_column != column
