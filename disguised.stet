@@ -3,6 +3,10 @@
 
 pub module
 
+// No table, declaration, confirmation or change list can make a call panic or run forever.
+must not panic
+must terminate
+
 import ./src/dataset
 import ./src/evidence
 import ./src/patterns

@@ -140,6 +140,10 @@ fn is_dominated(profile: Profile) -> Bool {
 }
 
 fn companies_in(other: Profile, groups: [Group]) -> List<Company> {
+  proved require every group in groups {
+    every row in group.rows { row < other.cells.size }
+  }
+
   claim result.size == groups.size
   claim every at, group in groups { describes(result[at], filled_cells(other.cells, group.rows)) }
 
@@ -165,6 +169,7 @@ fn companies_in(other: Profile, groups: [Group]) -> List<Company> {
 
 // Counts each of the other column's ids in these rows, and lists those that it has seen.
 fn tally(other: Profile, rows: [Size], edit counts: List<Size>, edit seen: List<Size>) -> Company {
+  proved require every row in rows { row < other.cells.size }
   proved require counts.size == other.counts.size
     and seen.is_empty()
     and every count in counts { count == 0 }

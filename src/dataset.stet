@@ -104,6 +104,8 @@ pub fn Dataset.to_csv(self, separator: csv.Separator = ',') -> Text {
 
 // Returns the source of one of this dataset's rows, which is "" if there's no source column.
 internal fn Dataset.source_of(self, row: [Text]) -> Str {
+  require row.size == @columns.size
+
   if @source_column is some(column) { row[column] } else { "" }
 }
 

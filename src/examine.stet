@@ -55,9 +55,8 @@ fn add(
   findings: [Finding],
 ) {
   proved require every finding in findings {
-    if finding.id < profile.counts.size {
-      is_exact(finding.evidence.sign, profile.counts.keys()[finding.id], profile.name, dataset)
-    }
+    finding.id < profile.counts.size
+      and is_exact(finding.evidence.sign, profile.counts.keys()[finding.id], profile.name, dataset)
   }
 
   proved require is_all_exact(found, profile, dataset)

@@ -16,7 +16,8 @@ internal fn new_year_spikes_in(
   explained: Set<Size>,
 ) -> List<Finding> {
   claim every finding in result {
-    finding.evidence.sign is :new_year_spike(spike)
+    finding.id < profile.counts.size
+      and finding.evidence.sign is :new_year_spike(spike)
       and scale.kind is :dates(order)
       and is_exact_new_year(spike, profile.cells, order)
   }

@@ -5,7 +5,7 @@ import ./exactness { is_exact_range }
 import ./patterns { strong_if }
 import ./places { Kind, Place, place_of }
 import ./profile { Profile }
-import ./scale { Point, Scale }
+import ./scale { Point, Scale, is_on_scale }
 
 // More points than this beyond one end are a second population, and not a few disguises.
 const max_outliers = 5
@@ -19,6 +19,8 @@ internal data Ordinary { first: Size, end: Size }
 // Starts from the middle, which outliers can't distort, and grows it to the first wide gap each
 // way.
 internal fn ordinary_points(scale: Scale) -> Ordinary {
+  claim result.is_part_of(scale)
+
   points = scale.points
   margin = min(max_outliers, points.size / 4)
   if scale.kind is :text or margin == 0 { return Ordinary { first: 0, end: points.size } }
@@ -37,14 +39,20 @@ internal fn ordinary_points(scale: Scale) -> Ordinary {
 // A wide gap is large beside both the spread of these positions and nearly all of their own gaps.
 // The median gap wouldn't do, since a small sample's tails are much sparser than its middle.
 fn wide_gap(positions: [F64]) -> F64 {
+  require positions.size >= 2
+
   var gaps = List.filled_by(positions.size - 1, at => positions[at + 1] - positions[at])
   gaps.sort_by(gap => gap)
   max((positions[positions.size - 1] - positions[0]) / 5.0, 4.0 * gaps[gaps.size * 9 / 10])
 }
 
 internal fn outliers_in(profile: Profile, scale: Scale, ordinary: Ordinary) -> List<Finding> {
+  proved require scale.is_of(profile) and ordinary.is_part_of(scale)
+
   claim every finding in result {
-    finding.evidence.sign is :far_from(range) and is_exact_range(range, profile.cells, scale.kind)
+    finding.id < profile.counts.size
+      and finding.evidence.sign is :far_from(range)
+      and is_exact_range(range, profile.cells, scale.kind)
   }
 
   rest = scale.points[ordinary.first..ordinary.end]
@@ -75,6 +83,8 @@ internal fn outliers_in(profile: Profile, scale: Scale, ordinary: Ordinary) -> L
 
 // The values at a point may differ in their last digits, so the range ends at the outermost.
 fn range_from(first: Point, last: Point, profile: Profile, kind: Kind) -> Range {
+  proved require kind is not :text and first.is_of(profile, kind) and last.is_of(profile, kind)
+
   claim is_exact_range(result, profile.cells, kind)
 
   lowest = first.ids.min_by(id => place(profile, id, kind)) else panic("a point has values")
@@ -90,5 +100,13 @@ fn range_from(first: Point, last: Point, profile: Profile, kind: Kind) -> Range 
 }
 
 fn place(profile: Profile, id: Size, kind: Kind) -> Place {
+  proved require kind is not :text and is_on_scale(id, profile, kind)
+
   place_of(profile.value(id), kind) else panic("a value on a scale has a place")
+}
+
+// Either all the points are ordinary, or some are and they're numbers or dates.
+internal spec fn Ordinary.is_part_of(self, scale: Scale) -> Bool {
+  (@first == 0 and @end == scale.points.size)
+    or (@first < @end <= scale.points.size and scale.kind is not :text)
 }

@@ -5,7 +5,7 @@ import ./profile { Profile }
 
 // A position on the scale. It has several values if they're spelled differently, as 0 and 0.0 are,
 // or are too close for a float to tell apart. The most common of them comes first.
-internal data Point { position: F64, ids: List<Size> }
+internal data Point { position: F64, ids: List<Size> } where not ids.is_empty()
 
 // The points are in rising order. Text is in alphabetical order, where distance means nothing. The
 // misfits are the values that aren't of the column's kind.
@@ -15,6 +15,8 @@ internal data Scale { kind: Kind, points: List<Point>, misfits: List<Size> }
 internal const reach = 5
 
 internal fn scale_of(profile: Profile) -> Scale {
+  claim result.is_of(profile)
+
   kind = kind_of(profile)
   if kind is :text {
     var ids: List<Size> = List.filled_by(profile.counts.size, id => id)
@@ -58,17 +60,14 @@ fn kind_of(profile: Profile) -> Kind {
 }
 
 // How many of a column's values and records can be read as some kind.
-data Fit { values: Int = 0, records: Int = 0 }
+data Fit { values: Size, records: Size }
 
 fn fit_of(profile: Profile, kind: Kind) -> Fit {
-  var fit = Fit {}
-  for value, count in profile.counts {
-    if position_of(value, kind) is none { continue }
-    fit.values += 1
-    fit.records += count
+  fits = profile.counts.map((value, _) => position_of(value, kind) is not none)
+  Fit {
+    values: fits.count(fit => fit),
+    records: profile.row_ids.count(cell => cell is some(id) and fits[id]),
   }
-
-  fit
 }
 
 // Disguises can make up many of a column's records, or many of its few values, but seldom both. So
@@ -76,4 +75,19 @@ fn fit_of(profile: Profile, kind: Kind) -> Fit {
 fn Fit.covers(self, profile: Profile) -> Bool {
   is_varied = @values >= 3 and 2 * @values >= profile.counts.size
   5 * @values >= 4 * profile.counts.size or (is_varied and 5 * @records >= 4 * profile.filled)
+}
+
+// Whether the ids are this profile's, and those on the scale can be read as its kind.
+internal spec fn Scale.is_of(self, profile: Profile) -> Bool {
+  (every point in @points { point.is_of(profile, @kind) })
+    and every id in @misfits { id < profile.counts.size }
+}
+
+internal spec fn Point.is_of(self, profile: Profile, kind: Kind) -> Bool {
+  every id in @ids { is_on_scale(id, profile, kind) }
+}
+
+internal spec fn is_on_scale(id: Size, profile: Profile, kind: Kind) -> Bool {
+  id < profile.counts.size
+    and (kind is :text or position_of(profile.counts.keys()[id], kind) is not none)
 }

@@ -13,7 +13,11 @@ import ./scale { Scale, reach }
 const min_sparseness = 1000.0
 
 internal fn patterns_in(profile: Profile, scale: Scale) -> List<Finding> {
-  claim every finding in result { finding.evidence.sign is :pattern(_) }
+  proved require scale.is_of(profile)
+
+  claim every finding in result {
+    finding.id < profile.counts.size and finding.evidence.sign is :pattern(_)
+  }
 
   var findings = List<Finding>()
   for at, point in scale.points {
@@ -34,6 +38,9 @@ fn finding(id: Size, shape: Shape) -> Finding {
 }
 
 fn shape_at(scale: Scale, at: Size, value: Str) -> Shape? {
+  require at < scale.points.size
+  proved require if scale.kind is :dates(order) { read_date(value, order) is not none }
+
   match scale.kind {
     :text => shape_of(value)
     :dates(order) => {
@@ -58,6 +65,8 @@ fn shape_at(scale: Scale, at: Size, value: Str) -> Shape? {
 
 // Each side is measured by itself, since the last of a block of serial numbers has a gap after it.
 fn is_sparse(scale: Scale, at: Size) -> Bool {
+  require at < scale.points.size
+
   [max(at - reach, 0), min(at + reach, scale.points.size - 1)].all(other => {
     span = (scale.points[other].position - scale.points[at].position).abs()
     span >= min_sparseness * F64((other - at).abs())
@@ -66,8 +75,12 @@ fn is_sparse(scale: Scale, at: Size) -> Bool {
 
 // Finds what isn't a number among numbers, or a date among dates.
 internal fn misfits_in(profile: Profile, scale: Scale) -> List<Finding> {
+  proved require scale.is_of(profile)
+
   claim every finding in result {
-    finding.evidence.sign is :misfit(misfit) and is_exact_misfit(misfit, profile.cells, scale.kind)
+    finding.id < profile.counts.size
+      and finding.evidence.sign is :misfit(misfit)
+      and is_exact_misfit(misfit, profile.cells, scale.kind)
   }
 
   if scale.kind is :text or scale.misfits.is_empty() { return [] }

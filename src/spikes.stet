@@ -14,12 +14,18 @@ internal fn spikes_in(
   ordinary: Ordinary,
   doubted: Set<Size>,
 ) -> List<Finding> {
+  proved require scale.is_of(profile) and ordinary.is_part_of(scale)
+
   claim every finding in result {
-    finding.evidence.sign is :spike(spike) and is_exact_spike(spike, profile.cells)
+    finding.id < profile.counts.size
+      and finding.evidence.sign is :spike(spike)
+      and is_exact_spike(spike, profile.cells)
   }
 
   var trusted = List<Size>()
   for at in ordinary.first..ordinary.end {
+    invariant every other in trusted { other < scale.points.size }
+
     if not doubted.has(scale.points[at].ids[0]) { trusted.push(at) }
   }
 
@@ -32,7 +38,11 @@ internal fn spikes_in(
     // In a column of a few choices, one of them is often the usual answer.
     if below.size + above.size < reach { continue }
 
-    ids = (below + above).map(other => scale.points[other].ids[0])
+    around = below + above
+    prove every other in below { other < scale.points.size }
+    prove every other in above { other < scale.points.size }
+    prove every other in around { other < scale.points.size }
+    ids = around.map(other => scale.points[other].ids[0])
     counts = ids.map(id => profile.count(id))
     var expected = F64(counts.max() else panic("there are neighbors"))
     if scale.kind is not :text and ordinary.first <= at < ordinary.end {
@@ -64,5 +74,7 @@ internal fn stands_out(count: Int, expected: F64) -> Bool {
 }
 
 fn tally(profile: Profile, id: Size) -> Tally {
+  require id < profile.counts.size
+
   Tally { value: profile.value(id), count: profile.count(id) }
 }

@@ -134,6 +134,8 @@ fn suspects_in(
 }
 
 fn ranked(take suspects: List<Suspect>) -> List<Suspect> {
+  proved require every suspect in suspects { suspect.score > 0 and suspect.count > 0 }
+
   claim is_permutation(result, old suspects) and is_ranked(result)
 
   suspects.sort_by(
@@ -186,6 +188,8 @@ fn usage_of(dataset: Dataset, column: Size, wanted: Map<Text, List<Evidence>>) -
 }
 
 fn sources_of(usage: Usage, source_sizes: Map<Text, Int>) -> List<SourceUse> {
+  proved require every source, count in usage.by_source { count > 0 and source_sizes.has(source) }
+
   claim every use in result {
     usage.by_source.get(use.source) == use.count and source_sizes.get(use.source) == use.records
   }
