@@ -53,3 +53,29 @@ test "a suspect can be confirmed for one source or for all" {
 test "an empty dataset has no suspects" {
   expect find_suspects(Dataset.from_csv(each("", "a,b\n", "a,b\n,\n"))).is_empty()
 }
+
+test "a cell of spaces is a suspect in any kind of column, and an empty one never is" {
+  rows = ["Ann,31,1980-04-03", "Bo,32,1980-04-04", "Cy,33,1980-04-05", "Di,34,1980-04-06", " , , "]
+  dataset = Dataset.from_csv("name,age,born\n{rows.join("\n")}\n{",,\n".repeat(50)}")
+  expect labels(find_suspects(dataset)) == ["age= ", "born= ", "name= "]
+}
+
+test "a source with no name can be confirmed by itself" {
+  dataset = Dataset.from_csv("office,name\n,asdf\nnorth,asdf\n", "office")
+  suspect = find_suspects(dataset)[0]
+  expect suspect.sources.map(use => use.source) == ["", "north"]
+  expect dataset.clean([suspect.confirm("")]).dataset.rows == [["", ""], ["north", "asdf"]]
+}
+
+test "each refusal says what's wrong" {
+  expect "{DatasetError.duplicate_column("a")}" == `two columns are named "a"`
+  expect "{DatasetError.unknown_column("a")}" == `no column is named "a"`
+  expect "{DatasetError.wrong_cell_count(2)}" == "row 2 doesn't have one cell for each column"
+  expect "{CleanError.unknown_column("a")}" == `no column is named "a"`
+  expect "{CleanError.is_source_column("a")}" == `"a" is the source column, which can't be blanked`
+  expect "{CleanError.no_source_column}"
+    == "a confirmation names a source, but the dataset has no source column"
+
+  change = Change { row: 2, column: "a", value: "0", source: "" }
+  expect "{Conflict { change }}" == `row 2, column "a" is no longer the cell that was blanked`
+}

@@ -58,6 +58,10 @@ test "a byte-order mark that's part of a name or a cell comes back from CSV" {
   expect Dataset.from_csv(dataset.to_csv()) == dataset
 }
 
+test "a formula is written as it is" {
+  expect Dataset.from_csv("a,b\r\n\"=1+1\",-1\r\n").to_csv() == "a,b\n=1+1,-1\n"
+}
+
 test "an empty file is an empty dataset" {
   dataset = Dataset.from_csv("")
   expect dataset.columns.is_empty() and dataset.rows.is_empty()

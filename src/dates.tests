@@ -15,6 +15,10 @@ test "other dates depend on the order" {
   expect shown("31/12/1980", :month_first) is none
 }
 
+test "two-digit years run from 1969 to 2068" {
+  expect shown("3/4/69") == "1969-04-03 +0" and shown("3/4/68") == "2068-04-03 +0"
+}
+
 test "a time may follow" {
   expect shown(each("1980-04-03T00:00:00.000Z", "3/4/1980 12:00:00 AM")) == "1980-04-03 +0"
   expect shown(each("1980-04-03 13:01", "1980-04-03T13:01:00+02:00", "3/4/1980 1:01 pm"))

@@ -34,6 +34,13 @@ test "a second population isn't a set of outliers" {
   expect flagged(ages() + numbers(990, 999, 10)).is_empty()
 }
 
+test "five values at one end can be far from the rest, and six can't" {
+  expect flagged(ages() + numbers(451, 455, 10)) == numbers(451, 455)
+  expect flagged(ages() + numbers(451, 456, 10)).is_empty()
+  expect flagged(ages() + numbers(-455, -451, 10)).size == 5
+  expect flagged(ages() + numbers(-456, -451, 10)).is_empty()
+}
+
 test "the top of a price list isn't a suspect" {
   prices: List<Text> = ["5", "10", "20", "50", "100", "200", "500", "1000"]
   expect flagged(prices.flat_map(price => times(30, price))).is_empty()
