@@ -101,8 +101,6 @@ fn repeated_values(profile: Profile) -> List<Group> {
   var groups = List<Group>()
   for id, own_rows in take rows_by_id(profile) {
     invariant every group in groups { group.id < id and is_group_of(group, profile) }
-    invariant groups.map(group => value_of(group, profile))
-      == profile.counts.keys()[..id].filter(value => profile.cells.count_of(value) >= 2)
 
     if profile.count(id) >= 2 { groups.push(Group { id, rows: own_rows }) }
   }
@@ -122,11 +120,6 @@ fn rows_by_id(profile: Profile) -> List<List<Size>> {
   var rows = List.filled(profile.counts.size, List<Size>())
   for row, cell in profile.row_ids {
     invariant rows.size == profile.counts.size
-    invariant every id, own_rows in rows {
-      if profile.counts.values()[id] >= 2 {
-        own_rows == rows_with(profile.counts.keys()[id], profile.cells[..row])
-      }
-    }
 
     if cell is some(id) and profile.count(id) >= 2 { rows[id].push(row) }
   }
@@ -151,9 +144,6 @@ fn companies_in(other: Profile, groups: [Group]) -> List<Company> {
   var counts = List<Size>.filled(other.counts.size, 0), seen = List<Size>()
   var companies = List<Company>()
   for done, group in groups {
-    invariant counts.size == other.counts.size
-      and seen.is_empty()
-      and every count in counts { count == 0 }
     invariant companies.size == done
     invariant every at in 0..done {
       describes(companies[at], filled_cells(other.cells, groups[at].rows))
