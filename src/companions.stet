@@ -180,6 +180,13 @@ fn tally(other: Profile, rows: [Size], edit counts: List<Size>, edit seen: List<
     invariant describes(company, filled_cells(other.cells, rows[..done]))
 
     id = other.row_ids[row] else continue
+
+    // These steps say what one more row does, which spares the prover a long search.
+    spec (before, one) = (filled_cells(other.cells, rows[..done]), other.counts.keys()[id])
+    prove filled_cells(other.cells, rows[..done + 1]) == before + [one]
+    prove (counts[id] == 0) == not values_in(before).has(one)
+    prove values_in(before + [one]).size == values_in(before).size + Int(counts[id] == 0)
+
     if counts[id] == 0 { seen.push(id) }
     counts[id] += 1
     company.records += 1
