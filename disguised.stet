@@ -42,7 +42,8 @@ pub type Conflict = dataset.Conflict
 // them. It changes nothing: pass the suspects that you confirm to `Dataset.clean`.
 pub fn find_suspects(records: Dataset, legitimate: [Legitimate] = []) -> List<Suspect>
     fails DatasetError {
-  // No suspect is legitimate or merely common, and its counts by source and in all are exact.
+  // No suspect is legitimate or merely common. Its score is exact, and so are its counts: in all,
+  // by source and inside each piece of evidence.
   claim if succeeds {
     every suspect in result { suspects.is_sound(suspect, records, legitimate) }
   }

@@ -66,7 +66,8 @@ pub Evidence is Shown {
       :spike(spike) => {
         most =
           spike.neighbors.map(neighbor => neighbor.count).max() else panic("a spike has neighbors")
-        "spikes above {spike.neighbors.size} of its neighbors, which have at most {records(most)} each"
+        "spikes above {spike.neighbors.size} of its neighbors, "
+          + "which have at most {records(most)} each"
       }
       :new_year_spike(spike) => {
         most = spike.next_days.map(day => day.count).max() else panic("a spike has neighbors")

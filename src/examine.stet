@@ -32,18 +32,10 @@ internal fn evidence_in(
   add(edit found, profile, dataset, outliers_in(profile, scale, ordinary))
   add(edit found, profile, dataset, varied_companions_in(profiles, own, scale.kind))
 
-  add(
-    edit found,
-    profile,
-    dataset,
-    spikes_in(profile, scale, ordinary, suspects_so_far(found, profile)),
-  )
-  add(
-    edit found,
-    profile,
-    dataset,
-    new_year_spikes_in(profile, scale, suspects_so_far(found, profile)),
-  )
+  spikes = spikes_in(profile, scale, ordinary, suspects_so_far(found, profile))
+  add(edit found, profile, dataset, spikes)
+  new_years = new_year_spikes_in(profile, scale, suspects_so_far(found, profile))
+  add(edit found, profile, dataset, new_years)
   found
 }
 
