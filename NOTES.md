@@ -20,7 +20,9 @@
 3. Nothing is blanked unless I confirmed it, and everything that I confirmed is blanked.
 4. A confirmation that I limited to one source leaves every other source's records alone.
 5. The change list gives me back exactly the data that I started with.
-6. Every count that I'm shown as evidence is exact.
+6. Every count that I'm shown as evidence is exact, and its sentence says what it leaves out.
+7. No suspect, source of a suspect or changed cell is listed twice.
+8. No data of mine makes the package panic.
 
 ## Other rules
 - Only an empty cell is blank. A cell of spaces is a value, and a suspect.
@@ -41,6 +43,10 @@
   run from 1969 to 2068. A time is taken as it's written, whatever its zone.
 - Zero has no pattern where the next value up is 1, since it's then an ordinary count. Nor does a price
   such as 9.99.
+- A spike's neighbors are the five nearest values on each side that aren't outliers or suspects
+  already, each in its most common spelling.
+- January 1 and the days that it's compared with only count dates that have no time, or are at
+  midnight exactly.
 - At most five values at each end of a column can be far from the rest. More are a second population.
 - `restore` refuses the whole list if a change's cell is gone, belongs to another source or holds a
   different value. A cell that already holds the change's value is accepted.

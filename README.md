@@ -76,21 +76,47 @@ The whole table is kept in memory. A million records of eight columns take about
 examine. The time grows with the rows, and with the square of the number of columns.
 
 ## What's proved
-- A value that you declared legitimate is never a suspect.
-- Every suspect has some evidence other than a spike.
-- A suspect's count of records is exact. So are each source's count and size, and no source that uses
-  the value is left out.
+Of the suspects:
+- A value that you declared legitimate is never a suspect. `find_suspects` only fails for a
+  declaration that names an unknown column.
+- Every suspect has some evidence other than a spike. Its score is the sum of its evidence, and is at
+  least 2.
+- Some record holds each suspect, and it isn't in the source column. No suspect is listed twice.
+  They're in order of score, count, column and value.
+- A suspect's count of records is exact. So are each source's count and size. Every source that uses
+  the value is listed once, heaviest first.
+- Every count in the fields of its evidence is exact: the records of each neighbor, those between a
+  range's ends, those that are numbers or dates, those on January 1 and the days after it, those left
+  out for having a time, and a value's companions and peers. src/exactness.stet says what each means.
+
+Of cleaning:
+- `Dataset.new` keeps the table as you gave it. It only refuses two columns with one name, a row of
+  the wrong length or an unknown source column.
+- `confirm` names its suspect's column and value, and the source that you gave.
 - `clean` blanks every confirmed cell and changes no other. A confirmation for one source leaves the
   other sources' records as they were. It only fails for a confirmation that names an unknown column
   or the source column, or that names a source when there's no source column.
-- The change list covers exactly the cells that changed, and restoring it gives back the original.
-- `restore` never overwrites a cell that has a value.
+- The change list has each cell that changed once, in reading order, and no other. Restoring it gives
+  back the original.
+- `restore` never overwrites a cell that has a value, and never fills in another source's record.
 
-The proofs don't rule out a panic.
+No call panics or runs forever, whatever data it's given.
+
+### Where the proofs stop
+- The claims about numbers and dates use the package's own readers, in src/places.stet and
+  src/dates.stet. So a count is proved exact for the values as they were read, with the day or the
+  month first. That they were read and ordered rightly is only tested.
+- The claims about suspects would also hold if none were found.
+- A table that's too large for memory can still end the program.
+- The proofs take Stet's own libraries, such as `csv`, at their word.
 
 ## What's only tested
-- Which values are found, and how they're ranked. The tests use examples of each kind of evidence, and
-  made-up registers with and without disguises, of up to a million records.
-- That the counts inside each piece of evidence, such as a spike's neighbors, are exact. The tests
-  recount them all from the rows of random tables.
-- Reading and writing CSV, and saving changes as JSON.
+- Which values are found, which evidence they get and how strong it is. That includes the choice of a
+  spike's neighbors, a range's ends and the days after January 1. The tests use examples of each kind
+  of evidence, and made-up registers with and without disguises, of up to a million records.
+- The sentences that a reviewer reads. The tests recount random tables from their rows, write what
+  each suspect should say and compare it. Those tables have 19-digit numbers, several spellings of
+  one number, dates in four forms and times of day.
+- That the order of the records makes no difference, and that declaring a value legitimate changes no
+  other suspect.
+- Reading numbers and dates, reading and writing CSV, and saving changes as JSON.
