@@ -45,3 +45,8 @@ test "the sentence says how many records it left out for having a time" {
       + "leaving out the column's 3 records with a time other than midnight"
   )
 }
+
+test "January 1 is found where a narrow space comes before AM, as Java and browsers write it" {
+  values = birthdays() + new_years() + new_years()
+  expect flagged(values.map(date => "{date}, 12:00:00\u{202f}AM")).size == new_years().size
+}
