@@ -32,6 +32,25 @@ test "AM or PM counts when a zone follows it, and not when it's part of a zone's
   expect shown("3/4/1980 {afternoon}") == "1980-04-03 +46860"
 }
 
+type Hour = Int where 0 <= it < 24
+
+test "every hour of a twelve-hour clock is read, however its mark is spelled and set off" (
+  hour: Hour,
+  is_upper: Bool,
+) {
+  half = if hour < 12 { "a" } else { "p" }
+  space = each("", " ", "\t", "\u{a0}", "\u{2009}", "\u{202f}")
+  mark = half + each("m", "m.", ".m.", ".m", ".{space}m.", "")
+  time = "{(hour + 11) % 12 + 1}:05{space}{if is_upper { mark.upper_ascii() } else { mark }}"
+  expect shown("3/4/1980 {time}{each("", "{space}+02:00", " EST")}")
+    == "1980-04-03 +{hour * 3600 + 300}"
+}
+
+test "no zone changes the hour of a twenty-four-hour clock" (hour: Hour) {
+  zone = each("Z", " AMT", " PMST", " Europe/Amsterdam", "[America/Lima]", " (hora de España)")
+  expect shown("3/4/1980 {hour}:05{zone}") == "1980-04-03 +{hour * 3600 + 300}"
+}
+
 test "a fraction of a second is kept, and is past midnight" {
   moment = read_date(each("1980-04-03 00:00:00.050Z", "3/4/80 0:00:00,05"), :day_first)
     else panic("a date")
