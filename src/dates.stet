@@ -19,7 +19,6 @@ const month_names: List<Text> = [
 const separators = ascii_set("-/., ")
 const digits = ascii_set("0123456789")
 const letters = ascii_set_where(byte => byte.is_letter())
-const letters_and_dots = ascii_set_where(byte => byte.is_letter() or byte == '.')
 
 // Reads 1980-04-03, 19800403, 3/4/1980, 3.4.80, 3 Apr 1980 or April 3, 1980, and a time after it.
 internal fn read_date(value: Str, order: DateOrder) -> DateTime? {
@@ -80,8 +79,12 @@ fn Scanner.time_on(edit self, date: Date) -> DateTime? {
   if hour >= 24 or minute >= 60 or second > 60 { return none }
 
   fraction = @fraction()
-  if @has_word("am", "a.m.") { hour %= 12 }
-  if @has_word("pm", "p.m.") { hour = hour % 12 + 12 }
+  if hour == 12 and @has_mark("a", "am") {
+    hour = 0
+  } else if hour < 12 and @has_mark("p", "pm") {
+    hour += 12
+  }
+
   DateTime { date, seconds: (hour * 60 + minute) * 60 + second, fraction }
 }
 
@@ -94,12 +97,21 @@ fn Scanner.fraction(edit self) -> [u8] {
   written[..(written.find_last_where(digit => digit != '0') else -1) + 1]
 }
 
-// Only a whole word counts, so Amsterdam isn't in the morning.
-fn Scanner.has_word(self, plain: Str, dotted: Str) -> Bool {
-  @rest.words().any(word => {
-    name = word[..word.skip(0, letters_and_dots)]
-    name.equals_no_case_ascii(plain) or name.equals_no_case_ascii(dotted)
-  })
+// Looks for AM or PM as a whole word, so Amsterdam isn't in the morning. Anything but a letter may
+// set it off, such as a no-break space. The initial will do if it comes first, or is dotted.
+fn Scanner.has_mark(self, initial: Str, mark: Str) -> Bool {
+  var is_first = true
+  for at, byte in @rest {
+    if not byte.is_letter() or (at > 0 and @rest[at - 1].is_letter()) { continue }
+    end = @rest.skip(at, letters)
+    word = @rest[at..end]
+    if word.equals_no_case_ascii(mark) { return true }
+    is_dotted = @rest[end..].first_items(2).equals_no_case_ascii(".m")
+    if word.equals_no_case_ascii(initial) and (is_first or is_dotted) { return true }
+    is_first = false
+  }
+
+  false
 }
 
 // Takes the prefix and a number of one or two digits.

@@ -46,6 +46,10 @@ test "every hour of a twelve-hour clock is read, however its mark is spelled and
     == "1980-04-03 +{hour * 3600 + 300}"
 }
 
+test "a mark doesn't move an hour that's past twelve" {
+  expect shown("3/4/1980 13:01 {each("A", "AM", "PM")}") == "1980-04-03 +46860"
+}
+
 test "no zone changes the hour of a twenty-four-hour clock" (hour: Hour) {
   zone = each("Z", " AMT", " PMST", " Europe/Amsterdam", "[America/Lima]", " (hora de España)")
   expect shown("3/4/1980 {hour}:05{zone}") == "1980-04-03 +{hour * 3600 + 300}"
