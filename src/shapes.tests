@@ -37,3 +37,8 @@ test "real words aren't misfits just because a number has flooded their column" 
   teams: List<Text> = ["Sales", "Legal", "Support", "Design", "Finance"]
   expect flagged(times(500, "0") + teams.flat_map(team => times(10, team))) == ["0"]
 }
+
+test "a real date isn't a suspect because its source puts the month first" {
+  day_first: List<Text> = List.filled_by(28, day => "{day + 1}/03/2024")
+  expect flagged(day_first + times(5, "03/25/2024")).is_empty()
+}
