@@ -3,7 +3,7 @@
 
 import ./dataset { Dataset }
 import ./dates { DateOrder, read_date }
-import ./evidence { Companions, Evidence, Misfit, NewYearSpike, Norm, Range, Sign, Spike }
+import ./evidence { Companions, Evidence, Expected, Misfit, NewYearSpike, Norm, Range, Sign, Spike }
 import ./places { Kind, place_of, position_of }
 import ./profile { is_value, values_in }
 
@@ -21,7 +21,7 @@ internal spec fn is_exact(sign: Sign, value: Text, column: Text, dataset: Datase
   cells = dataset.cells_in(column)
   match sign {
     :pattern(_) => true
-    :misfit(misfit) => any kind: Kind { is_exact_misfit(misfit, cells, kind) }
+    :misfit(misfit) => is_exact_misfit(misfit, value, cells)
     :spike(spike) => is_exact_spike(spike, cells)
     :far_from(range) => any kind: Kind { is_exact_range(range, cells, kind) }
     :new_year_spike(spike) => any order: DateOrder { is_exact_new_year(spike, cells, order) }
@@ -30,10 +30,18 @@ internal spec fn is_exact(sign: Sign, value: Text, column: Text, dataset: Datase
   }
 }
 
-internal spec fn is_exact_misfit(misfit: Misfit, cells: [Text], kind: Kind) -> Bool {
-  (if misfit.expected is :number { kind is :numbers } else { kind is :dates(_) })
-    and misfit.records
-      == cells.count(cell => is_value(cell) and position_of(cell, kind) is not none)
+// The value isn't what's expected, and every record that is has been counted.
+internal spec fn is_exact_misfit(misfit: Misfit, value: Text, cells: [Text]) -> Bool {
+  not reads_as(misfit.expected, value)
+    and misfit.records == cells.count(cell => reads_as(misfit.expected, cell))
+}
+
+// A date is a date whether its day or its month comes first.
+spec fn reads_as(expected: Expected, cell: Text) -> Bool {
+  is_value(cell) and match expected {
+    :number => position_of(cell, :numbers) is not none
+    :date => read_date(cell, :day_first) is not none or read_date(cell, :month_first) is not none
+  }
 }
 
 internal spec fn is_exact_spike(spike: Spike, cells: [Text]) -> Bool {

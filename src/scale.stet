@@ -77,10 +77,11 @@ fn Fit.covers(self, profile: Profile) -> Bool {
   5 * @values >= 4 * profile.counts.size or (is_varied and 5 * @records >= 4 * profile.filled)
 }
 
-// Whether the ids are this profile's, and those on the scale can be read as its kind.
+// Whether the ids are this profile's, and just those on the scale can be read as its kind.
 internal spec fn Scale.is_of(self, profile: Profile) -> Bool {
-  (every point in @points { point.is_of(profile, @kind) })
-    and every id in @misfits { id < profile.counts.size }
+  (every point in @points { point.is_of(profile, @kind) }) and every id in @misfits {
+    id < profile.counts.size and not is_on_scale(id, profile, @kind)
+  }
 }
 
 internal spec fn Point.is_of(self, profile: Profile, kind: Kind) -> Bool {

@@ -80,7 +80,7 @@ internal fn misfits_in(profile: Profile, scale: Scale) -> List<Finding> {
   claim every finding in result {
     finding.id < profile.counts.size
       and finding.evidence.sign is :misfit(misfit)
-      and is_exact_misfit(misfit, profile.cells, scale.kind)
+      and is_exact_misfit(misfit, profile.counts.keys()[finding.id], profile.cells)
   }
 
   if scale.kind is :text or scale.misfits.is_empty() { return [] }
