@@ -39,9 +39,10 @@
   records and at least half (and three) of its values. Numbers with units or thousands separators are
   text, and so is one that's too large for a float or whose exponent is beyond 64 bits.
 - The ends of a range are compared to the last digit, and are both included in its count.
-- 03/04/80 is read in whichever order fits more of its column, and day first in a tie. Two-digit years
-  run from 1969 to 2068. A time is taken as it's written, whatever its zone. AM and PM are known in
-  any case, with or without dots, after any kind of space, and as a bare A or P.
+- 03/04/80 is read in whichever order fits more of its column's values, and day first in a tie.
+  03/25/80 and 25/03/80 are March 25 in any column. Two-digit years run from 1969 to 2068.
+- A time is taken as it's written, whatever its zone. AM and PM are known in any case, with or without
+  dots, after any kind of space, and as a bare A or P.
 - Zero has no pattern where the next value up is 1, since it's then an ordinary count. Nor does a price
   such as 9.99.
 - A spike's neighbors are the five nearest values on each side that aren't outliers or suspects

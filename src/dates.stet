@@ -20,8 +20,14 @@ const separators = ascii_set("-/., ")
 const digits = ascii_set("0123456789")
 const letters = ascii_set_where(byte => byte.is_letter())
 
+// Sources may disagree about the order, and 03/25/1980 can only mean one day whichever is usual.
+internal fn read_date(value: Str, usual: DateOrder) -> DateTime? {
+  other: DateOrder = if usual is :day_first { :month_first } else { :day_first }
+  read_in_order(value, usual) else read_in_order(value, other)
+}
+
 // Reads 1980-04-03, 19800403, 3/4/1980, 3.4.80, 3 Apr 1980 or April 3, 1980, and a time after it.
-internal fn read_date(value: Str, order: DateOrder) -> DateTime? {
+internal fn read_in_order(value: Str, order: DateOrder) -> DateTime? {
   var scanner = Scanner { rest: value.trim().bytes }
   first = scanner.field()
   date = if first.size == 8 and first[0].is_digit() {

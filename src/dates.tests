@@ -12,7 +12,12 @@ test "other dates depend on the order" {
   expect shown("3.4.1980", :day_first) == "1980-04-03 +0"
   expect shown("03/04/80", :month_first) == "1980-03-04 +0"
   expect shown("03/04/05", :month_first) == "2005-03-04 +0"
-  expect shown("31/12/1980", :month_first) is none
+  expect read_in_order("31/12/1980", :month_first) is none
+}
+
+test "a date that only fits one order is read in it, whichever is usual" {
+  expect shown(each("31/12/1980", "12/31/1980"), each(DateOrder.all)) == "1980-12-31 +0"
+  expect shown("31/13/1980", each(DateOrder.all)) is none
 }
 
 test "two-digit years run from 1969 to 2068" {

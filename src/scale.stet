@@ -1,5 +1,6 @@
 // Puts a column's values in order, so that each has neighbors and a distance from the others.
 
+import ./dates { DateOrder, read_in_order }
 import ./places { Kind, position_of }
 import ./profile { Profile }
 
@@ -48,15 +49,14 @@ internal fn scale_of(profile: Profile) -> Scale {
 
 // Dates come first, since 19800403 is also a number.
 fn kind_of(profile: Profile) -> Kind {
-  day_first = fit_of(profile, :dates(:day_first))
-  month_first = fit_of(profile, :dates(:month_first))
-  if day_first.values >= month_first.values {
-    if day_first.covers(profile) { return :dates(:day_first) }
-  } else if month_first.covers(profile) {
-    return :dates(:month_first)
-  }
-
+  if fit_of(profile, :dates(:day_first)).covers(profile) { return :dates(usual_order(profile)) }
   if fit_of(profile, :numbers).covers(profile) { :numbers } else { :text }
+}
+
+fn usual_order(profile: Profile) -> DateOrder {
+  day_first = profile.counts.count((value, _) => read_in_order(value, :day_first) is not none)
+  month_first = profile.counts.count((value, _) => read_in_order(value, :month_first) is not none)
+  if day_first >= month_first { :day_first } else { :month_first }
 }
 
 // How many of a column's values and records can be read as some kind.

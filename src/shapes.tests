@@ -42,3 +42,10 @@ test "a real date isn't a suspect because its source puts the month first" {
   day_first: List<Text> = List.filled_by(28, day => "{day + 1}/03/2024")
   expect flagged(day_first + times(5, "03/25/2024")).is_empty()
 }
+
+test "dates in both orders are counted, even where neither has four fifths of the column" {
+  days: List<Text> = List.filled_by(16, n => "{13 + n}/03/2024")
+  others: List<Text> = List.filled_by(each(1, 16), n => "03/{13 + n}/2024")
+  expect verdicts(column(days + others + times(5, "ask later")))
+    == ["ask later: isn't a date, unlike {16 + others.size} records"]
+}
