@@ -85,3 +85,8 @@ test "the range's ends are written in their most common spelling" {
   expect verdicts(column(values))
     == ["450: is far from the 742 records that lie between 18.0 and 90"]
 }
+
+test "disguises are far from a batch of SIM cards, whose numbers all share a float" {
+  cards: List<Text> = List.filled_by(1000, n => "89012600000000000{n.zero_pad(3)}")
+  expect flagged(cards + times(6, "0") + times(6, "-1")) == ["-1", "0"]
+}

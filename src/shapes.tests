@@ -9,6 +9,11 @@ test "the same pattern is no suspect among serial numbers" {
   expect flagged(numbers(1_234_560, 1_234_570) + numbers(1_111_100, 1_111_111)).is_empty()
 }
 
+test "nor is it among serial numbers that are too long for a float" {
+  serials: List<Text> = List.filled_by(10_000, n => "{5_555_555_555_555_550_000 + n}")
+  expect flagged(serials).is_empty()
+}
+
 test "a recurring fraction is no suspect" {
   expect flagged(["3.3333333", "20000", "70000"]).is_empty()
 }
