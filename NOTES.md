@@ -38,6 +38,8 @@
 - A column holds numbers or dates if four fifths of its values read that way, or four fifths of its
   records and at least half (and three) of its values. Numbers with units or thousands separators are
   text, and so is one that's too large for a float or whose exponent is beyond 64 bits.
+- Distances tell apart whole numbers of up to 37 digits, and times down to the nanosecond. Other
+  numbers are measured to about 15 digits.
 - The ends of a range are compared to the last digit, and are both included in its count.
 - 03/04/80 is read in whichever order fits more of its column's values, and day first in a tie.
   03/25/80 and 25/03/80 are March 25 in any column. Two-digit years run from 1969 to 2068.

@@ -26,24 +26,24 @@ internal fn ordinary_points(scale: Scale) -> Ordinary {
   if scale.kind is :text or margin == 0 { return Ordinary { first: 0, end: points.size } }
 
   var first = margin, end = points.size - margin
-  wide = wide_gap(points[first..end].map(point => point.position))
-  while first > 0 and points[first].position - points[first - 1].position < wide { first -= 1 }
-  while end < points.size and points[end].position - points[end - 1].position < wide { end += 1 }
+  wide = wide_gap(points[first..end])
+  while first > 0 and points[first - 1].distance_to(points[first]) < wide { first -= 1 }
+  while end < points.size and points[end - 1].distance_to(points[end]) < wide { end += 1 }
 
   // However near it is, the only negative number in a column of amounts is on the wrong side of 0.
-  is_lone_negative = points[0].position < 0.0 <= points[1].position
+  is_lone_negative = points[0].position.rounded() < 0.0 <= points[1].position.rounded()
   if scale.kind is :numbers and is_lone_negative { first = max(first, 1) }
   Ordinary { first, end }
 }
 
-// A wide gap is large beside both the spread of these positions and nearly all of their own gaps.
+// A wide gap is large beside both the spread of these points and nearly all of their own gaps.
 // The median gap wouldn't do, since a small sample's tails are much sparser than its middle.
-fn wide_gap(positions: [F64]) -> F64 {
-  require positions.size >= 2
+fn wide_gap(points: [Point]) -> F64 {
+  require points.size >= 2
 
-  var gaps = List.filled_by(positions.size - 1, at => positions[at + 1] - positions[at])
+  var gaps = List.filled_by(points.size - 1, at => points[at].distance_to(points[at + 1]))
   gaps.sort_by(gap => gap)
-  max((positions[positions.size - 1] - positions[0]) / 5.0, 4.0 * gaps[gaps.size * 9 / 10])
+  max(points[0].distance_to(points[points.size - 1]) / 5.0, 4.0 * gaps[gaps.size * 9 / 10])
 }
 
 internal fn outliers_in(profile: Profile, scale: Scale, ordinary: Ordinary) -> List<Finding> {
@@ -60,13 +60,14 @@ internal fn outliers_in(profile: Profile, scale: Scale, ordinary: Ordinary) -> L
 
   (low, high) = (rest[0], rest[rest.size - 1])
   range = range_from(low, high, profile, scale.kind)
-  spread = high.position - low.position
+  spread = low.distance_to(high)
   var findings = List<Finding>()
   for point in scale.points[..ordinary.first] + scale.points[ordinary.end..] {
-    distance = max(low.position - point.position, point.position - high.position)
+    distance = max(point.distance_to(low), high.distance_to(point))
 
     // Any sample may have a straggler just past a gap, though not one that crosses zero.
-    crosses_zero = scale.kind is :numbers and point.position <= 0.0 <= low.position
+    crosses_zero =
+      scale.kind is :numbers and point.position.rounded() <= 0.0 <= low.position.rounded()
     is_single = point.ids.size == 1 and profile.count(point.ids[0]) == 1
     if is_single and distance < spread / 2.0 and not crosses_zero { continue }
 

@@ -80,6 +80,12 @@ test "the range has its true ends, among times within a second of each other" {
     .contains("the 301 records that lie between 2020-05-06 10:00:10.0 and 2020-05-06 10:00:39.9")
 }
 
+test "the range has its true ends, among fractions that share a position" {
+  (low, high) = ("17.{"9".repeat(20)}", "90.{"0".repeat(20)}1")
+  expect verdicts(column(ages() + [low, high] + times(5, "450")))
+    == ["450: is far from the 732 records that lie between {low} and {high}"]
+}
+
 test "the range's ends are written in their most common spelling" {
   values = ages() + times(11, "18.0") + ["90.0"] + times(5, "450")
   expect verdicts(column(values))

@@ -1,5 +1,9 @@
 fn number(value: Str) -> Place { place_of(value, :numbers) else panic("{value} is a number") }
 
+fn position(value: Str) -> Position {
+  position_of(value, :numbers) else panic("{value} is a number")
+}
+
 // Writes units / 1000 with its point moved by `shift`, and an exponent that makes up for that.
 fn spelled(units: Int, shift: Int, plus: Str) -> Text {
   digits = "{units}".trim_prefix("-").pad_start(8, '0') + "0000"
@@ -30,6 +34,33 @@ test "numbers that share a float have their own places" {
   at = each(1..rising.size)
   expect number(rising[at - 1]) < number(rising[at])
   expect number(each("-0", " 0.00 ", "0e9")) == number("0")
+}
+
+test "positions are in order, and each is as far from zero as its number" {
+  rising = [
+    "-1.7e308",
+    "-2e37",
+    "-1e37",
+    "-9007199254740993",
+    "-1.5",
+    "-0.5",
+    "0",
+    "0.5",
+    "8999999999999999",
+    "9e15",
+    "9000000000000001",
+    "9{"9".repeat(36)}",
+    "1e37",
+    "1.1e37",
+    "1e38",
+    "1.7e308",
+  ]
+
+  at = each(1..rising.size)
+  (low, high) = (position(rising[at - 1]), position(rising[at]))
+  expect (low.whole, low.rest) < (high.whole, high.rest) and low.distance_to(high) > 0.0
+  expect (low.rounded() - (rising[at - 1].to_float() else panic("a number"))).abs()
+    <= 1e-15 * low.rounded().abs()
 }
 
 test "a number that's too large for a float, or whose exponent is too long, is text" {

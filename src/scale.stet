@@ -1,12 +1,14 @@
 // Puts a column's values in order, so that each has neighbors and a distance from the others.
 
 import ./dates { DateOrder, read_in_order }
-import ./places { Kind, position_of }
+import ./places { Kind, Position, position_of }
 import ./profile { Profile }
 
 // A position on the scale. It has several values if they're spelled differently, as 0 and 0.0 are,
-// or are too close for a float to tell apart. The most common of them comes first.
-internal data Point { position: F64, ids: List<Size> } where not ids.is_empty()
+// or are too close for a position to tell apart. The most common of them comes first.
+internal data Point { position: Position, ids: List<Size> } where not ids.is_empty()
+
+internal fn Point.distance_to(self, other: Point) -> F64 { @position.distance_to(other.position) }
 
 // The points are in rising order. Text is in alphabetical order, where distance means nothing. The
 // misfits are the values that aren't of the column's kind.
@@ -22,11 +24,15 @@ internal fn scale_of(profile: Profile) -> Scale {
   if kind is :text {
     var ids: List<Size> = List.filled_by(profile.counts.size, id => id)
     ids.sort_by(id => profile.value(id))
-    points = List.filled_by(ids.size, rank => Point { position: F64(rank), ids: [ids[rank]] })
+    points = List.filled_by(ids.size, rank => Point {
+      position: Position { whole: rank },
+      ids: [ids[rank]],
+    })
+
     return Scale { kind, points, misfits: [] }
   }
 
-  var placed = List<(F64, Size)>(), misfits = List<Size>()
+  var placed = List<(Position, Size)>(), misfits = List<Size>()
   for id in 0..profile.counts.size {
     match position_of(profile.value(id), kind) {
       some(position) => placed.push((position, id))
@@ -34,7 +40,9 @@ internal fn scale_of(profile: Profile) -> Scale {
     }
   }
 
-  placed.sort_by(((position, id)) => (position, -profile.count(id), profile.value(id)))
+  placed.sort_by(
+    ((position, id)) => (position.whole, position.rest, -profile.count(id), profile.value(id))
+  )
   var points = List<Point>()
   for (position, id) in placed {
     if edit points.last() is some(last) and last.position == position {

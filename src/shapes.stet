@@ -53,8 +53,8 @@ fn shape_at(scale: Scale, at: Size, value: Str) -> Shape? {
       shape = try shape_of(value)
 
       // Where 1 comes next, zero is a count like any other, and often by far the most common.
-      position = scale.points[at].position
-      if position == 0.0 and scale.points.get(at + 1)?.position == 1.0 { return none }
+      position = scale.points[at].position.rounded()
+      if position == 0.0 and scale.points.get(at + 1)?.position.rounded() == 1.0 { return none }
 
       // Division makes fractions such as 3.3333333.
       is_telling = position == position.floor() and is_sparse(scale, at)
@@ -68,7 +68,7 @@ fn is_sparse(scale: Scale, at: Size) -> Bool {
   require at < scale.points.size
 
   [max(at - reach, 0), min(at + reach, scale.points.size - 1)].all(other => {
-    span = (scale.points[other].position - scale.points[at].position).abs()
+    span = scale.points[at].distance_to(scale.points[other]).abs()
     span >= min_sparseness * F64((other - at).abs())
   })
 }
