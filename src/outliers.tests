@@ -30,6 +30,14 @@ test "a survey code is found beyond a short scale" {
   expect flagged(numbers(1, 5, 20) + times(3, "9")) == ["9"]
 }
 
+test "two survey codes don't hide each other beyond a short scale" {
+  expect flagged(numbers(1, 5, 100) + numbers(98, 99, 20)) == ["98", "99"]
+}
+
+test "a code is found beyond yes and no" {
+  expect flagged(numbers(0, 1, 100) + times(20, "9999")) == ["9999"]
+}
+
 test "a second population isn't a set of outliers" {
   expect flagged(ages() + numbers(990, 999, 10)).is_empty()
 }
