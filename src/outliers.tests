@@ -38,6 +38,21 @@ test "a code is found beyond yes and no" {
   expect flagged(numbers(0, 1, 100) + times(20, "9999")) == ["9999"]
 }
 
+type Choices = Int where 2 <= it <= 20
+type CodeCount = Int where 0 <= it <= 5
+
+test "every code beyond a scale is found, if neither end has more codes than the scale has choices" (
+  choices: Choices,
+  below: CodeCount,
+  above: CodeCount,
+) {
+  low: List<Text> = ["-77", "-88", "-98", "-99", "-999"]
+  high: List<Text> = ["97", "98", "99", "997", "998"]
+  codes = low.first_items(min(below, choices)) + high.first_items(min(above, choices))
+  values = numbers(1, choices, 30) + codes.flat_map(code => times(10, code))
+  expect flagged(values).sorted() == codes.sorted()
+}
+
 test "a second population isn't a set of outliers" {
   expect flagged(ages() + numbers(990, 999, 10)).is_empty()
 }
