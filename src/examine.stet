@@ -24,7 +24,7 @@ internal fn evidence_in(
 
   profile = profiles[own]
   scale = scale_of(profile)
-  ordinary = ordinary_points(scale)
+  ordinary = ordinary_points(profile, scale)
 
   var found = Map<Text, List<Evidence>>()
   add(edit found, profile, dataset, patterns_in(profile, scale))

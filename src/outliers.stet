@@ -16,14 +16,26 @@ const min_points_for_strong = 10
 // The points in `first..end` are the ordinary ones, and those outside it are far from them.
 internal data Ordinary { first: Size, end: Size }
 
-// Starts from the middle, which outliers can't distort, and grows it to the first wide gap each
-// way.
-internal fn ordinary_points(scale: Scale) -> Ordinary {
+internal fn ordinary_points(profile: Profile, scale: Scale) -> Ordinary {
+  proved require scale.is_of(profile)
+
   claim result.is_part_of(scale)
 
+  if scale.kind is :text { return Ordinary { first: 0, end: scale.points.size } }
+  middle = grown_from_middle(scale)
+  if scale.points.size / 4 >= max_outliers { return middle }
+
+  // On a short scale, there can be enough disguises to reach into the middle half.
+  cluster = main_cluster(profile, scale)
+  Ordinary { first: max(middle.first, cluster.first), end: min(middle.end, cluster.end) }
+}
+
+// Starts from the middle, which a few outliers can't distort, and grows it to the first wide gap
+// each way.
+fn grown_from_middle(scale: Scale) -> Ordinary {
   points = scale.points
   margin = min(max_outliers, points.size / 4)
-  if scale.kind is :text or margin == 0 { return Ordinary { first: 0, end: points.size } }
+  if margin == 0 { return Ordinary { first: 0, end: points.size } }
 
   var first = margin, end = points.size - margin
   wide = wide_gap(points[first..end])
@@ -34,6 +46,48 @@ internal fn ordinary_points(scale: Scale) -> Ordinary {
   is_lone_negative = points[0].position.rounded() < 0.0 <= points[1].position.rounded()
   if scale.kind is :numbers and is_lone_negative { first = max(first, 1) }
   Ordinary { first, end }
+}
+
+// Returns the narrowest run of points that stands apart from those on each side, or else all of
+// them.
+fn main_cluster(profile: Profile, scale: Scale) -> Ordinary {
+  proved require scale.is_of(profile)
+
+  size = scale.points.size
+  for width in 2..size {
+    for first in max(size - width - max_outliers, 0)..=min(size - width, max_outliers) {
+      cluster = Ordinary { first, end: first + width }
+      if stands_apart(cluster, profile, scale) { return cluster }
+    }
+  }
+
+  Ordinary { first: 0, end: size }
+}
+
+// A few numbers often fall into clusters by chance. So this one has to have a repeated value, as a
+// scale does, and the gaps around it have to be as wide as all of it.
+fn stands_apart(cluster: Ordinary, profile: Profile, scale: Scale) -> Bool {
+  require cluster.first + 2 <= cluster.end <= scale.points.size
+  proved require scale.is_of(profile)
+
+  (below, above) = (scale.points[..cluster.first], scale.points[cluster.end..])
+  points = scale.points[cluster.first..cluster.end]
+  (low, high) = (points[0], points[points.size - 1])
+  wide = max(wide_gap(points), low.distance_to(high))
+  if below.last() is some(next) and next.distance_to(low) < wide { return false }
+  if above.first() is some(next) and high.distance_to(next) < wide { return false }
+
+  // The side with more points is the ordinary one. In a tie, it's the one with the commonest value.
+  weight = (points.size, highest_count(points, profile))
+  weight.1 >= min_repeats
+    and weight > (below.size, highest_count(below, profile))
+    and weight > (above.size, highest_count(above, profile))
+}
+
+fn highest_count(points: [Point], profile: Profile) -> Size {
+  proved require every point in points { point.ids[0] < profile.counts.size }
+
+  points.map(point => profile.count(point.ids[0])).max() else 0
 }
 
 // A wide gap is large beside both the spread of these points and nearly all of their own gaps.

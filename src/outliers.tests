@@ -53,6 +53,17 @@ test "every code beyond a scale is found, if neither end has more codes than the
   expect flagged(values).sorted() == codes.sorted()
 }
 
+test "the ends of a short scale aren't far from its middle" {
+  values: List<Text> = each(["-1", "0", "1"], ["0", "1", "2", "3", "6", "9"], ["0", "50", "99"])
+  expect flagged(values.flat_map(value => times(20, value))).is_empty()
+}
+
+test "a handful of records isn't a scale" { expect flagged(["31", "33", "77"]).is_empty() }
+
+test "two common values don't make the many others far from them" {
+  expect flagged(numbers(30, 31, 5000) + ["45", "52", "60", "77", "88"]).is_empty()
+}
+
 test "a second population isn't a set of outliers" {
   expect flagged(ages() + numbers(990, 999, 10)).is_empty()
 }
