@@ -50,6 +50,17 @@ test "a regular customer isn't a suspect for buying varied things" {
   expect verdicts(Dataset.new(["phone", "town", "item"], rows)).is_empty()
 }
 
+test "a shared phone number isn't excused because two of its sixty strangers are both Jr" {
+  var rows = customers() + pairs(60, n => ("212-407-8163", "Town {n % 10}"))
+  for n, edit row in rows {
+    row.push(if n < 9 { ["Jr", "Sr", "III"][n % 3] } else { "" })
+  }
+
+  for n in [100, 101] { rows[n][2] = "Jr" }
+  found = verdicts(Dataset.new(["phone", "town", "suffix"], rows))
+  expect found.size == 1 and found[0].starts_with("212-407-8163: has 10 different values of town")
+}
+
 test "strangers may pay the same amount" {
   rows = pairs(100, n => ("{n}.37", "Town {n % 10}")) + pairs(9, n => ("49.50", "Town {n}"))
   expect judged(rows).is_empty()
