@@ -61,6 +61,34 @@ test "a shared phone number isn't excused because two of its sixty strangers are
   expect found.size == 1 and found[0].starts_with("212-407-8163: has 10 different values of town")
 }
 
+type Visits = Int where 10 <= it <= 80
+type Choice = Int where 0 <= it < 3
+
+// The last column is optional. These are its cells in the first of the visits, and the rest are
+// blank.
+fn visits_with_notes(visits: Size, notes: [Choice]) -> List<Text> {
+  var rows = customers() + pairs(visits, n => ("212-407-8163", "Town {n % 10}"))
+  for n, edit row in rows {
+    choice: Int? = if n < 100 { n % 3 } else { notes.get(n - 100) }
+    row.push(if choice is some(number) { "Note {number}" } else { "" })
+  }
+
+  verdicts(Dataset.new(["phone", "town", "note"], rows)).map(line => Text(line.cut(':').0))
+}
+
+test "nothing in just a few of a shared value's records excuses it" (
+  visits: Visits,
+  notes: List<Choice>,
+) {
+  expect visits_with_notes(visits, notes.first_items(4)) == ["212-407-8163"]
+}
+
+test "a regular customer is known by a detail in five of their records, or in most of them" {
+  (visits, filled) = each((40, 5), (40, 20), (7, 4), (5, 3))
+  expect visits_with_notes(visits, List.filled(filled, 0)).is_empty()
+  expect visits_with_notes(visits, []) == ["212-407-8163"]
+}
+
 test "strangers may pay the same amount" {
   rows = pairs(100, n => ("{n}.37", "Town {n % 10}")) + pairs(9, n => ("49.50", "Town {n}"))
   expect judged(rows).is_empty()
