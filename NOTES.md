@@ -54,6 +54,9 @@
 - At most five values at each end of a column can be far from the rest. More are a second population.
   Nor can they outnumber the rest, and in a tie the rest is the side with the commonest value. They
   can only be more than a quarter of the column's values if five records share one of the rest.
+- A phone number or the like that many records share isn't suspected for that if it's a regular's:
+  over two thirds of its filled cells in some other column agree, and those are five or more, or most
+  of its records.
 - `restore` refuses the whole list if a change's cell is gone, belongs to another source or holds a
   different value. A cell that already holds the change's value is accepted.
 - `to_csv` keeps every cell's text, but not the original's quoting or line endings, and doesn't escape

@@ -21,6 +21,12 @@ data Company { records: Size = 0, distinct: Size = 0, commonest: Size = 0, borro
 
 fn Company.is_consistent(self) -> Bool { @records >= 2 and 3 * @commonest > 2 * @records }
 
+// Whether a value that `count` records hold keeps coming back with one companion. Where the other
+// column is mostly blank, a few of those records may agree by chance.
+fn Company.is_regular(self, count: Size) -> Bool {
+  @is_consistent() and (@commonest >= min_repeats or 2 * @commonest > count)
+}
+
 // A big city has many postcodes too, but they're its own, and not borrowed from other towns.
 fn Company.is_varied(self) -> Bool {
   @distinct >= min_distinct and 2 * @commonest <= @records and 2 * @borrowed > @records
@@ -56,7 +62,10 @@ internal fn varied_companions_in(profiles: [Profile], own: Size, kind: Kind) -> 
       invariant every id, found in best { is_true_of(found, id, profile, profiles) }
 
       id = groups[index].id
-      if uniqueness is not none and company.is_consistent() { has_own_companion.add(id) }
+      if uniqueness is not none and company.is_regular(profile.count(id)) {
+        has_own_companion.add(id)
+      }
+
       if not company.is_varied() { continue }
 
       norm = dependence
