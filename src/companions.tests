@@ -89,6 +89,10 @@ test "a regular customer is known by a detail in five of their records, or in mo
   expect visits_with_notes(visits, []) == ["212-407-8163"]
 }
 
+test "a regular customer isn't a suspect for placing most of the orders" {
+  expect visits_with_notes(40, List.filled(40, 0)).is_empty()
+}
+
 test "strangers may pay the same amount" {
   rows = pairs(100, n => ("{n}.37", "Town {n % 10}")) + pairs(9, n => ("49.50", "Town {n}"))
   expect judged(rows).is_empty()
