@@ -93,6 +93,31 @@ test "a regular customer isn't a suspect for placing most of the orders" {
   expect visits_with_notes(40, List.filled(40, 0)).is_empty()
 }
 
+type Orders = Int where 0 <= it <= 400
+
+test "no regular customer is a suspect, however many orders each has placed" (
+  orders: (Orders, Orders, Orders),
+) {
+  var rows = pairs(200, n => ("212-407-{3100 + n}", "Customer {n}"))
+  for regular, count in [orders.0, orders.1, orders.2] {
+    rows.append(pairs(count, _ => ("212-407-816{regular}", "Regular {regular}")))
+  }
+
+  for n, edit row in rows { row.push("Item {n % 7}") }
+  expect verdicts(Dataset.new(["phone", "name", "item"], rows)).is_empty()
+}
+
+test "strangers aren't a regular for sharing a country or a sex with many others" {
+  (visits, sex) = each((6, "F"), (6, "M"), (80, "F"))
+  var rows = customers() + pairs(visits, n => ("212-407-8163", "Town {n % 10}"))
+  for n, edit row in rows {
+    row.extend(["US", if n >= 100 { sex } else if n < 60 { "F" } else { "M" }])
+  }
+
+  found = verdicts(Dataset.new(["phone", "town", "country", "sex"], rows))
+  expect found.size == 1 and found[0].starts_with("212-407-8163: ")
+}
+
 test "strangers may pay the same amount" {
   rows = pairs(100, n => ("{n}.37", "Town {n % 10}")) + pairs(9, n => ("49.50", "Town {n}"))
   expect judged(rows).is_empty()
