@@ -56,7 +56,7 @@
   can only be more than a quarter of the column's values if five records share one of the rest.
 - A phone number or the like that many records share isn't suspected for that if it's a regular's:
   over two thirds of its filled cells in some other column agree, and those are five or more, or most
-  of its records.
+  of its records. If one value fills most of that column, they also have to be mostly its own.
 - `restore` refuses the whole list if a change's cell is gone, belongs to another source or holds a
   different value. A cell that already holds the change's value is accepted.
 - `to_csv` keeps every cell's text, but not the original's quoting or line endings, and doesn't escape

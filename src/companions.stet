@@ -16,8 +16,14 @@ const min_repeated_peers = 5
 const min_unique_peers = 20
 
 // What some records hold in another column, leaving out blanks. `borrowed` counts the records whose
-// companion is mostly found outside them.
-data Company { records: Size = 0, distinct: Size = 0, commonest: Size = 0, borrowed: Size = 0 }
+// companion is mostly found outside them, and `overall` is the commonest one's count in its column.
+data Company {
+  records: Size = 0,
+  distinct: Size = 0,
+  commonest: Size = 0,
+  overall: Size = 0,
+  borrowed: Size = 0,
+}
 
 fn Company.is_consistent(self) -> Bool { @records >= 2 and 3 * @commonest > 2 * @records }
 
@@ -25,6 +31,12 @@ fn Company.is_consistent(self) -> Bool { @records >= 2 and 3 * @commonest > 2 * 
 // column is mostly blank, a few of those records may agree by chance.
 fn Company.is_regular(self, count: Size) -> Bool {
   @is_consistent() and (@commonest >= min_repeats or 2 * @commonest > count)
+}
+
+// Whether the commonest companion is mostly found in these records, and isn't usual outside them.
+fn Company.has_own(self, other: Profile) -> Bool {
+  elsewhere = @overall - @commonest
+  elsewhere < @commonest and 2 * elsewhere <= other.filled - @records
 }
 
 // A big city has many postcodes too, but they're its own, and not borrowed from other towns.
@@ -55,18 +67,23 @@ internal fn varied_companions_in(profiles: [Profile], own: Size, kind: Kind) -> 
   for at, other in profiles {
     invariant every id, found in best { is_true_of(found, id, profile, profiles) }
 
-    if at == own or is_dominated(other) { continue }
+    // A dominated column can't condemn a value, but it can excuse one. It may be dominated by the
+    // best customer's name.
+    is_telling = not is_dominated(other)
+    if at == own or (not is_telling and uniqueness is none) { continue }
     companies = companies_in(other, groups)
     dependence = dependence_of(companies)
     for index, company in companies {
       invariant every id, found in best { is_true_of(found, id, profile, profiles) }
 
       id = groups[index].id
-      if uniqueness is not none and company.is_regular(profile.count(id)) {
+      if uniqueness is not none
+          and company.is_regular(profile.count(id))
+          and (is_telling or company.has_own(other)) {
         has_own_companion.add(id)
       }
 
-      if not company.is_varied() { continue }
+      if not is_telling or not company.is_varied() { continue }
 
       norm = dependence
         else (if is_identifier(profile.value(id), kind) { uniqueness } else { none })
@@ -200,6 +217,7 @@ fn tally(other: Profile, rows: [Size], edit counts: List<Size>, edit seen: List<
     counts[id] += 1
     company.records += 1
     company.distinct = seen.size
+    if counts[id] > company.commonest { company.overall = other.count(id) }
     company.commonest = max(company.commonest, counts[id])
   }
 
