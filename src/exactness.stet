@@ -50,10 +50,14 @@ internal spec fn is_exact_spike(spike: Spike, cells: [Text]) -> Bool {
   }
 }
 
-// Both ends are values in the column, and are included.
+// Both ends are values in the column that can be read as this kind, and are included.
 internal spec fn is_exact_range(range: Range, cells: [Text], kind: Kind) -> Bool {
   cells.has(range.low)
     and cells.has(range.high)
+    and is_value(range.low)
+    and is_value(range.high)
+    and place_of(range.low, kind) is not none
+    and place_of(range.high, kind) is not none
     and range.records == cells.count(cell => lies_in(range, cell, kind))
 }
 
@@ -98,7 +102,8 @@ internal spec fn are_exact_companions(
   cells: [Text],
   others: [Text],
 ) -> Bool {
-  found.records == beside(value, cells, others).size
+  found.records > 0
+    and found.records == beside(value, cells, others).size
     and found.distinct == values_in(beside(value, cells, others)).size
     and is_exact_norm(found.norm, value, cells, others)
 }
