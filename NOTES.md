@@ -13,6 +13,27 @@
 - **Is an empty line in a CSV file a record?** In a file of one column it is, anywhere below the
   header, since that's how a blank cell is often written and dropping it would shift the later rows.
   So an extra empty line at the end is a blank record too. With more columns, it's skipped.
+- **Should `restore` notice that the rows were reordered?** It finds a row by position. After a sort,
+  it can put Ann's 999 into Bo's blank cell without complaint, if they have the same source. To
+  refuse that, each change would need a key or a fingerprint of its record.
+- **Should a confirmation for an unknown source be refused?** It's accepted, so that one list can serve
+  every batch. But "North" for "north" then blanks nothing, and only the change list shows it.
+- **Should times be compared across zones?** They're taken as written, so that midnight anywhere is a
+  default. A range up to 16:30+09:00 then counts 16:00Z, which is really later, and a local January 1
+  that was stored in UTC is missed. `1980-01-01-05:00` is five in the morning.
+- **Should the caller say how each column is written?** It's guessed, and a wrong guess can flag a real
+  value or hide a disguise:
+  - Where sources differ, all of them have 03/04/80 read in one order. American firsts of the month
+    are taken for days in January.
+  - A birthday in `68` is in 2068, and so is far from the rest.
+  - `Feb 3rd, 1980`, `1980-02` and `1980-01-01Z` aren't dates. Among dates, five of one make a suspect,
+    and a column of them has no January 1.
+  - `99,999` is text, so it's a suspect even among similar amounts. So are ratings such as `***`.
+- **Can a disguise be the majority?** Not one that looks ordinary: a front desk's number in over half
+  of the records is missed, since its companions look like its own. So are three codes beside yes and
+  no. Finding them would flag more real values.
+- **Should a suspect's text escape its value?** It's printed as it is, so a cell with a line break can
+  look like a line of evidence. The fields are unaffected.
 
 ## Rules that must always hold
 1. A value is never flagged just because it's common.

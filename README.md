@@ -70,7 +70,8 @@ Strong evidence scores 2 and weak evidence 1. A suspect needs 2, and something b
 | A spike on January 1 | too many over all years together | never |
 
 These are heuristics. A real value can be flagged, which is why nothing is blanked until you confirm
-it, and a default that looks ordinary can be missed. Placeholder words and month names are English.
+it, and a default that looks ordinary can be missed. Placeholder words, month names, AM and PM are
+English.
 
 The whole table is kept in memory. A million records of eight columns take about four seconds to
 examine. The time grows with the rows, and with the square of the number of columns.
@@ -88,6 +89,8 @@ Of the suspects:
 - Every count in the fields of its evidence is exact: the records of each neighbor, those between a
   range's ends, those that are numbers or dates, those on January 1 and the days after it, those left
   out for having a time, and a value's companions and peers. src/exactness.stet says what each means.
+- A value that's said not to be a number or a date can't be read as one, with the day or the month
+  first.
 
 Of cleaning:
 - `Dataset.new` keeps the table as you gave it. It only refuses two columns with one name, a row of
@@ -119,4 +122,6 @@ No call panics or runs forever, whatever data it's given.
   one number, dates in four forms and times of day.
 - That the order of the records makes no difference, and that declaring a value legitimate changes no
   other suspect.
+- That long numbers get the same distances and neighbors as short ones, and that a regular customer
+  doesn't become a suspect by coming back more often.
 - Reading numbers and dates, reading and writing CSV, and saving changes as JSON.
