@@ -125,3 +125,29 @@ test "saved changes undo the cleaning" (records: List<(Word, Word, Word)>, wishe
   expect reloaded.restore(changes) == original
   expect reloaded.restore(changes.reversed()) == original
 }
+
+fn patients() -> Dataset {
+  text = """
+    site,name,age,phone
+    north,Ann,999,000
+    north,Bo,,614-207-4410
+    north,Cy,41,000
+    """
+  Dataset.from_csv(text, "site")
+}
+
+fn fake_age(source: Str? = none) -> Confirmation {
+  Confirmation { column: "age", value: "999", source }
+}
+
+fn saved_and_read(changes: [Change]) -> List<Change> {
+  json.decode<List<Change>>(json.encode(changes))
+}
+
+test "a value isn't put into the record that has taken its own record's place" {
+  cleaned = patients().clean([fake_age()])
+  order: List<Int> = each([1, 0, 2], [1, 2])
+  moved = Dataset.new(cleaned.dataset.columns, order.map(row => cleaned.dataset.rows[row]), "site")
+  changes = each(cleaned.changes, saved_and_read(cleaned.changes))
+  expect moved.restore(changes) fails Conflict { change: Change { row: 0, column: "age", .. } }
+}
