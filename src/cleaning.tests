@@ -151,3 +151,66 @@ test "a value isn't put into the record that has taken its own record's place" {
   changes = each(cleaned.changes, saved_and_read(cleaned.changes))
   expect moved.restore(changes) fails Conflict { change: Change { row: 0, column: "age", .. } }
 }
+
+type Edit = swap_rows(Spot, Spot) | delete_row(Spot) | type_in(Spot, is_left: Bool, Word)
+type Spot = Int where 0 <= it < 4
+
+fn edited(take records: List<(Word, Word, Word)>, edits: [Edit]) -> List<(Word, Word, Word)> {
+  for step in edits {
+    match step {
+      :swap_rows(a, b) => if max(a, b) < records.size { records.swap(a, b) }
+      :delete_row(row) => if row < records.size { records.remove(row) }
+      :type_in(row, is_left, word) => if row < records.size {
+        if is_left { records[row].0 = word } else { records[row].2 = word }
+      }
+    }
+  }
+
+  records
+}
+
+fn records_of(dataset: Dataset) -> List<(Word, Word, Word)> {
+  dataset.rows.map(row => (word_of(row[0]), word_of(row[1]), word_of(row[2])))
+}
+
+fn word_of(cell: Str) -> Word {
+  Word.all.first_where(word => word.spelling == cell) else panic("every cell is a word")
+}
+
+fn differ(a: Word, b: Word) -> Bool { a != :blank and b != :blank and a != b }
+
+// Works out what restoring should give from the three tables, without a change list.
+fn restored_slowly(
+  original: [(Word, Word, Word)],
+  cleaned: [(Word, Word, Word)],
+  take later: List<(Word, Word, Word)>,
+) -> Dataset? {
+  for row, was in original {
+    left = cleaned[row]
+    if left == was { continue }
+    edit now = try later.get(row)
+
+    // Each cell was either blanked or kept, so either way the original has what it must agree with.
+    if now.1 != was.1 or differ(now.0, was.0) or differ(now.2, was.2) { return none }
+    if left.0 != was.0 { now.0 = was.0 }
+    if left.2 != was.2 { now.2 = was.2 }
+  }
+
+  dataset_of(later)
+}
+
+fn restored(dataset: Dataset, changes: [Change]) -> Dataset? {
+  dataset.restore(changes) catch _ { return none }
+}
+
+test "after any edits, changes are refused just if one of their records is no longer the same" (
+  records: [(Word, Word, Word); 4],
+  wishes: List<Wish>,
+  edits: List<Edit>,
+) {
+  cleaned = dataset_of(records).clean(wishes.map(wish => wish.confirmation()))
+  later = edited(records_of(cleaned.dataset), edits.first_items(each(1, 2, edits.size)))
+  changes = each(cleaned.changes, saved_and_read(cleaned.changes).reversed())
+  expect restored(dataset_of(later), changes)
+    == restored_slowly(records, records_of(cleaned.dataset), later)
+}

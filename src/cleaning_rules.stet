@@ -90,6 +90,20 @@ spec fn agree(changes: [Change]) -> Bool {
   }
 }
 
+// Whether some column is filled in this row of both tables, with different text.
+spec fn Dataset.disagrees_with(self, other: Dataset, row: Int) -> Bool {
+  any at, name in @columns {
+    any other_at, other_name in other.columns {
+      name == other_name
+        and @has_cell(row, at)
+        and other.has_cell(row, other_at)
+        and @rows[row][at] != ""
+        and other.rows[row][other_at] != ""
+        and @rows[row][at] != other.rows[row][other_at]
+    }
+  }
+}
+
 // Cleaning and then undoing every change gives back the original, and the undoing never fails.
 pub fn clean_and_restore(original: Dataset, confirmations: [Confirmation]) -> Dataset? {
   claim succeeds
@@ -99,6 +113,22 @@ pub fn clean_and_restore(original: Dataset, confirmations: [Confirmation]) -> Da
 
   cleaned = original.clean(confirmations) catch _ { return none }
   cleaned.dataset.restore(cleaned.changes)
+}
+
+// Whatever has become of the cleaned copy, a value is never put back into a record that disagrees
+// with the one that it was taken from.
+pub fn clean_and_restore_into(
+  original: Dataset,
+  confirmations: [Confirmation],
+  later: Dataset,
+) -> Dataset {
+  claim if succeeds {
+    every row, cells in later.rows {
+      result.rows[row] == cells or not later.disagrees_with(original, row)
+    }
+  }
+
+  later.restore(original.clean(confirmations).changes)
 }
 
 // A record is untouched if every confirmation was limited to some other source.
