@@ -13,9 +13,6 @@
 - **Is an empty line in a CSV file a record?** In a file of one column it is, anywhere below the
   header, since that's how a blank cell is often written and dropping it would shift the later rows.
   So an extra empty line at the end is a blank record too. With more columns, it's skipped.
-- **Should `restore` notice that the rows were reordered?** It finds a row by position. After a sort,
-  it can put Ann's 999 into Bo's blank cell without complaint, if they have the same source. To
-  refuse that, each change would need a key or a fingerprint of its record.
 - **Should a confirmation for an unknown source be refused?** It's accepted, so that one list can serve
   every batch. But "North" for "north" then blanks nothing, and only the change list shows it.
 - **Should times be compared across zones?** They're taken as written, so that midnight anywhere is a
@@ -44,6 +41,7 @@
 6. Every count that I'm shown as evidence is exact, and its sentence says what it leaves out.
 7. No suspect, source of a suspect or changed cell is listed twice.
 8. No data of mine makes the package panic.
+9. A value is never put back into a record that disagrees with the one it was taken from.
 
 ## Other rules
 - Only an empty cell is blank. A cell of spaces is a value, and a suspect.
@@ -79,6 +77,9 @@
   over two thirds of its filled cells in some other column agree, and those are five or more, or most
   of its records. If one value fills most of that column, they also have to be mostly its own.
 - `restore` refuses the whole list if a change's cell is gone, belongs to another source or holds a
-  different value. A cell that already holds the change's value is accepted.
+  different value. A cell that already holds the change's value is accepted. A source cell that was
+  blanked or dropped since makes the record another source's.
+- `restore` takes the changes in turn, and names the first that it refuses. So joining two lists is
+  the same as restoring one and then the other.
 - `to_csv` keeps every cell's text, but not the original's quoting or line endings, and doesn't escape
   formulas.

@@ -50,12 +50,30 @@ Reversible: true
 | `find_suspects(dataset, legitimate)` | Returns ranked `Suspect`s, each with its `count`, `evidence` and `sources`. |
 | `suspect.confirm(source)` | Makes a `Confirmation`. You can also write one for a value that wasn't flagged. |
 | `dataset.clean(confirmations)` | Returns the cleaned `dataset` and its `changes`, which can be saved as JSON. |
-| `dataset.restore(changes)` | Undoes any or all of the changes. Keep the rows in order, since a change finds its row by position. |
+| `dataset.restore(changes)` | Undoes any or all of the changes, or refuses the whole list with a `Conflict`. |
 
 There are two demos. The first examines a made-up patient register, and the second a file of yours:
 
     stet build demo/main.stet -o tmp/demo && tmp/demo
     stet build demo/scan.stet -o tmp/scan && tmp/scan FILE.csv [SOURCE_COLUMN]
+
+## Undoing a cleaning
+A change holds its row's position, its column, the value that was blanked, the source, and its
+`record`: every filled cell of that row as the cleaning left it. Saved as JSON, it looks like this:
+
+    {"row":0,"column":"age","value":"999","source":"north","record":{"site":"north","name":"Ann"}}
+
+So a saved list holds your records in plain text, once for each change. Guard it as you do the data.
+Lists that were saved without records don't load.
+
+`restore` finds a row by position, and doesn't search for one that moved. It refuses if the record
+that's there disagrees with the change's, which means that some column is filled in both, with
+different text. That catches a sort or a deleted row, and also a correction to that record. Blank cells
+don't count, nor do columns that were added or dropped, and records without a change may be edited
+freely. The record still has to be from the same source, so keep the source column.
+
+**Records that differ only where one is blank can't be told apart.** If two of those change places, a
+value can go back into the wrong one. A column of ids prevents that.
 
 ## What makes a suspect
 Strong evidence scores 2 and weak evidence 1. A suspect needs 2, and something besides a spike.
@@ -101,7 +119,9 @@ Of cleaning:
   or the source column, or that names a source when there's no source column.
 - The change list has each cell that changed once, in reading order, and no other. Restoring it gives
   back the original.
-- `restore` never overwrites a cell that has a value, and never fills in another source's record.
+- Each change holds all the filled cells of its record in the cleaned copy, and no others.
+- `restore` never overwrites a cell that has a value, and never fills in another source's record, or
+  one that disagrees with the change's.
 
 No call panics or runs forever, whatever data it's given.
 
@@ -124,4 +144,5 @@ No call panics or runs forever, whatever data it's given.
   other suspect.
 - That long numbers get the same distances and neighbors as short ones, and that a regular customer
   doesn't become a suspect by coming back more often.
+- That restoring still works after two cleanings, or after edits to other records and columns.
 - Reading numbers and dates, reading and writing CSV, and saving changes as JSON.

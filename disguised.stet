@@ -34,6 +34,7 @@ pub type Norm = evidence.Norm
 
 pub type Confirmation = dataset.Confirmation
 pub type Change = dataset.Change
+pub type Record = dataset.Record
 pub type Cleaned = dataset.Cleaned
 pub type CleanError = dataset.CleanError
 pub type Conflict = dataset.Conflict

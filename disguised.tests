@@ -76,6 +76,6 @@ test "each refusal says what's wrong" {
   expect "{CleanError.no_source_column}"
     == "a confirmation names a source, but the dataset has no source column"
 
-  change = Change { row: 2, column: "a", value: "0", source: "" }
+  change = Change { row: 2, column: "a", value: "0", source: "", record: Frozen.of(Map()) }
   expect "{Conflict { change }}" == `row 2, column "a" is no longer the cell that was blanked`
 }

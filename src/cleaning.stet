@@ -8,8 +8,12 @@ import json { Json }
 // the records from that source.
 pub data Confirmation { column: Text, value: Text, source: Text? = none }
 
-// A cell that was blanked, and the value that it held. Rows are counted from 0.
-pub data Change { row: Size, column: Text, value: Text, source: Text }
+// A record's filled cells, by the names of their columns. The changes in one row share it.
+pub type Record = Frozen<Map<Text, Text>>
+
+// A cell that was blanked, the value that it held, and its record as the cleaning left it. Rows are
+// counted from 0.
+pub data Change { row: Size, column: Text, value: Text, source: Text, record: Record }
 
 pub Change is Json
 
@@ -27,8 +31,9 @@ pub CleanError is Shown {
   }
 }
 
-// A change that can't be undone, because its cell is gone, is in a record from another source, or
-// has been given another value. So is one with no value, which `clean` never lists.
+// A change that can't be undone, because its cell is gone, has been given another value, or is in
+// a record that's from another source or disagrees with the change's. So is one with no value,
+// which `clean` never lists.
 pub data Conflict { change: Change }
 
 pub Conflict is Shown {
@@ -56,6 +61,11 @@ pub fn Dataset.clean(self, confirmations: [Confirmation]) -> Cleaned fails Clean
   // The list has every cell that changed, and nothing else.
   claim if succeeds { @lists_confirmed(result.changes, confirmations) }
 
+  // Each change has its record as it is in the copy.
+  claim if succeeds {
+    every change in result.changes { result.dataset.has_record(change.row, change.record) }
+  }
+
   // It's in reading order, and has no cell twice.
   claim if succeeds { @is_in_reading_order(result.changes) }
   claim if succeeds {
@@ -66,24 +76,13 @@ pub fn Dataset.clean(self, confirmations: [Confirmation]) -> Cleaned fails Clean
     if @refusal(confirmation) is some(reason) { fail reason }
   }
 
-  changes = @changes_for(confirmations)
-  var rows = @rows
-  for done, change in changes {
-    invariant every row, cells in @rows {
-      every at, value in cells {
-        rows[row][at] == if @is_listed(changes[..done], row, at) { "" } else { value }
-      }
-    }
-
-    column = @column_named(change.column) else panic("a change is in one of the columns")
-    rows[change.row][column] = ""
-  }
-
-  Cleaned { dataset: Dataset { columns: @columns, rows, source_column: @source_column }, changes }
+  dataset = @blanked(confirmations)
+  Cleaned { changes: @changes_to(dataset), dataset }
 }
 
 // Returns a copy with these changes undone. They may be any of those that `clean` listed, in any
-// order. A change finds its record by position, so the rows have to be in their original order.
+// order. A change finds its record by position, and is refused if the record that's there now
+// disagrees with the one that the cleaning left.
 pub fn Dataset.restore(self, changes: [Change]) -> Dataset fails Conflict {
   claim if succeeds { result.has_layout_of(self) }
   claim if succeeds {
@@ -99,6 +98,11 @@ pub fn Dataset.restore(self, changes: [Change]) -> Dataset fails Conflict {
 
   claim if succeeds {
     every row, cells in @rows { result.source_in(result.rows[row]) == @source_in(cells) }
+  }
+
+  // Nor into one that disagrees with its own.
+  claim if succeeds {
+    every change in changes { @agrees_with(change.row, change.record) }
   }
 
   // Only a blank cell that's in the list is filled in.
@@ -132,6 +136,7 @@ pub fn Dataset.restore(self, changes: [Change]) -> Dataset fails Conflict {
     }
 
     if @source_of(@rows[change.row]) != change.source { fail Conflict { change } }
+    if @disagrees(rows[change.row], change.record) { fail Conflict { change } }
 
     cell = rows[change.row][column]
     if not cell.is_empty() and cell != change.value { fail Conflict { change } }
@@ -148,27 +153,77 @@ fn Dataset.refusal(self, confirmation: Confirmation) -> CleanError? {
   none
 }
 
-fn Dataset.changes_for(self, confirmations: [Confirmation]) -> List<Change> {
-  claim @lists_confirmed(result, confirmations)
-  claim @is_in_reading_order(result)
+fn Dataset.blanked(self, confirmations: [Confirmation]) -> Dataset {
+  claim result.has_layout_of(self)
+  claim every row, cells in @rows {
+    every at, value in cells {
+      result.rows[row][at] == if @is_confirmed(confirmations, row, at) { "" } else { value }
+    }
+  }
 
   confirmed = Set.of(confirmations)
 
   // Most cells are ruled out by their value alone, which saves building a key for them.
   values = Set.of(confirmations.map(confirmation => confirmation.value))
-  var changes = List<Change>()
+  var rows = @rows
   for row, cells in @rows {
+    invariant every r, original in @rows {
+      every c, cell in original {
+        rows[r][c] == if r < row and @is_confirmed(confirmations, r, c) { "" } else { cell }
+      }
+    }
+
     source = @source_of(cells)
     for at, value in cells {
-      invariant every change in changes { @is_confirmed_change(change, confirmations) }
-      invariant every r in 0..row {
-        every c in 0..@columns.size {
-          @needs_no_change(confirmations, r, c) or @is_listed(changes, r, c)
+      invariant every r, original in @rows {
+        every c, cell in original {
+          rows[r][c]
+            == if (r < row or (r == row and c < at)) and @is_confirmed(confirmations, r, c) {
+              ""
+            } else {
+              cell
+            }
         }
       }
 
+      if not values.has(value) { continue }
+      column = @columns[at]
+      if confirmed.has(Confirmation { column, value })
+          or confirmed.has(Confirmation { column, value, source }) {
+        rows[row][at] = ""
+      }
+    }
+  }
+
+  Dataset { columns: @columns, rows, source_column: @source_column }
+}
+
+// Lists the cells that differ in the cleaned copy.
+fn Dataset.changes_to(self, cleaned: Dataset) -> List<Change> {
+  proved require cleaned.has_layout_of(self)
+
+  claim every change in result { @is_change_to(cleaned, change) }
+  claim every row, cells in @rows {
+    every at, value in cells {
+      cleaned.rows[row][at] == value or @is_listed(result, row, at)
+    }
+  }
+
+  claim @is_in_reading_order(result)
+
+  var changes = List<Change>()
+  for row, cells in @rows {
+    if cleaned.rows[row] == cells { continue }
+    record = cleaned.record_at(row)
+    source = @source_of(cells)
+    for at, value in cells {
+      invariant every change in changes { @is_change_to(cleaned, change) }
+      invariant every r in 0..row {
+        every c, cell in @rows[r] { cleaned.rows[r][c] == cell or @is_listed(changes, r, c) }
+      }
+
       invariant every c in 0..at {
-        @needs_no_change(confirmations, row, c) or @is_listed(changes, row, c)
+        cleaned.rows[row][c] == cells[c] or @is_listed(changes, row, c)
       }
 
       invariant @is_in_reading_order(changes)
@@ -176,16 +231,37 @@ fn Dataset.changes_for(self, confirmations: [Confirmation]) -> List<Change> {
         change.row < row or (change.row == row and @column_position(change.column) < at)
       }
 
-      if value.is_empty() or not values.has(value) { continue }
-      column = @columns[at]
-      if confirmed.has(Confirmation { column, value })
-          or confirmed.has(Confirmation { column, value, source }) {
-        changes.push(Change { row, column, value, source })
-      }
+      if cleaned.rows[row][at] == value { continue }
+      changes.push(Change { row, column: @columns[at], value, source, record })
     }
   }
 
   changes
+}
+
+fn Dataset.record_at(self, row: Size) -> Record {
+  require row < @rows.size
+
+  claim @has_record(row, result)
+
+  var filled = Map<Text, Text>()
+  for at, cell in @rows[row] {
+    if not cell.is_empty() { filled[@columns[at]] = cell }
+  }
+
+  Frozen.of(filled)
+}
+
+// Whether some column is filled in both, with different text.
+fn Dataset.disagrees(self, cells: [Text], record: Record) -> Bool {
+  require cells.size == @columns.size
+
+  for at, cell in cells {
+    kept = record.get(@columns[at]) else continue
+    if not cell.is_empty() and not kept.is_empty() and kept != cell { return true }
+  }
+
+  false
 }
 
 fn Dataset.column_named(self, name: Str) -> Size? { @columns.find_where(column => column == name) }

@@ -10,12 +10,24 @@ fn visits() -> Dataset {
   Dataset.from_csv(text, "clinic")
 }
 
+fn record_of(cells: [(Str, Str)]) -> Record {
+  Frozen.of(Map.of(cells, ((column, value)) => (Text(column), Text(value))))
+}
+
+// Its record agrees with any, so that isn't why it could be refused.
+fn bare_change(row: Size, column: Str, value: Str, source: Str) -> Change {
+  Change { row, column, value, source, record: record_of([]) }
+}
+
 test "a confirmed value is blanked in its own column, and each change is listed" {
   cleaned = visits().clean([Confirmation { column: "age", value: "99" }])
   expect cleaned.dataset.rows == [["north", "", "70"], ["south", "", "99"], ["north", "41", ""]]
+
+  first = record_of([("clinic", "north"), ("weight", "70")])
+  second = record_of([("clinic", "south"), ("weight", "99")])
   expect cleaned.changes == [
-    Change { row: 0, column: "age", value: "99", source: "north" },
-    Change { row: 1, column: "age", value: "99", source: "south" },
+    Change { row: 0, column: "age", value: "99", source: "north", record: first },
+    Change { row: 1, column: "age", value: "99", source: "south", record: second },
   ]
 }
 
@@ -55,19 +67,19 @@ test "some changes can be undone and the rest kept, and undoing one twice does n
 
 test "a change that no longer fits is refused, so nothing is overwritten" {
   change = each(
-    Change { row: 2, column: "age", value: "99", source: "north" },
-    Change { row: 2, column: "weight", value: "99", source: "south" },
-    Change { row: 2, column: "weight", value: "", source: "north" },
-    Change { row: 3, column: "weight", value: "99", source: "north" },
-    Change { row: 2, column: "height", value: "99", source: "north" },
-    Change { row: 2, column: "clinic", value: "north", source: "north" },
+    bare_change(2, "age", "99", "north"),
+    bare_change(2, "weight", "99", "south"),
+    bare_change(2, "weight", "", "north"),
+    bare_change(3, "weight", "99", "north"),
+    bare_change(2, "height", "99", "north"),
+    bare_change(2, "clinic", "north", "north"),
   )
 
   expect visits().restore([change]) fails Conflict { .. }
 }
 
 test "two changes that disagree about a cell are refused" {
-  first = Change { row: 2, column: "weight", value: "99", source: "north" }
+  first = bare_change(2, "weight", "99", "north")
   expect visits().restore([first, Change { ..first, value: "0" }]) fails Conflict { .. }
 }
 
@@ -150,6 +162,76 @@ test "a value isn't put into the record that has taken its own record's place" {
   moved = Dataset.new(cleaned.dataset.columns, order.map(row => cleaned.dataset.rows[row]), "site")
   changes = each(cleaned.changes, saved_and_read(cleaned.changes))
   expect moved.restore(changes) fails Conflict { change: Change { row: 0, column: "age", .. } }
+}
+
+fn fake_phone(source: Str? = none) -> Confirmation {
+  Confirmation { column: "phone", value: "000", source }
+}
+
+// Edits the table as its CSV file.
+fn Dataset.retyped(self, before: Str, after: Str) -> Dataset {
+  Dataset.from_csv(@to_csv().replace(before, after), "site")
+}
+
+test "two cleanings can be undone in either order, or together" {
+  first = patients().clean([fake_age()])
+  second = first.dataset.clean([fake_phone()])
+  (a, b) = each((first.changes, second.changes), (second.changes, first.changes))
+  expect second.dataset.restore(a).restore(b) == patients()
+  expect second.dataset.restore(a + b) == patients()
+}
+
+test "a cell that the cleaning blanked may be filled in before another is restored" {
+  cleaned = patients().clean([fake_age(), fake_phone()])
+  later = cleaned.dataset.retyped("Ann,,", "Ann,,614-555-0101")
+  expect later.restore(cleaned.changes.filter(change => change.column == "age")).rows == [
+    ["north", "Ann", "999", "614-555-0101"],
+    ["north", "Bo", "", "614-207-4410"],
+    ["north", "Cy", "41", ""],
+  ]
+}
+
+test "other records may be edited, and rows and columns added, but not the change's own record" {
+  cleaned = patients().clean([fake_age()])
+  text = """
+    site,name,age,phone,ward
+    north,Ann,,000,A
+    north,Bob,,614-207-4410,B
+    north,Cy,41,000,C
+    north,Di,52,,D
+    """
+  later = Dataset.from_csv(text, "site")
+  expect later.restore(cleaned.changes) == later.retyped("Ann,,", "Ann,999,")
+  expect later.retyped("Ann", "Anne").restore(cleaned.changes) fails Conflict { .. }
+}
+
+test "columns are compared by name, so they may be dropped or moved" {
+  changes = patients().clean([fake_age()]).changes
+  later = Dataset.from_csv("age,site,name\n,north,Ann\n", "site")
+  expect later.restore(changes).rows == [["999", "north", "Ann"]]
+  expect later.retyped("Ann", "Bo").restore(changes) fails Conflict { .. }
+}
+
+test "a record whose source was blanked or dropped is another source's" {
+  later =
+    each(Dataset.from_csv("site,name,age\n,Ann,\n", "site"), Dataset.from_csv("name,age\nAnn,\n"))
+
+  expect later.restore(patients().clean([fake_age()]).changes) fails Conflict { .. }
+}
+
+test "a record also disagrees by a value that the same list has just put back" {
+  first = Dataset.from_csv("name,age\nAnn,999\n").clean([fake_age()])
+  second = Dataset.from_csv("name,age\nBo,\n").clean([Confirmation { column: "name", value: "Bo" }])
+  expect second.dataset.restore(second.changes + first.changes) fails Conflict {
+    change: Change { column: "age", .. },
+  }
+}
+
+test "a saved change holds its record, and one without a record doesn't load" {
+  start = `[{"row":0,"column":"age","value":"999","source":"north"`
+  expect json.encode(patients().clean([fake_age()]).changes)
+    == start + `,"record":{"site":"north","name":"Ann","phone":"000"}}]`
+  expect json.decode<List<Change>>(start + "}]") fails json.Error { .. }
 }
 
 type Edit = swap_rows(Spot, Spot) | delete_row(Spot) | type_in(Spot, is_left: Bool, Word)

@@ -51,6 +51,13 @@ spec fn Dataset.is_confirmed_change(self, change: Change, confirmations: [Confir
   }
 }
 
+spec fn Dataset.is_change_to(self, cleaned: Dataset, change: Change) -> Bool {
+  @holds(change)
+    and not cleaned.holds(change)
+    and change.source == @source_in(@rows[change.row])
+    and cleaned.has_record(change.row, change.record)
+}
+
 spec fn Dataset.lists_confirmed(self, changes: [Change], confirmations: [Confirmation]) -> Bool {
   (every change in changes { @is_confirmed_change(change, confirmations) })
     and every row in 0..@rows.size {
@@ -74,8 +81,28 @@ spec fn Dataset.is_in_reading_order(self, changes: [Change]) -> Bool {
   }
 }
 
+// Whether the record has every filled cell of this row, and nothing else.
+spec fn Dataset.has_record(self, row: Int, record: Record) -> Bool {
+  (every name, _ in record.value { @columns.has(name) }) and every at, name in @columns {
+    @has_cell(row, at)
+      and if @rows[row][at] == "" {
+        not record.has(name)
+      } else {
+        record.get(name) == @rows[row][at]
+      }
+  }
+}
+
+spec fn Dataset.agrees_with(self, row: Int, record: Record) -> Bool {
+  every at, name in @columns { @has_cell(row, at) and allows(record, name, @rows[row][at]) }
+}
+
+spec fn allows(record: Record, column: Text, cell: Text) -> Bool {
+  cell == "" or not record.has(column) or record[column] == "" or record[column] == cell
+}
+
 spec fn Dataset.has_room_for(self, change: Change) -> Bool {
-  change.value != "" and any at, name in @columns {
+  change.value != "" and @agrees_with(change.row, change.record) and any at, name in @columns {
     name == change.column
       and @source_column != at
       and @has_cell(change.row, at)
@@ -86,7 +113,10 @@ spec fn Dataset.has_room_for(self, change: Change) -> Bool {
 
 spec fn agree(changes: [Change]) -> Bool {
   every a in changes {
-    every b in changes { a.row != b.row or a.column != b.column or a.value == b.value }
+    every b in changes {
+      a.row != b.row
+        or ((a.column != b.column or a.value == b.value) and allows(a.record, b.column, b.value))
+    }
   }
 }
 
