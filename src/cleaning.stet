@@ -17,7 +17,7 @@ pub data Change { row: Size, column: Text, value: Text, source: Text, record: Re
 
 pub Change is Json
 
-pub data Cleaned { dataset: Dataset, changes: List<Change> }
+pub data Cleaned { dataset: Dataset, changes: List<Change>, unmatched: List<Confirmation> }
 
 pub type CleanError = unknown_column(Text) | is_source_column(Text) | no_source_column
 
@@ -77,7 +77,7 @@ pub fn Dataset.clean(self, confirmations: [Confirmation]) -> Cleaned fails Clean
   }
 
   dataset = @blanked(confirmations)
-  Cleaned { changes: @changes_to(dataset), dataset }
+  Cleaned { changes: @changes_to(dataset), dataset, unmatched: [] }
 }
 
 // Returns a copy with these changes undone. They may be any of those that `clean` listed, in any

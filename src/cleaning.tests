@@ -296,3 +296,19 @@ test "after any edits, changes are refused just if one of their records is no lo
   expect restored(dataset_of(later), changes)
     == restored_slowly(records, records_of(cleaned.dataset), later)
 }
+
+test "a misspelled confirmation is accepted, and is listed as unmatched" {
+  fake_name = Confirmation { column: "name", value: "999" }
+  cleaned = patients()
+    .clean([fake_age("North"), fake_phone(), fake_phone("north"), fake_name, fake_age("North")])
+  expect cleaned.dataset == patients().retyped(",000", ",")
+  expect cleaned.unmatched == [fake_age("North"), fake_name]
+}
+
+test "a confirmation that matched is unmatched in the cleaned copy" {
+  cleaned = patients().clean([fake_age("north")])
+  expect cleaned.unmatched.is_empty()
+
+  again = cleaned.dataset.clean([fake_age("north")])
+  expect again.changes.is_empty() and again.unmatched == [fake_age("north")]
+}
