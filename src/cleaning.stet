@@ -72,6 +72,15 @@ pub fn Dataset.clean(self, confirmations: [Confirmation]) -> Cleaned fails Clean
     result.changes.all_distinct(change => (change.row, change.column))
   }
 
+  // Every confirmation either matches a filled cell or is listed as unmatched, and never both.
+  claim if succeeds {
+    every confirmation in confirmations {
+      result.unmatched.has(confirmation) != @has_match(confirmation)
+    }
+  }
+
+  claim if succeeds { is_in_given_order(result.unmatched, confirmations) }
+
   for confirmation in confirmations {
     if @refusal(confirmation) is some(reason) { fail reason }
   }

@@ -129,6 +129,20 @@ test "exactly the confirmed cells are blanked" (
   expect cleaned.changes.size == changed
 }
 
+test "the unmatched are the confirmations that would change nothing by themselves" (
+  records: List<(Word, Word, Word)>,
+  wishes: List<Wish>,
+) {
+  dataset = dataset_of(records)
+  confirmations = wishes.map(wish => wish.confirmation())
+  var expected = List<Confirmation>()
+  for confirmation in confirmations {
+    if dataset.clean([confirmation]).dataset == dataset { expected.push_unique(confirmation) }
+  }
+
+  expect dataset.clean(confirmations).unmatched == expected
+}
+
 test "saved changes undo the cleaning" (records: List<(Word, Word, Word)>, wishes: List<Wish>) {
   original = dataset_of(records)
   cleaned = original.clean(wishes.map(wish => wish.confirmation()))

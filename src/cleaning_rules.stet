@@ -18,11 +18,33 @@ spec fn Dataset.has_cell(self, row: Int, at: Int) -> Bool {
 }
 
 spec fn Dataset.is_confirmed(self, confirmations: [Confirmation], row: Int, at: Int) -> Bool {
-  @has_cell(row, at) and any confirmation in confirmations {
-    confirmation.column == @columns[at]
-      and confirmation.value == @rows[row][at]
-      and (confirmation.source is none or confirmation.source == @source_in(@rows[row]))
+  any confirmation in confirmations { @matches(confirmation, row, at) }
+}
+
+spec fn Dataset.matches(self, confirmation: Confirmation, row: Int, at: Int) -> Bool {
+  @has_cell(row, at)
+    and confirmation.column == @columns[at]
+    and confirmation.value == @rows[row][at]
+    and (confirmation.source is none or confirmation.source == @source_in(@rows[row]))
+}
+
+spec fn Dataset.has_match(self, confirmation: Confirmation) -> Bool {
+  any row, cells in @rows {
+    any at, value in cells { value != "" and @matches(confirmation, row, at) }
   }
+}
+
+// Whether they're among those given, each once, in the order that they first come there.
+spec fn is_in_given_order(listed: [Confirmation], given: [Confirmation]) -> Bool {
+  every j, later in listed {
+    given.has(later) and every i in 0..j {
+      first_position(listed[i], given) < first_position(later, given)
+    }
+  }
+}
+
+spec fn first_position(confirmation: Confirmation, given: [Confirmation]) -> Int {
+  given.find(confirmation) else -1
 }
 
 spec fn Dataset.needs_no_change(self, confirmations: [Confirmation], row: Int, at: Int) -> Bool {
