@@ -13,8 +13,6 @@
 - **Is an empty line in a CSV file a record?** In a file of one column it is, anywhere below the
   header, since that's how a blank cell is often written and dropping it would shift the later rows.
   So an extra empty line at the end is a blank record too. With more columns, it's skipped.
-- **Should a confirmation for an unknown source be refused?** It's accepted, so that one list can serve
-  every batch. But "North" for "north" then blanks nothing, and only the change list shows it.
 - **Should times be compared across zones?** They're taken as written, so that midnight anywhere is a
   default. A range up to 16:30+09:00 then counts 16:00Z, which is really later, and a local January 1
   that was stored in UTC is missed. `1980-01-01-05:00` is five in the morning.
@@ -42,6 +40,7 @@
 7. No suspect, source of a suspect or changed cell is listed twice.
 8. No data of mine makes the package panic.
 9. A value is never put back into a record that disagrees with the one it was taken from.
+10. Every confirmation either matches a filled cell or is listed as unmatched, never both.
 
 ## Other rules
 - Only an empty cell is blank. A cell of spaces is a value, and a suspect.
@@ -52,7 +51,7 @@
 - A legitimate value still counts as a neighbor or a companion, so declaring one changes no other
   suspect. It can still be blanked if someone writes a confirmation for it.
 - A declaration that names an unknown column is refused. A confirmation that matches no cell, even for
-  an unknown source, is accepted and changes nothing.
+  an unknown source, is accepted and changes nothing. One for the empty value is always unmatched.
 - Two columns can't have the same name, and every row needs one cell for each column.
 - A column holds numbers or dates if four fifths of its values read that way, or four fifths of its
   records and at least half (and three) of its values. Numbers with units or thousands separators are

@@ -27,6 +27,7 @@ fn main() {
   // Someone has reviewed the first suspect, and confirms it for one office. Leave out the source to
   // confirm it for all of them.
   cleaned = contacts.clean([suspects[0].confirm(source: "south")])
+  for missed in cleaned.unmatched { Console.print("Nothing matched {missed.value}") }
   Console.print(cleaned.dataset.to_csv())
   Console.print("Reversible: {cleaned.dataset.restore(cleaned.changes) == contacts}")
 }
@@ -49,7 +50,7 @@ Reversible: true
 | `Dataset.from_csv(text, source_column)`, `to_csv()` | Read and write CSV with a header. Both take a `separator`. |
 | `find_suspects(dataset, legitimate)` | Returns ranked `Suspect`s, each with its `count`, `evidence` and `sources`. |
 | `suspect.confirm(source)` | Makes a `Confirmation`. You can also write one for a value that wasn't flagged. |
-| `dataset.clean(confirmations)` | Returns the cleaned `dataset` and its `changes`, which can be saved as JSON. |
+| `dataset.clean(confirmations)` | Returns the cleaned `dataset`, its `changes`, and the `unmatched` confirmations, which matched no filled cell. Look at those, since a misspelled source or value isn't an error. |
 | `dataset.restore(changes)` | Undoes any or all of the changes, or refuses the whole list with a `Conflict`. |
 
 There are two demos. The first examines a made-up patient register, and the second a file of yours:
@@ -117,6 +118,8 @@ Of cleaning:
 - `clean` blanks every confirmed cell and changes no other. A confirmation for one source leaves the
   other sources' records as they were. It only fails for a confirmation that names an unknown column
   or the source column, or that names a source when there's no source column.
+- Every confirmation either matches a filled cell or is listed as unmatched, never both. Those are
+  listed once each, in the order given.
 - The change list has each cell that changed once, in reading order, and no other. Restoring it gives
   back the original.
 - Each change holds all the filled cells of its record in the cleaned copy, and no others.

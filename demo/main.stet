@@ -21,6 +21,10 @@ fn main() {
   })
 
   cleaned = register.clean(confirmations)
+  for missed in cleaned.unmatched {
+    Console.print("Nothing matched {missed.value} in {missed.column}")
+  }
+
   Console.print("Blanked {cleaned.changes.size} cells, starting with:")
   for change in cleaned.changes.first_items(3) {
     Console.print("  row {change.row}, from {change.source}: {change.column} was {change.value}")

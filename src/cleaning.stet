@@ -17,6 +17,8 @@ pub data Change { row: Size, column: Text, value: Text, source: Text, record: Re
 
 pub Change is Json
 
+// The unmatched confirmations matched no filled cell, perhaps because they're misspelled. Each is
+// listed once, in the order given.
 pub data Cleaned { dataset: Dataset, changes: List<Change>, unmatched: List<Confirmation> }
 
 pub type CleanError = unknown_column(Text) | is_source_column(Text) | no_source_column
@@ -86,7 +88,8 @@ pub fn Dataset.clean(self, confirmations: [Confirmation]) -> Cleaned fails Clean
   }
 
   dataset = @blanked(confirmations)
-  Cleaned { changes: @changes_to(dataset), dataset, unmatched: [] }
+  changes = @changes_to(dataset)
+  Cleaned { dataset, unmatched: unmatched_by(changes, confirmations), changes }
 }
 
 // Returns a copy with these changes undone. They may be any of those that `clean` listed, in any
@@ -246,6 +249,39 @@ fn Dataset.changes_to(self, cleaned: Dataset) -> List<Change> {
   }
 
   changes
+}
+
+fn unmatched_by(changes: [Change], confirmations: [Confirmation]) -> List<Confirmation> {
+  claim every confirmation in confirmations {
+    result.has(confirmation) != any change in changes { asks_for(confirmation, change) }
+  }
+
+  claim is_in_given_order(result, confirmations)
+
+  var matched = Set<Confirmation>()
+  for done, change in changes {
+    invariant every confirmation in confirmations {
+      matched.has(confirmation)
+        == any earlier in changes[..done] { asks_for(confirmation, earlier) }
+    }
+
+    matched.add(Confirmation { column: change.column, value: change.value })
+    matched.add(Confirmation { column: change.column, value: change.value, source: change.source })
+  }
+
+  var unmatched = Set<Confirmation>()
+  for done, confirmation in confirmations {
+    invariant every earlier in confirmations[..done] {
+      unmatched.has(earlier) != matched.has(earlier)
+    }
+
+    invariant every listed in unmatched { confirmations[..done].has(listed) }
+    invariant is_in_given_order(unmatched.keys(), confirmations)
+
+    if not matched.has(confirmation) { unmatched.add(confirmation) }
+  }
+
+  unmatched.keys()
 }
 
 fn Dataset.record_at(self, row: Size) -> Record {

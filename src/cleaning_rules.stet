@@ -34,6 +34,12 @@ spec fn Dataset.has_match(self, confirmation: Confirmation) -> Bool {
   }
 }
 
+spec fn asks_for(confirmation: Confirmation, change: Change) -> Bool {
+  confirmation.column == change.column
+    and confirmation.value == change.value
+    and (confirmation.source is none or confirmation.source == change.source)
+}
+
 // Whether they're among those given, each once, in the order that they first come there.
 spec fn is_in_given_order(listed: [Confirmation], given: [Confirmation]) -> Bool {
   every j, later in listed {
