@@ -1,6 +1,6 @@
 // A suspect's text has to show which value it means, whatever characters the data has.
 
-import disguised { Dataset, find_suspects }
+import disguised { Companions, Dataset, Evidence, Range, SourceUse, Suspect, find_suspects }
 
 test "a tab, a space and a no-break space don't look alike" {
   var values: List<Text> = List.filled_by(200, n => "{20 + n / 4}")
@@ -16,4 +16,53 @@ test "a line break in a source's name doesn't start a line" {
   suspect = find_suspects(Dataset.new(["site", "x"], [["a\nb", "asdf"]], "site"))[0]
   expect "{suspect}".lines().last() == `  used by "a\nb" (1 of 1)`
   expect suspect.sources[0].source == "a\nb"
+}
+
+// The control characters, and every space but the plain one.
+fn is_hidden(char: Char) -> Bool {
+  Int(char) is 0..=0x1f | 0x7f..=0xa0 | 0x1680 | 0x2000..=0x200a | 0x2028 | 0x2029 | 0x202f | 0x205f
+    | 0x3000
+}
+
+table written(char: Char) -> Text {
+  '\n' => `\n`
+  '\r' => `\r`
+  '\t' => `\t`
+  '\\' => `\\`
+  '"'  => `\"`
+  else => if is_hidden(char) { `\u{` + Int(char).hex(1).upper_ascii() + "}" } else { "{char}" }
+}
+
+// Returns the text of a suspect that has this in each place that shows the data.
+fn shown_with(data_text: Str) -> Text {
+  range = Range { low: data_text, high: data_text, records: 9 }
+  companions = Companions { column: data_text, records: 5, distinct: 5, norm: :used_once(9, 9) }
+  suspect = Suspect {
+    column: data_text,
+    value: data_text,
+    count: 5,
+    score: 4,
+    evidence: [
+      Evidence { sign: :far_from(range), strength: :strong },
+      Evidence { sign: :varied_companions(companions), strength: :strong },
+    ],
+    sources: [SourceUse { source: data_text, count: 5, records: 14 }],
+  }
+
+  "{suspect}"
+}
+
+test "each character is written in one way, wherever the data is shown" {
+  template = shown_with("@")
+  for code in List.filled_by(0x3100, n => Int(n)) + [0xfeff, 0x1f600, 0x10ffff] {
+    char = Char.of(u32(code)) else panic("it isn't a surrogate")
+    expect shown_with("{char}é{char}") == template.replace("@", "{written(char)}é{written(char)}")
+  }
+}
+
+test "no suspect's text has a hidden character, or a line that isn't its own" (suspect: Suspect) {
+  lines = "{suspect}".split('\n').map(line => Text(line))
+  has_sources = suspect.sources.any(use => use.source != "")
+  expect lines.size == 1 + suspect.evidence.size + if has_sources { 1 } else { 0 }
+  expect lines.all(line => not line.char_list().any(is_hidden))
 }
