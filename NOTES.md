@@ -27,8 +27,6 @@
 - **Can a disguise be the majority?** Not one that looks ordinary: a front desk's number in over half
   of the records is missed, since its companions look like its own. So are three codes beside yes and
   no. Finding them would flag more real values.
-- **Should a suspect's text escape its value?** It's printed as it is, so a cell with a line break can
-  look like a line of evidence. The fields are unaffected.
 
 ## Rules that must always hold
 1. A value is never flagged just because it's common.
@@ -80,5 +78,7 @@
   blanked or dropped since makes the record another source's.
 - `restore` takes the changes in turn, and names the first that it refuses. So joining two lists is
   the same as restoring one and then the other.
+- In a suspect's text, control characters and spaces are Unicode's (Cc and White_Space). Format
+  characters, such as a zero-width space or a direction mark, are neither, and print as they are.
 - `to_csv` keeps every cell's text, but not the original's quoting or line endings, and doesn't escape
   formulas.

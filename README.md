@@ -88,6 +88,10 @@ Strong evidence scores 2 and weak evidence 1. A suspect needs 2, and something b
 | A spike above its neighbors | 40 pulses of 99, beside 10 each of 98 and 100 | never |
 | A spike on January 1 | too many over all years together | never |
 
+Where a suspect's text shows your data, a line feed, carriage return, tab, backslash and double quote
+are written as `\n`, `\r`, `\t`, `\\` and `\"`. Any other control character, and any space but the plain
+one, is written by its code, as in `\u{A0}`. The suspect's fields hold the characters themselves.
+
 These are heuristics. A real value can be flagged, which is why nothing is blanked until you confirm
 it, and a default that looks ordinary can be missed. Placeholder words, month names, AM and PM are
 English.
@@ -143,6 +147,7 @@ No call panics or runs forever, whatever data it's given.
 - The sentences that a reviewer reads. The tests recount random tables from their rows, write what
   each suspect should say and compare it. Those tables have 19-digit numbers, several spellings of
   one number, dates in four forms and times of day.
+- How the data's characters are written in those sentences.
 - That the order of the records makes no difference, and that declaring a value legitimate changes no
   other suspect.
 - That long numbers get the same distances and neighbors as short ones, and that a regular customer

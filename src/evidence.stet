@@ -1,5 +1,6 @@
 // The reasons to doubt a value, and the rule for when they're enough.
 
+import ./escaping { escaped }
 import ./patterns { Pattern, Strength }
 
 // One reason to doubt a value.
@@ -61,7 +62,8 @@ pub Evidence is Shown {
       :pattern(pattern) => pattern.description
       :misfit(misfit) => "isn't a {misfit.expected.name}, unlike {records(misfit.records)}"
       :far_from(range) => {
-        "is far from the {records(range.records)} that lie between {range.low} and {range.high}"
+        "is far from the {records(range.records)} "
+          + "that lie between {escaped(range.low)} and {escaped(range.high)}"
       }
       :spike(spike) => {
         most =
@@ -85,7 +87,7 @@ pub Evidence is Shown {
           :used_once(values, peers) => "{values} of {peers} other values are used only once"
         }
 
-        "has {found.distinct} different values of {found.column} "
+        "has {found.distinct} different values of {escaped(found.column)} "
           + "in the {records(found.records)} where that isn't blank, while {norm}"
       }
     }

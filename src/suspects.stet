@@ -3,6 +3,7 @@
 part suspects_rules
 
 import ./dataset { Confirmation, Dataset, DatasetError, position_of }
+import ./escaping { escaped }
 import ./evidence { Evidence, is_enough, points_of, records, score }
 import ./exactness { are_exact }
 import ./examine
@@ -34,12 +35,12 @@ pub fn Suspect.confirm(self, source: Str? = none) -> Confirmation {
 
 pub Suspect is Shown {
   fn text(self) -> Text {
-    var text = "{@column} = \"{@value}\" in {records(@count)} (score {@score})"
+    var text = "{escaped(@column)} = \"{escaped(@value)}\" in {records(@count)} (score {@score})"
     for piece in @evidence { text.add("\n  - {piece}") }
 
     // There's nothing to add if the dataset doesn't name its sources.
     if @sources.any(use => not use.source.is_empty()) {
-      uses = @sources.map(use => "\"{use.source}\" ({use.count} of {use.records})")
+      uses = @sources.map(use => "\"{escaped(use.source)}\" ({use.count} of {use.records})")
       text.add("\n  used by {uses.join(", ")}")
     }
 
