@@ -130,3 +130,28 @@ test "disguises are far from a batch of SIM cards, whose numbers all share a flo
   cards: List<Text> = List.filled_by(1000, n => "89012600000000000{n.zero_pad(3)}")
   expect flagged(cards + times(6, "0") + times(6, "-1")) == ["-1", "0"]
 }
+
+// Ten past each working hour, for eighteen days.
+fn working_hours(zone: Str) -> List<Text> {
+  List.filled_by(
+    18 * 8,
+    n => "2024-03-{(2 + n / 8).zero_pad(2)}T{(8 + n % 8).zero_pad(2)}:10:00{zone}",
+  )
+}
+
+// Returns the sentence about the range, for the first suspect.
+fn range_sentence(values: [Text]) -> Text {
+  verdicts(column(values))[0].split_text("; ").first_where(part => part.contains("is far from"))
+    else panic("it's far from the rest")
+}
+
+test "a range says that it ignores time zones, if there are any" {
+  zoned = working_hours("Z")
+    + ["2024-03-20T16:00:00Z", "2024-03-20T16:30:00+09:00"]
+    + times(6, "1970-01-01T00:00:00Z")
+  expect range_sentence(zoned)
+    == "is far from the 146 records that lie between "
+      + "2024-03-02T08:10:00Z and 2024-03-20T16:30:00+09:00, ignoring time zones"
+  expect range_sentence(zoned.map(value => value.replace("Z", "").replace("+09:00", "")))
+    == "is far from the 146 records that lie between 2024-03-02T08:10:00 and 2024-03-20T16:30:00"
+}
