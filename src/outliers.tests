@@ -155,3 +155,53 @@ test "a range says that it ignores time zones, if there are any" {
   expect range_sentence(zoned.map(value => value.replace("Z", "").replace("+09:00", "")))
     == "is far from the 146 records that lie between 2024-03-02T08:10:00 and 2024-03-20T16:30:00"
 }
+
+const clocks: List<Text> = [
+  "9:30",
+  "09:30:00",
+  "09:30:00.250",
+  "9:30 AM",
+  "9:30pm",
+  "9:30:00\u{202f}PM",
+  "9:30 a.\u{a0}m.",
+  "9:30 P",
+  "09:30 hrs",
+  "09:30 Uhr",
+]
+
+const zones: List<Text> = [
+  "+09:00",
+  "-0500",
+  " +01",
+  " \u{2212}03:00",
+  " Z",
+  " z",
+  " UTC",
+  " GMT+2",
+  " est",
+  " AMT",
+  " МСК",
+  " Europe/Amsterdam",
+  "[America/Lima]",
+  " (Pacific Standard Time)",
+]
+
+test "one date with a zone is enough, however it's written and wherever it lies" {
+  values = working_hours("") + times(6, "1970-01-01")
+  day = each("2024-03-10", "1999-03-10")
+  for clock in clocks {
+    plain = range_sentence(values + ["{day} {clock}"])
+    expect not plain.contains("zones")
+    for zone in zones {
+      expect range_sentence(values + ["{day} {clock}{zone}"]) == "{plain}, ignoring time zones"
+    }
+  }
+}
+
+test "only a date in a column of dates has a zone" {
+  dates = working_hours("") + times(6, "1970-01-01")
+  expect not range_sentence(
+    dates + [each("2024-02-30T10:00Z", "UTC", "10-03-2024", "2024-03-10-05:00")]
+  ).contains("zones")
+  expect range_sentence(ages() + times(5, "450") + ["2024-03-10T10:00Z"]).ends_with("18 and 90")
+}

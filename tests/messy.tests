@@ -27,23 +27,32 @@ pub data Stamp { date: Date, ms: Int }
 
 pub Stamp is Ordered
 
-// The numbers are in hundredths.
-pub data Messy { dataset: Dataset, numbers: Map<Text, i128>, stamps: Map<Text, Stamp> }
+// The numbers are in hundredths. The zoned are the dates that were written with a zone.
+pub data Messy {
+  dataset: Dataset,
+  numbers: Map<Text, i128>,
+  stamps: Map<Text, Stamp>,
+  zoned: Set<Text>,
+}
 
 type Writer {
   rng: Rng,
   amounts: Amounts,
   days: Days,
+  writes_zones: Bool,
   numbers: Map<Text, i128> = Map(),
   stamps: Map<Text, Stamp> = Map(),
+  zoned: Set<Text> = Set(),
 }
 
-// Any twenty seeds in a row have every kind of amount with every kind of date.
+// Any twenty seeds in a row have every kind of amount with every kind of date. Every third
+// twenty have no zones.
 pub fn messy_table(seed: Size) -> Messy {
   var writer = Writer {
     rng: random.new(seed),
     amounts: Amounts.all[seed % Amounts.all.size],
     days: Days.all[seed % Days.all.size],
+    writes_zones: seed % 60 < 40,
   }
 
   var rows = List<List<Text>>()
@@ -55,6 +64,7 @@ pub fn messy_table(seed: Size) -> Messy {
     dataset: Dataset.new(columns, rows, "source"),
     numbers: writer.numbers,
     stamps: writer.stamps,
+    zoned: writer.zoned,
   }
 }
 
@@ -128,10 +138,16 @@ fn Writer.stamp(edit self, year: Int, month: Int, day: Int, ms: Int) -> Text {
   if ms != 0 or @rng.chance(0.1) {
     hour = ms / 3_600_000
     rest = "{(ms / 60_000 % 60).zero_pad(2)}:00.{(ms % 1000).zero_pad(3)}"
-    text += match @rng.below(3) {
-      0 => " {hour.zero_pad(2)}:{rest}Z"
-      1 => " {hour}:{rest} Europe/Amsterdam"
-      else => " {(hour + 11) % 12 + 1}:{rest} {if hour < 12 { "AM" } else { "PM" }} +01:00"
+    (time, zone) = match @rng.below(3) {
+      0 => ("{hour.zero_pad(2)}:{rest}", "Z")
+      1 => ("{hour}:{rest}", " Europe/Amsterdam")
+      else => ("{(hour + 11) % 12 + 1}:{rest} {if hour < 12 { "AM" } else { "PM" }}", " +01:00")
+    }
+
+    text += " {time}"
+    if @writes_zones {
+      text += zone
+      @zoned.add(text)
     }
   }
 

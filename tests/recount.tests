@@ -52,6 +52,7 @@ fn recount_sign(messy: Messy, suspect: Suspect, sign: Sign) -> Text {
       expect range.records == inside.size
       expect inside.has(range.low) and inside.has(range.high) and not inside.has(suspect.value)
       "is far from the {records(inside.size)} that lie between {range.low} and {range.high}"
+        + if own.any(value => messy.zoned.has(value)) { ", ignoring time zones" } else { "" }
     }
     :spike(spike) => {
       neighbors = Set.of(spike.neighbors.map(neighbor => neighbor.value))
@@ -159,7 +160,7 @@ fn label(sign: Sign) -> Text {
 
 test "every count in every kind of evidence is exact, and so is its sentence" {
   var seen = Set<Text>()
-  for seed in 0..40 {
+  for seed in 0..60 {
     messy = messy_table(seed)
     for suspect in find_suspects(messy.dataset) {
       expect "{suspect}" == recount(messy, suspect)
