@@ -13,9 +13,6 @@
 - **Is an empty line in a CSV file a record?** In a file of one column it is, anywhere below the
   header, since that's how a blank cell is often written and dropping it would shift the later rows.
   So an extra empty line at the end is a blank record too. With more columns, it's skipped.
-- **Should times be compared across zones?** They're taken as written, so that midnight anywhere is a
-  default. A range up to 16:30+09:00 then counts 16:00Z, which is really later, and a local January 1
-  that was stored in UTC is missed. `1980-01-01-05:00` is five in the morning.
 - **Should the caller say how each column is written?** It's guessed, and a wrong guess can flag a real
   value or hide a disguise:
   - Where sources differ, all of them have 03/04/80 read in one order. American firsts of the month
@@ -60,7 +57,10 @@
 - 03/04/80 is read in whichever order fits more of its column's values, and day first in a tie.
   03/25/80 and 25/03/80 are March 25 in any column. Two-digit years run from 1969 to 2068.
 - A time is taken as it's written, whatever its zone. AM and PM are known in any case, with or without
-  dots, after any kind of space, and as a bare A or P.
+  dots, after any kind of space, and as a bare A or P. So a local January 1 that was stored in UTC
+  is missed, and `1980-01-01-05:00` is five in the morning, with no zone.
+- Any number or word after a time counts as its zone, except AM, PM, h, hr, hrs, hours, o'clock, noon,
+  midnight and Uhr.
 - Zero has no pattern where the next value up is 1, since it's then an ordinary count. Nor does a price
   such as 9.99.
 - A spike's neighbors are the five nearest values on each side that aren't outliers or suspects

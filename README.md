@@ -92,6 +92,9 @@ Where a suspect's text shows your data, a line feed, carriage return, tab, backs
 are written as `\n`, `\r`, `\t`, `\\` and `\"`. Any other control character, and any space but the plain
 one, is written by its code, as in `\u{A0}`. The suspect's fields hold the characters themselves.
 
+Times are compared as they're written. If any date in the column has a zone, a range's sentence ends
+with ", ignoring time zones".
+
 These are heuristics. A real value can be flagged, which is why nothing is blanked until you confirm
 it, and a default that looks ordinary can be missed. Placeholder words, month names, AM and PM are
 English.
@@ -146,11 +149,12 @@ No call panics or runs forever, whatever data it's given.
   of evidence, and made-up registers with and without disguises, of up to a million records.
 - The sentences that a reviewer reads. The tests recount random tables from their rows, write what
   each suspect should say and compare it. Those tables have 19-digit numbers, several spellings of
-  one number, dates in four forms and times of day.
+  one number, dates in four forms, and times of day with and without zones.
 - How the data's characters are written in those sentences.
 - That the order of the records makes no difference, and that declaring a value legitimate changes no
   other suspect.
 - That long numbers get the same distances and neighbors as short ones, and that a regular customer
   doesn't become a suspect by coming back more often.
 - That restoring still works after two cleanings, or after edits to other records and columns.
-- Reading numbers and dates, reading and writing CSV, and saving changes as JSON.
+- Reading numbers and dates, telling whether a date has a zone, reading and writing CSV, and saving
+  changes as JSON.

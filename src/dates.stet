@@ -1,15 +1,28 @@
 // Reads dates in the forms that people and programs write them.
 
 import time { Date }
+import unicode
 
 // How to read 03/04/1980. A date that starts with its year or names its month is the same in both.
 internal type DateOrder = day_first | month_first
 
 // The seconds count from midnight. The fraction is the digits after them, less any zeros at the
-// end.
-internal data DateTime { date: Date, seconds: Int = 0, fraction: [u8] = [] }
+// end. The suffix is whatever follows the time.
+internal data DateTime { date: Date, seconds: Int = 0, fraction: [u8] = [], suffix: [u8] = [] }
 
 internal fn DateTime.is_midnight(self) -> Bool { @seconds == 0 and @fraction.is_empty() }
+
+// The words after a time that aren't a zone. "a.m." and "o'clock" are two words each.
+const clock_words: List<Text> = [
+  "a", "am", "clock", "h", "hours", "hr", "hrs", "m", "midnight", "noon", "o", "p", "pm", "uhr",
+]
+
+// Zones have too many names to list, so any other word or number after the time is taken for one.
+internal fn DateTime.has_zone(self) -> Bool {
+  suffix = @suffix.utf8_lossy().lower_ascii()
+  words = unicode.split_where(suffix, char => not unicode.is_letter(char) and not char.is_digit())
+  words.any(word => not word.is_empty() and not clock_words.any(known => known == word))
+}
 
 const month_names: List<Text> = [
   "january", "february", "march", "april", "may", "june", "july", "august", "september", "october",
@@ -91,7 +104,7 @@ fn Scanner.time_on(edit self, date: Date) -> DateTime? {
     hour += 12
   }
 
-  DateTime { date, seconds: (hour * 60 + minute) * 60 + second, fraction }
+  DateTime { date, seconds: (hour * 60 + minute) * 60 + second, fraction, suffix: @rest }
 }
 
 // Takes a fraction of a second, and returns the digits that matter.

@@ -42,8 +42,9 @@ pub type Norm =
   // Of all the `peers`, `values` are in just one record.
   | used_once(values: Int, peers: Int)
 
-// The column's ordinary values run from low to high, and this many records hold one of them.
-pub data Range { low: Text, high: Text, records: Int }
+// The column's ordinary values run from low to high, and this many records hold one of them. Times
+// are taken as they're written, and `ignores_zones` says that some date in the column has a zone.
+pub data Range { low: Text, high: Text, records: Int, ignores_zones: Bool = false }
 
 pub type Expected = number | date
 
@@ -64,6 +65,7 @@ pub Evidence is Shown {
       :far_from(range) => {
         "is far from the {records(range.records)} "
           + "that lie between {escaped(range.low)} and {escaped(range.high)}"
+          + if range.ignores_zones { ", ignoring time zones" } else { "" }
       }
       :spike(spike) => {
         most =

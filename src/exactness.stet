@@ -4,7 +4,7 @@
 import ./dataset { Dataset }
 import ./dates { DateOrder, read_date }
 import ./evidence { Companions, Evidence, Expected, Misfit, NewYearSpike, Norm, Range, Sign, Spike }
-import ./places { Kind, place_of, position_of }
+import ./places { Kind, has_zone, place_of, position_of }
 import ./profile { is_value, values_in }
 
 internal spec fn are_exact(
@@ -52,6 +52,8 @@ internal spec fn is_exact_spike(spike: Spike, cells: [Text]) -> Bool {
 
 // Both ends are values in the column that can be read as this kind, and are included.
 internal spec fn is_exact_range(range: Range, cells: [Text], kind: Kind) -> Bool {
+  opaque
+
   cells.has(range.low)
     and cells.has(range.high)
     and is_value(range.low)
@@ -59,6 +61,7 @@ internal spec fn is_exact_range(range: Range, cells: [Text], kind: Kind) -> Bool
     and place_of(range.low, kind) is not none
     and place_of(range.high, kind) is not none
     and range.records == cells.count(cell => lies_in(range, cell, kind))
+    and range.ignores_zones == cells.any(cell => is_value(cell) and has_zone(cell, kind))
 }
 
 spec fn lies_in(range: Range, cell: Text, kind: Kind) -> Bool {

@@ -3,7 +3,7 @@
 import ./evidence { Evidence, Finding, Range, min_repeats }
 import ./exactness { is_exact_range }
 import ./patterns { strong_if }
-import ./places { Kind, Place, place_of }
+import ./places { Kind, Place, has_zone, place_of }
 import ./profile { Profile }
 import ./scale { Point, Scale, is_on_scale }
 
@@ -151,6 +151,7 @@ fn range_from(first: Point, last: Point, profile: Profile, kind: Kind) -> Range 
     records: profile.records_where(
       value => place_of(value, kind) is some(at) and low <= at <= high
     ),
+    ignores_zones: profile.any_value(value => has_zone(value, kind)),
   }
 }
 

@@ -62,6 +62,10 @@ internal fn place_of(value: Str, kind: Kind) -> Place? {
   }
 }
 
+internal fn has_zone(value: Str, kind: Kind) -> Bool {
+  kind is :dates(order) and read_date(value, order) is some(moment) and moment.has_zone()
+}
+
 // The mantissa has its sign and its point.
 data Number { nearest: F64, mantissa: [u8], exponent: Int }
 

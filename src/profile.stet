@@ -71,6 +71,12 @@ internal fn Profile.records_where(self, test: pure fn(Str) -> Bool) -> Size {
   records
 }
 
+internal fn Profile.any_value(self, test: pure fn(Str) -> Bool) -> Bool {
+  claim result == @cells.any(cell => is_value(cell) and test(cell))
+
+  @counts.any((value, _) => test(value))
+}
+
 internal spec fn Profile.is_from(self, dataset: Dataset) -> Bool {
   @cells == dataset.cells_in(@name) and @cells.size == dataset.rows.size
 }
