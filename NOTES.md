@@ -1,29 +1,12 @@
 # Notes
 
 ## Open questions
-- **Is a spike "frequency alone"?** The spec lists spikes among the things to look for, and also says
-  that frequency alone never condemns a value. We take the safer reading: a spike supports other
-  evidence, and never makes a suspect by itself. So a default that looks like any other value, and
-  that no other column exposes, is missed.
-- **What is a source?** The spec doesn't say. Here it's the text in one column that the caller names,
-  such as the clinic or the feed that a record came from.
-- **When are two values the same?** Only when their text is identical. `N/A` and `n/a`, or `0` and
-  `0.0`, are counted, declared legitimate and confirmed separately, since `NA` may be Namibia where
-  `na` is a disguise.
-- **Is an empty line in a CSV file a record?** In a file of one column it is, anywhere below the
-  header, since that's how a blank cell is often written and dropping it would shift the later rows.
-  So an extra empty line at the end is a blank record too. With more columns, it's skipped.
-- **Should the caller say how each column is written?** It's guessed, and a wrong guess can flag a real
-  value or hide a disguise:
-  - Where sources differ, all of them have 03/04/80 read in one order. American firsts of the month
-    are taken for days in January.
-  - A birthday in `68` is in 2068, and so is far from the rest.
-  - `Feb 3rd, 1980`, `1980-02` and `1980-01-01Z` aren't dates. Among dates, five of one make a suspect,
-    and a column of them has no January 1.
-  - `99,999` is text, so it's a suspect even among similar amounts. So are ratings such as `***`.
-- **Can a disguise be the majority?** Not one that looks ordinary: a front desk's number in over half
-  of the records is missed, since its companions look like its own. So are three codes beside yes and
-  no. Finding them would flag more real values.
+- **Should a suspect's text also escape invisible format characters?** A zero-width space or a
+  direction mark is neither a control character nor a space in Unicode's terms (Cc and White_Space),
+  so it prints as it is. Two values that differ only by one still look alike.
+- **Should `restore` accept a record whose source cell was blanked, or whose source column was
+  dropped?** Neither is a disagreement, but the record is then from the source named "", and a change
+  never goes into another source's record. So it's refused.
 
 ## Rules that must always hold
 1. A value is never flagged just because it's common.
@@ -38,6 +21,14 @@
 10. Every confirmation either matches a filled cell or is listed as unmatched, never both.
 
 ## Other rules
+- A spike alone is frequency alone. It supports other evidence, and never makes a suspect by itself.
+- A source is the text in the column that the caller names.
+- Values are the same only when their text is identical. `N/A` and `n/a`, or `0` and `0.0`, are
+  counted, declared legitimate and confirmed separately.
+- An empty line is a record in a one-column CSV, anywhere below the header, even at the end. With more
+  columns, it's skipped.
+- How a column is written is guessed. The caller can't say.
+- An ordinary-looking value that fills most of a column may be missed.
 - Only an empty cell is blank. A cell of spaces is a value, and a suspect.
 - The source column is never examined, used as a companion or blanked. An empty cell there is the
   source named "".
@@ -49,13 +40,13 @@
   an unknown source, is accepted and changes nothing. One for the empty value is always unmatched.
 - Two columns can't have the same name, and every row needs one cell for each column.
 - A column holds numbers or dates if four fifths of its values read that way, or four fifths of its
-  records and at least half (and three) of its values. Numbers with units or thousands separators are
-  text, and so is one that's too large for a float or whose exponent is beyond 64 bits.
+  records and at least half (and three) of its values. A number is text if it's too large for a float,
+  or its exponent is beyond 64 bits.
 - Distances tell apart whole numbers of up to 37 digits, and times down to the nanosecond. Other
   numbers are measured to about 15 digits.
 - The ends of a range are compared to the last digit, and are both included in its count.
 - 03/04/80 is read in whichever order fits more of its column's values, and day first in a tie.
-  03/25/80 and 25/03/80 are March 25 in any column. Two-digit years run from 1969 to 2068.
+  03/25/80 and 25/03/80 are March 25 in any column.
 - A time is taken as it's written, whatever its zone. AM and PM are known in any case, with or without
   dots, after any kind of space, and as a bare A or P. So a local January 1 that was stored in UTC
   is missed, and `1980-01-01-05:00` is five in the morning, with no zone.
@@ -74,11 +65,8 @@
   over two thirds of its filled cells in some other column agree, and those are five or more, or most
   of its records. If one value fills most of that column, they also have to be mostly its own.
 - `restore` refuses the whole list if a change's cell is gone, belongs to another source or holds a
-  different value. A cell that already holds the change's value is accepted. A source cell that was
-  blanked or dropped since makes the record another source's.
+  different value. A cell that already holds the change's value is accepted.
 - `restore` takes the changes in turn, and names the first that it refuses. So joining two lists is
   the same as restoring one and then the other.
-- In a suspect's text, control characters and spaces are Unicode's (Cc and White_Space). Format
-  characters, such as a zero-width space or a direction mark, are neither, and print as they are.
 - `to_csv` keeps every cell's text, but not the original's quoting or line endings, and doesn't escape
   formulas.

@@ -95,12 +95,27 @@ one, is written by its code, as in `\u{A0}`. The suspect's fields hold the chara
 Times are compared as they're written. If any date in the column has a zone, a range's sentence ends
 with ", ignoring time zones".
 
+## Limits
 These are heuristics. A real value can be flagged, which is why nothing is blanked until you confirm
 it, and a default that looks ordinary can be missed. Placeholder words, month names, AM and PM are
 English.
 
+**How a column is written is guessed,** and a wrong guess can flag a real value or hide a disguise.
+- Numbers are read as in `42`, `-3.5`, `+.5` and `1.2e-3`. With a unit, a thousands separator or a
+  decimal comma they're text, so `99,999` is a suspect even among similar amounts.
+- Dates are read as in `1980-04-03`, `1980/4/3`, `19800403`, `3/4/1980`, `3.4.80`, `3 Apr 1980`,
+  `03-APR-1980` and `April 3, 1980`. A time may follow, as in `T13:01:00.5Z` or `1:01 PM EST`.
+  `Feb 3rd, 1980`, `1980-02` and `1980-01-01Z` aren't dates, so among dates five of one make a suspect.
+- A whole column has `03/04/80` read in one order, day or month first, even where its sources differ.
+  American firsts of the month can then be taken for days in January.
+- Two-digit years stand for 1969 to 2068. So a birthday in `68` is in 2068, and is far from the rest.
+
+**An ordinary-looking value that fills most of a column may be missed,** such as a front desk's phone
+number in over half of the records. So may three codes beside yes and no.
+
 The whole table is kept in memory. A million records of eight columns take about four seconds to
-examine. The time grows with the rows, and with the square of the number of columns.
+examine. The time grows with the rows, and with the square of the number of columns. A saved change
+list grows with the number of changes times the number of columns.
 
 ## What's proved
 Of the suspects:
