@@ -112,7 +112,7 @@ pub fn Dataset.restore(self, changes: [Change]) -> Dataset fails Conflict {
     every row, cells in @rows { result.source_in(result.rows[row]) == @source_in(cells) }
   }
 
-  // Nor into one that disagrees with its own.
+  // No change is put into a record that disagrees with its own.
   claim if succeeds {
     every change in changes { @agrees_with(change.row, change.record) }
   }
@@ -179,12 +179,6 @@ fn Dataset.blanked(self, confirmations: [Confirmation]) -> Dataset {
   values = Set.of(confirmations.map(confirmation => confirmation.value))
   var rows = @rows
   for row, cells in @rows {
-    invariant every r, original in @rows {
-      every c, cell in original {
-        rows[r][c] == if r < row and @is_confirmed(confirmations, r, c) { "" } else { cell }
-      }
-    }
-
     source = @source_of(cells)
     for at, value in cells {
       invariant every r, original in @rows {
@@ -229,7 +223,6 @@ fn Dataset.changes_to(self, cleaned: Dataset) -> List<Change> {
     record = cleaned.record_at(row)
     source = @source_of(cells)
     for at, value in cells {
-      invariant every change in changes { @is_change_to(cleaned, change) }
       invariant every r in 0..row {
         every c, cell in @rows[r] { cleaned.rows[r][c] == cell or @is_listed(changes, r, c) }
       }
@@ -238,7 +231,6 @@ fn Dataset.changes_to(self, cleaned: Dataset) -> List<Change> {
         cleaned.rows[row][c] == cells[c] or @is_listed(changes, row, c)
       }
 
-      invariant @is_in_reading_order(changes)
       invariant every change in changes {
         change.row < row or (change.row == row and @column_position(change.column) < at)
       }
