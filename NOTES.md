@@ -1,16 +1,14 @@
 # Notes
 
 ## Open questions
-- **Should a suspect's text also escape invisible format characters?** A zero-width space or a
-  direction mark is neither a control character nor a space in Unicode's terms (Cc and White_Space),
-  so it prints as it is. Two values that differ only by one still look alike.
-- **Should `restore` accept a record whose source cell was blanked, or whose source column was
-  dropped?** Neither is a disagreement, but the record is then from the source named "", and a change
-  never goes into another source's record. So it's refused.
+- **Should a confirmation that spares some sources be refused on a batch with no source column?** There
+  the spared records can't be told from the rest, so it's refused, as one that names a source is.
+- **Should "legitimate in" show a declared source that's in the table but doesn't hold the value?**
+  Nothing of it was left out of the count, so it isn't shown. Confirming still spares it.
 
 ## Rules that must always hold
 1. A value is never flagged just because it's common.
-2. A value that I declared legitimate is never flagged.
+2. A value that I declared legitimate is never flagged. If I named a source, it's never flagged there.
 3. Nothing is blanked unless I confirmed it, and everything that I confirmed is blanked.
 4. A confirmation that I limited to one source leaves every other source's records alone.
 5. The change list gives me back exactly the data that I started with.
@@ -19,6 +17,8 @@
 8. No data of mine makes the package panic.
 9. A value is never put back into a record that disagrees with the one it was taken from.
 10. Every confirmation either matches a filled cell or is listed as unmatched, never both.
+11. A source's own suspect has just the count and evidence that its source's records would give alone.
+12. Confirming a suspect without naming a source blanks exactly the records in its count.
 
 ## Other rules
 - A spike alone is frequency alone. It supports other evidence, and never makes a suspect by itself.
@@ -32,12 +32,27 @@
 - Only an empty cell is blank. A cell of spaces is a value, and a suspect.
 - The source column is never examined, used as a companion or blanked. An empty cell there is the
   source named "".
-- Suspects with equal scores are ranked by their counts, and then by column name and value. The order
-  of the records makes no difference.
+- Suspects with equal scores are ranked by their counts, and then by column name, value and source.
+  The order of the records makes no difference.
+- The search by source lists the ordinary search's suspects and each source's own. A value that's a
+  suspect for the whole table isn't listed again, but names the sources whose own it would have been.
+- A source with fewer than 30 records has no suspects of its own, and nothing stands out there. Its
+  records still count for the whole table, and as "other sources".
+- "Other sources have it in" counts sources where the value is legitimate too, and is said even of 0.
+- A source where a value is legitimate is left out of a whole-table suspect's count, sources and rank,
+  but not its evidence or score. A suspect with no record left isn't listed.
+- Confirming with no source is for an own suspect's source alone, and otherwise for all but the sources
+  where the value was declared legitimate, in any batch. A source that I name overrides both.
+- A confirmation never blanks a source that it spares, even one that it also names, though another
+  confirmation may. One that only meets spared cells is unmatched.
+- "Used by" is left out when its only source is "". The other lines show that source like any other.
+- A suspect's text writes Unicode's format characters (Cf) by their codes, as it does control characters.
 - A legitimate value still counts as a neighbor or a companion, so declaring one changes no other
   suspect. It can still be blanked if someone writes a confirmation for it.
-- A declaration that names an unknown column is refused. A confirmation that matches no cell, even for
-  an unknown source, is accepted and changes nothing. One for the empty value is always unmatched.
+- A declaration that names an unknown column is refused, but one for an unknown source is accepted.
+  With no source column, the search by source is refused, and so is a declaration that names a source.
+- A confirmation that matches no cell, even for an unknown source, is accepted and changes nothing. One
+  for the empty value is always unmatched.
 - Two columns can't have the same name, and every row needs one cell for each column.
 - A column holds numbers or dates if four fifths of its values read that way, or four fifths of its
   records and at least half (and three) of its values. A number is text if it's too large for a float,
@@ -65,7 +80,8 @@
   over two thirds of its filled cells in some other column agree, and those are five or more, or most
   of its records. If one value fills most of that column, they also have to be mostly its own.
 - `restore` refuses the whole list if a change's cell is gone, belongs to another source or holds a
-  different value. A cell that already holds the change's value is accepted.
+  different value. A cell that already holds the change's value is accepted. A record whose source was
+  blanked or dropped is from the source named "", so another source's change is refused there.
 - `restore` takes the changes in turn, and names the first that it refuses. So joining two lists is
   the same as restoring one and then the other.
 - `to_csv` keeps every cell's text, but not the original's quoting or line endings, and doesn't escape
