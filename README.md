@@ -89,8 +89,9 @@ Strong evidence scores 2 and weak evidence 1. A suspect needs 2, and something b
 | A spike on January 1 | too many over all years together | never |
 
 Where a suspect's text shows your data, a line feed, carriage return, tab, backslash and double quote
-are written as `\n`, `\r`, `\t`, `\\` and `\"`. Any other control character, and any space but the plain
-one, is written by its code, as in `\u{A0}`. The suspect's fields hold the characters themselves.
+are written as `\n`, `\r`, `\t`, `\\` and `\"`. Any other control character, any format character and
+any space but the plain one is written by its code, as in `\u{A0}` or `\u{200B}`. The suspect's fields
+hold the characters themselves.
 
 Times are compared as they're written. If any date in the column has a zone, a range's sentence ends
 with ", ignoring time zones".

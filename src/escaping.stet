@@ -24,5 +24,5 @@ internal fn escaped(text: Str) -> Text {
 }
 
 fn needs_code(char: Char) -> Bool {
-  unicode.category(char) is :control or (char.is_space() and char != ' ')
+  unicode.category(char) is :control | :format or (char.is_space() and char != ' ')
 }

@@ -12,16 +12,30 @@ test "a tab, a space and a no-break space don't look alike" {
   expect found.map(suspect => suspect.value) == ["\t", " ", "\u{a0}"]
 }
 
+test "a zero-width space is written by its code" {
+  suspect = find_suspects(Dataset.new(["x\u{200b}"], [["asdf"]]))[0]
+  expect "{suspect}".starts_with(`x\u{200B} = "asdf"`)
+}
+
 test "a line break in a source's name doesn't start a line" {
   suspect = find_suspects(Dataset.new(["site", "x"], [["a\nb", "asdf"]], "site"))[0]
   expect "{suspect}".lines().last() == `  used by "a\nb" (1 of 1)`
   expect suspect.sources[0].source == "a\nb"
 }
 
-// The control characters, and every space but the plain one.
+// The control and format characters, and every space but the plain one.
 fn is_hidden(char: Char) -> Bool {
-  Int(char) is 0..=0x1f | 0x7f..=0xa0 | 0x1680 | 0x2000..=0x200a | 0x2028 | 0x2029 | 0x202f | 0x205f
-    | 0x3000
+  is_format(char)
+    or Int(char) is 0..=0x1f | 0x7f..=0xa0 | 0x1680 | 0x2000..=0x200a | 0x2028 | 0x2029 | 0x202f
+      | 0x205f | 0x3000
+}
+
+// Unicode's category Cf.
+fn is_format(char: Char) -> Bool {
+  Int(char) is 0xad | 0x600..=0x605 | 0x61c | 0x6dd | 0x70f | 0x890 | 0x891 | 0x8e2 | 0x180e
+    | 0x200b..=0x200f | 0x202a..=0x202e | 0x2060..=0x2064 | 0x2066..=0x206f | 0xfeff
+    | 0xfff9..=0xfffb | 0x110bd | 0x110cd | 0x13430..=0x1343f | 0x1bca0..=0x1bca3
+    | 0x1d173..=0x1d17a | 0xe0001 | 0xe0020..=0xe007f
 }
 
 table written(char: Char) -> Text {
@@ -54,7 +68,7 @@ fn shown_with(data_text: Str) -> Text {
 
 test "each character is written in one way, wherever the data is shown" {
   template = shown_with("@")
-  for code in List.filled_by(0x3100, n => Int(n)) + [0xfeff, 0x1f600, 0x10ffff] {
+  for code in List.filled_by(0x3100, n => Int(n)) + [0xfeff, 0x1f600, 0xe0041, 0x10ffff] {
     char = Char.of(u32(code)) else panic("it isn't a surrogate")
     expect shown_with("{char}é{char}") == template.replace("@", "{written(char)}é{written(char)}")
   }
