@@ -5,8 +5,8 @@ part of dataset
 import json { Json }
 
 // The user's word that a value in a column stands for "missing". With a source, it only applies to
-// the records from that source.
-pub data Confirmation { column: Text, value: Text, source: Text? = none }
+// the records from that source. It never applies to those from the sources that it spares.
+pub data Confirmation { column: Text, value: Text, source: Text? = none, spared: List<Text> = [] }
 
 // A record's filled cells, by the names of their columns. The changes in one row share it.
 pub type Record = Frozen<Map<Text, Text>>
@@ -161,8 +161,37 @@ pub fn Dataset.restore(self, changes: [Change]) -> Dataset fails Conflict {
 fn Dataset.refusal(self, confirmation: Confirmation) -> CleanError? {
   column = @column_named(confirmation.column) else return :unknown_column(confirmation.column)
   if @source_column == column { return :is_source_column(confirmation.column) }
-  if confirmation.source is not none and @source_column is none { return :no_source_column }
+  names_a_source = confirmation.source is not none or not confirmation.spared.is_empty()
+  if names_a_source and @source_column is none { return :no_source_column }
   none
+}
+
+// Confirmations, arranged so that a cell takes two lookups however many sources they name. Each key
+// starts with a column and a value.
+data Confirmed {
+  in_one: Set<(Text, Text, Text)> = Set(),
+  in_all_but: Map<(Text, Text), Set<Text>> = Map(),
+}
+
+fn Confirmed.of(confirmations: [Confirmation]) -> Confirmed {
+  var confirmed = Confirmed {}
+  for confirmation in confirmations {
+    Confirmation { column, value, source, spared } = confirmation
+    if source is some(name) {
+      if not spared.has(name) { confirmed.in_one.add((column, value, name)) }
+    } else if edit confirmed.in_all_but.get((column, value)) is some(spared_by_all) {
+      spared_by_all = spared_by_all.intersection(Set.of(spared))
+    } else {
+      confirmed.in_all_but[(column, value)] = Set.of(spared)
+    }
+  }
+
+  confirmed
+}
+
+fn Confirmed.has(self, column: Str, value: Str, source: Str) -> Bool {
+  (@in_all_but.get((column, value)) is some(spared) and not spared.has(source))
+    or @in_one.has((column, value, source))
 }
 
 fn Dataset.blanked(self, confirmations: [Confirmation]) -> Dataset {
@@ -173,7 +202,7 @@ fn Dataset.blanked(self, confirmations: [Confirmation]) -> Dataset {
     }
   }
 
-  confirmed = Set.of(confirmations)
+  confirmed = Confirmed.of(confirmations)
 
   // Most cells are ruled out by their value alone, which saves building a key for them.
   values = Set.of(confirmations.map(confirmation => confirmation.value))
@@ -192,12 +221,7 @@ fn Dataset.blanked(self, confirmations: [Confirmation]) -> Dataset {
         }
       }
 
-      if not values.has(value) { continue }
-      column = @columns[at]
-      if confirmed.has(Confirmation { column, value })
-          or confirmed.has(Confirmation { column, value, source }) {
-        rows[row][at] = ""
-      }
+      if values.has(value) and confirmed.has(@columns[at], value, source) { rows[row][at] = "" }
     }
   }
 
@@ -250,30 +274,32 @@ fn unmatched_by(changes: [Change], confirmations: [Confirmation]) -> List<Confir
 
   claim is_in_given_order(result, confirmations)
 
-  var matched = Set<Confirmation>()
-  for done, change in changes {
-    invariant every confirmation in confirmations {
-      matched.has(confirmation)
-        == any earlier in changes[..done] { asks_for(confirmation, earlier) }
-    }
-
-    matched.add(Confirmation { column: change.column, value: change.value })
-    matched.add(Confirmation { column: change.column, value: change.value, source: change.source })
+  var changed = Map<(Text, Text), Set<Text>>()
+  for change in changes {
+    changed.get_or_insert((change.column, change.value), Set()).add(change.source)
   }
 
   var unmatched = Set<Confirmation>()
   for done, confirmation in confirmations {
     invariant every earlier in confirmations[..done] {
-      unmatched.has(earlier) != matched.has(earlier)
+      unmatched.has(earlier) != is_matched(earlier, changed)
     }
 
     invariant every listed in unmatched { confirmations[..done].has(listed) }
     invariant is_in_given_order(unmatched.keys(), confirmations)
 
-    if not matched.has(confirmation) { unmatched.add(confirmation) }
+    if not is_matched(confirmation, changed) { unmatched.add(confirmation) }
   }
 
   unmatched.keys()
+}
+
+// `changed` has the sources in which each column's values were blanked.
+fn is_matched(confirmation: Confirmation, changed: Map<(Text, Text), Set<Text>>) -> Bool {
+  sources = changed.get((confirmation.column, confirmation.value)) else return false
+  spared = Set.of(confirmation.spared)
+  if confirmation.source is some(source) { return sources.has(source) and not spared.has(source) }
+  not spared.has_all(sources)
 }
 
 fn Dataset.record_at(self, row: Size) -> Record {

@@ -36,6 +36,22 @@ test "a confirmation for one source leaves the others alone" {
   expect cleaned.dataset.rows == [["north", "99", "70"], ["south", "", "99"], ["north", "41", ""]]
 }
 
+fn sparing(spared: [Text]) -> Confirmation { Confirmation { column: "age", value: "99", spared } }
+
+test "a confirmation leaves the sources that it spares alone, unless another one doesn't" {
+  expect visits().clean([sparing(["north", "east"])]).changes.map(change => change.row) == [1]
+  expect visits().clean([sparing(["north"]), sparing(["south"])]).changes.size == 2
+}
+
+test "a confirmation that only meets cells that it spares is unmatched, though another blanks them" {
+  cleaned = visits().clean([sparing(["north", "south"]), sparing([])])
+  expect cleaned.changes.size == 2 and cleaned.unmatched == [sparing(["north", "south"])]
+}
+
+test "sources can't be spared in a batch that doesn't name them" {
+  expect Dataset.from_csv("age\n99\n").clean([sparing(["north"])]) fails :no_source_column
+}
+
 test "confirmations that match no value change nothing" {
   cleaned = visits().clean([
     Confirmation { column: "age", value: "99.0" },
@@ -90,7 +106,18 @@ table Word | spelling: Str {
   zero     | "0"
 }
 
-data Wish { is_left: Bool, value: Word, source: Word? }
+data Wish { is_left: Bool, value: Word, source: Word?, sparing: Sparing }
+
+// A generated list would nearly always spare every source.
+type Sparing = nobody | one(Word) | two(Word, Word)
+
+fn Wish.spared(self) -> List<Word> {
+  match @sparing {
+    :nobody => []
+    :one(word) => [word]
+    :two(first, second) => [first, second]
+  }
+}
 
 fn dataset_of(records: [(Word, Word, Word)]) -> Dataset {
   rows: List<List<Text>> = records.map(((left, source, right)) => {
@@ -105,6 +132,7 @@ fn Wish.confirmation(self) -> Confirmation {
     column: if @is_left { "left" } else { "right" },
     value: @value.spelling,
     source: @source?.spelling,
+    spared: @spared().map(word => Text(word.spelling)),
   }
 }
 
@@ -117,6 +145,7 @@ test "exactly the confirmed cells are blanked" (
   for wish in wishes {
     for edit record in expected {
       if wish.source is some(source) and source != record.1 { continue }
+      if wish.spared().has(record.1) { continue }
       edit cell = if wish.is_left { record.0 } else { record.2 }
       if cell == wish.value and cell != :blank {
         cell = :blank

@@ -4,7 +4,8 @@ part of dataset
 
 spec fn Dataset.can_apply(self, confirmation: Confirmation) -> Bool {
   (any at, name in @columns { name == confirmation.column and @source_column != at })
-    and (confirmation.source is none or @source_column is not none)
+    and ((confirmation.source is none and confirmation.spared.size == 0)
+      or @source_column is not none)
 }
 
 spec fn Dataset.has_layout_of(self, other: Dataset) -> Bool {
@@ -25,7 +26,11 @@ spec fn Dataset.matches(self, confirmation: Confirmation, row: Int, at: Int) -> 
   @has_cell(row, at)
     and confirmation.column == @columns[at]
     and confirmation.value == @rows[row][at]
-    and (confirmation.source is none or confirmation.source == @source_in(@rows[row]))
+    and confirmation.applies_to(@source_in(@rows[row]))
+}
+
+spec fn Confirmation.applies_to(self, source: Text) -> Bool {
+  (@source is none or @source == source) and not @spared.has(source)
 }
 
 spec fn Dataset.has_match(self, confirmation: Confirmation) -> Bool {
@@ -37,7 +42,7 @@ spec fn Dataset.has_match(self, confirmation: Confirmation) -> Bool {
 spec fn asks_for(confirmation: Confirmation, change: Change) -> Bool {
   confirmation.column == change.column
     and confirmation.value == change.value
-    and (confirmation.source is none or confirmation.source == change.source)
+    and confirmation.applies_to(change.source)
 }
 
 // Whether they're among those given, each once, in the order that they first come there.
@@ -189,12 +194,13 @@ pub fn clean_and_restore_into(
   later.restore(original.clean(confirmations).changes)
 }
 
-// A record is untouched if every confirmation was limited to some other source.
+// A record is untouched if every confirmation was limited to some other source, or spares its own.
 pub fn clean_other_sources(original: Dataset, confirmations: [Confirmation]) -> Dataset {
   claim if succeeds {
     every row, cells in original.rows {
       if every confirmation in confirmations {
-        confirmation.source is some(source) and source != original.source_in(cells)
+        (confirmation.source is some(source) and source != original.source_in(cells))
+          or confirmation.spared.has(original.source_in(cells))
       } {
         result.rows[row] == cells
       }
