@@ -8,6 +8,7 @@ must not panic
 must terminate
 
 import ./src/dataset
+import ./src/declared
 import ./src/evidence
 import ./src/patterns
 import ./src/suspects
@@ -15,7 +16,7 @@ import ./src/suspects
 pub type Dataset = dataset.Dataset
 pub type DatasetError = dataset.DatasetError
 
-pub type Legitimate = suspects.Legitimate
+pub type Legitimate = declared.Legitimate
 pub type Suspect = suspects.Suspect
 pub type SourceUse = suspects.SourceUse
 pub type Evidence = evidence.Evidence
@@ -54,7 +55,7 @@ pub fn find_suspects(records: Dataset, legitimate: [Legitimate] = []) -> List<Su
     suspects.is_ranked(result) and suspects.has_no_repeats(result)
   }
 
-  claim succeeds == suspects.names_known_columns(legitimate, records)
+  claim succeeds == declared.can_apply(legitimate, records)
 
   suspects.find(records, legitimate)
 }

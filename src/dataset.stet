@@ -20,7 +20,11 @@ pub type Dataset {
 pub Dataset is Equal
 
 // Rows are counted from 0, and the header isn't one of them.
-pub type DatasetError = duplicate_column(Text) | unknown_column(Text) | wrong_cell_count(row: Size)
+pub type DatasetError =
+  | duplicate_column(Text)
+  | unknown_column(Text)
+  | wrong_cell_count(row: Size)
+  | no_source_column
 
 pub DatasetError is Shown {
   fn text(self) -> Text {
@@ -28,6 +32,7 @@ pub DatasetError is Shown {
       :duplicate_column(name) => "two columns are named \"{name}\""
       :unknown_column(name) => "no column is named \"{name}\""
       :wrong_cell_count(row) => "row {row} doesn't have one cell for each column"
+      :no_source_column => "the dataset has no source column"
     }
   }
 }

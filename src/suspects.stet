@@ -2,15 +2,13 @@
 
 part suspects_rules
 
-import ./dataset { Confirmation, Dataset, DatasetError, position_of }
+import ./dataset { Confirmation, Dataset, DatasetError }
+import ./declared { Declared, Legitimate, can_apply, is_declared }
 import ./escaping { escaped }
 import ./evidence { Evidence, is_enough, points_of, records, score }
 import ./exactness { are_exact }
 import ./examine
 import ./profile { profile_of }
-
-// A value that's known to be real. Without a column, it's legitimate in all of them.
-pub data Legitimate { value: Text, column: Text? = none }
 
 // Of this source's `records`, `count` hold the suspect.
 pub data SourceUse { source: Text, count: Int, records: Int }
@@ -24,13 +22,26 @@ pub data Suspect {
   score: Int,
   evidence: List<Evidence>,
   sources: List<SourceUse>,
+
+  // The sources that hold the value, but where it was declared legitimate, heaviest first. They
+  // aren't in `count` or `sources`, though the evidence counts them.
+  legitimate_in: List<SourceUse> = [],
+
+  // Every source where it was declared legitimate, by name, including those that don't hold it.
+  spared: List<Text> = [],
 }
 
-// Returns a confirmation to pass to `clean`, for every source or for just one.
+// Returns a confirmation to pass to `clean`. Unless you name a source, it's for all but those where
+// the value is legitimate.
 pub fn Suspect.confirm(self, source: Str? = none) -> Confirmation {
   claim result.column == @column and result.value == @value and result.source == source
+  claim if source is none { result.spared == @spared } else { result.spared.is_empty() }
 
-  Confirmation { column: @column, value: @value, source }
+  if source is not none {
+    return Confirmation { column: @column, value: @value, source }
+  }
+
+  Confirmation { column: @column, value: @value, spared: @spared }
 }
 
 pub Suspect is Shown {
@@ -39,29 +50,28 @@ pub Suspect is Shown {
     for piece in @evidence { text.add("\n  - {piece}") }
 
     // There's nothing to add if the dataset doesn't name its sources.
-    if @sources.any(use => not use.source.is_empty()) {
-      uses = @sources.map(use => "\"{escaped(use.source)}\" ({use.count} of {use.records})")
-      text.add("\n  used by {uses.join(", ")}")
+    if @sources.any(use => not use.source.is_empty()) { text.add("\n  used by {shares(@sources)}") }
+    if not @legitimate_in.is_empty() {
+      text.add("\n  legitimate in {shares(@legitimate_in)}, which the evidence still counts")
     }
 
     text
   }
 }
 
+fn shares(sources: [SourceUse]) -> Text {
+  sources.map(use => "\"{escaped(use.source)}\" ({use.count} of {use.records})").join(", ")
+}
+
 pub fn find(dataset: Dataset, legitimate: [Legitimate]) -> List<Suspect> fails DatasetError {
-  claim succeeds == names_known_columns(legitimate, dataset)
+  claim succeeds == can_apply(legitimate, dataset)
   claim if succeeds {
     every suspect in result { is_sound(suspect, dataset, legitimate) }
   }
 
   claim if succeeds { is_ranked(result) and has_no_repeats(result) }
 
-  // With a misspelled column, the value that it was meant to protect would be flagged.
-  for declared in legitimate {
-    if declared.column is some(name) { _ = position_of(name, dataset.columns) }
-  }
-
-  declared = Set.of(legitimate)
+  declared = Declared.new(legitimate, dataset)
   source_sizes = records_by_source(dataset)
 
   // The source isn't a companion either, since a disguise often belongs to just one source.
@@ -78,10 +88,8 @@ pub fn find(dataset: Dataset, legitimate: [Legitimate]) -> List<Suspect> fails D
 
     name = dataset.columns[column]
     var found = examine.evidence_in(profiles, at, proof_only(dataset))
-    found.retain(
-      (value, evidence) => is_enough(evidence) and not is_declared(declared, name, value)
-    )
-    suspects.append(suspects_in(dataset, column, found, source_sizes))
+    found.retain((value, evidence) => is_enough(evidence) and not declared.has(name, value, none))
+    suspects.append(suspects_in(dataset, column, found, declared, source_sizes))
   }
 
   ranked(suspects)
@@ -102,11 +110,13 @@ fn examined_columns(dataset: Dataset) -> List<Size> {
   columns
 }
 
-// Makes a suspect of each of the column's values that's in `found`.
+// Makes a suspect of each of the column's values that's in `found`, unless it's legitimate in
+// every source that holds it.
 fn suspects_in(
   dataset: Dataset,
   column: Size,
   found: Map<Text, List<Evidence>>,
+  declared: Declared,
   source_sizes: Map<Text, Int>,
 ) -> List<Suspect> {
   require column < dataset.columns.size
@@ -121,15 +131,20 @@ fn suspects_in(
       and has_exact_counts(suspect, dataset, column)
   }
 
-  usage_of(dataset, column, found).map((value, usage) => {
+  var usages = usage_of(dataset, column, found, declared)
+  usages.retain((_, usage) => usage.count > 0)
+  usages.map((value, usage) => {
     evidence = found[value]
+    sources = sources_of(usage, source_sizes)
     Suspect {
       column: dataset.columns[column],
       value,
       count: usage.count,
       score: score(evidence),
       evidence,
-      sources: sources_of(usage, source_sizes),
+      sources: sources.filter(use => not usage.spared.has(use.source)),
+      legitimate_in: sources.filter(use => usage.spared.has(use.source)),
+      spared: usage.spared.keys().sorted(),
     }
   })
 }
@@ -145,10 +160,6 @@ fn ranked(take suspects: List<Suspect>) -> List<Suspect> {
   suspects
 }
 
-fn is_declared(declared: Set<Legitimate>, column: Str, value: Str) -> Bool {
-  declared.has(Legitimate { value }) or declared.has(Legitimate { value, column })
-}
-
 fn records_by_source(dataset: Dataset) -> Map<Text, Int> {
   claim are_source_sizes(result, dataset)
 
@@ -158,11 +169,16 @@ fn records_by_source(dataset: Dataset) -> Map<Text, Int> {
   sizes
 }
 
-// How many records hold a value, in all and in each source.
-data Usage { count: Int = 0, by_source: Map<Text, Int> = Map() }
+// How many records hold a value, in each source and in all but the spared ones.
+data Usage { spared: Set<Text>, count: Int = 0, by_source: Map<Text, Int> = Map() }
 
 // Counts the wanted values afresh from the rows, so that no detector's mistake can reach a count.
-fn usage_of(dataset: Dataset, column: Size, wanted: Map<Text, List<Evidence>>) -> Map<Text, Usage> {
+fn usage_of(
+  dataset: Dataset,
+  column: Size,
+  wanted: Map<Text, List<Evidence>>,
+  declared: Declared,
+) -> Map<Text, Usage> {
   require column < dataset.columns.size
 
   claim every value, usage in result {
@@ -180,8 +196,11 @@ fn usage_of(dataset: Dataset, column: Size, wanted: Map<Text, List<Evidence>>) -
     }
 
     if not wanted.has(row[column]) { continue }
-    edit usage = usages.get_or_insert(row[column], Usage {})
-    usage.count += 1
+    edit usage = usages.get_or_insert_by(row[column], () => {
+      Usage { spared: declared.sources_for(dataset.columns[column], row[column]) }
+    })
+
+    if not usage.spared.has(dataset.source_of(row)) { usage.count += 1 }
     usage.by_source.increment(dataset.source_of(row))
   }
 

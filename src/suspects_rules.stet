@@ -24,12 +24,6 @@ pub spec fn has_no_repeats(suspects: [Suspect]) -> Bool {
   suspects.all_distinct(suspect => (suspect.column, suspect.value))
 }
 
-pub spec fn names_known_columns(legitimate: [Legitimate], dataset: Dataset) -> Bool {
-  every declared in legitimate {
-    if declared.column is some(name) { dataset.columns.has(name) }
-  }
-}
-
 spec fn ranks_with(a: Suspect, b: Suspect) -> Bool {
   if a.score != b.score { return a.score > b.score }
   if a.count != b.count { return a.count > b.count }
@@ -37,9 +31,10 @@ spec fn ranks_with(a: Suspect, b: Suspect) -> Bool {
   a.value <= b.value
 }
 
+// It isn't legitimate everywhere, and spares just the sources where it is.
 spec fn is_undeclared(suspect: Suspect, legitimate: [Legitimate]) -> Bool {
-  every declared in legitimate {
-    declared.value != suspect.value or (declared.column is some(name) and name != suspect.column)
+  not is_declared(legitimate, suspect.column, suspect.value, none) and every source: Text {
+    suspect.spared.has(source) == is_declared(legitimate, suspect.column, suspect.value, source)
   }
 }
 
@@ -52,20 +47,29 @@ spec fn is_well_founded(suspect: Suspect) -> Bool {
     }
 }
 
+// The count and the sources are of the records that aren't spared, and `legitimate_in` has the
+// rest.
 spec fn has_exact_counts(suspect: Suspect, dataset: Dataset, column: Int) -> Bool {
   suspect.count > 0
-    and suspect.count == holding(dataset.rows, column, suspect.value)
-    and is_heaviest_first(suspect.sources)
-    and suspect.sources.all_distinct(use => use.source)
-    and (every use in suspect.sources {
-      use.count > 0
-        and use.count == holding_from(dataset, dataset.rows, column, suspect.value, use.source)
-        and use.records == from_source(dataset, dataset.rows, use.source)
-    })
+    and suspect.count
+      == holding_outside(dataset, dataset.rows, column, suspect.value, suspect.spared)
+    and are_exact_uses(suspect.sources, dataset, column, suspect.value)
+    and are_exact_uses(suspect.legitimate_in, dataset, column, suspect.value)
+    and (every use in suspect.sources { not suspect.spared.has(use.source) })
+    and (every use in suspect.legitimate_in { suspect.spared.has(use.source) })
     and every source: Text {
       holding_from(dataset, dataset.rows, column, suspect.value, source) == 0
-        or any use in suspect.sources { use.source == source }
+        or (any use in suspect.sources { use.source == source })
+        or (any use in suspect.legitimate_in { use.source == source })
     }
+}
+
+spec fn are_exact_uses(uses: [SourceUse], dataset: Dataset, column: Int, value: Text) -> Bool {
+  is_heaviest_first(uses) and uses.all_distinct(use => use.source) and every use in uses {
+    use.count > 0
+      and use.count == holding_from(dataset, dataset.rows, column, value, use.source)
+      and use.records == from_source(dataset, dataset.rows, use.source)
+  }
 }
 
 spec fn is_heaviest_first(sources: [SourceUse]) -> Bool {
@@ -90,16 +94,21 @@ spec fn is_usage(
   column: Int,
   value: Text,
 ) -> Bool {
-  usage.count > 0
-    and usage.count == holding(rows, column, value)
+  usage.count == holding_outside(dataset, rows, column, value, usage.spared.keys())
     and (every _, count in usage.by_source { count > 0 })
     and every source: Text {
       (usage.by_source.get(source) else 0) == holding_from(dataset, rows, column, value, source)
     }
 }
 
-spec fn holding(rows: [List<Text>], column: Int, value: Text) -> Int {
-  rows.count(row => row.get(column) == value)
+spec fn holding_outside(
+  dataset: Dataset,
+  rows: [List<Text>],
+  column: Int,
+  value: Text,
+  spared: [Text],
+) -> Int {
+  rows.count(row => row.get(column) == value and not spared.has(dataset.source_in(row)))
 }
 
 spec fn holding_from(

@@ -61,6 +61,7 @@ fn shown_with(data_text: Str) -> Text {
       Evidence { sign: :varied_companions(companions), strength: :strong },
     ],
     sources: [SourceUse { source: data_text, count: 5, records: 14 }],
+    legitimate_in: [SourceUse { source: data_text, count: 2, records: 3 }],
   }
 
   "{suspect}"
@@ -77,6 +78,7 @@ test "each character is written in one way, wherever the data is shown" {
 test "no suspect's text has a hidden character, or a line that isn't its own" (suspect: Suspect) {
   lines = "{suspect}".split('\n').map(line => Text(line))
   has_sources = suspect.sources.any(use => use.source != "")
-  expect lines.size == 1 + suspect.evidence.size + if has_sources { 1 } else { 0 }
+  expect lines.size
+    == 1 + suspect.evidence.size + Int(has_sources) + Int(not suspect.legitimate_in.is_empty())
   expect lines.all(line => not line.char_list().any(is_hidden))
 }

@@ -1,0 +1,64 @@
+// A value can be legitimate in one source, and a disguise in the others.
+
+import disguised { Dataset, DatasetError, Legitimate, Suspect, find_suspects }
+import ./sites { ages, blanked_in, real_in, register, sites, texts }
+
+fn outside_care() -> Suspect {
+  find_suspects(sites(30), [real_in("hospice"), real_in("home")])[0]
+}
+
+test "a source where the value is legitimate is left out of the count, but not the evidence" {
+  expected = """
+    age = "99" in 30 records (score 2)
+      - is a number that programs use for "missing"
+      - spikes above 10 of its neighbors, which have at most 20 records each
+      used by "kids" (30 of 90)
+      legitimate in "home" (20 of 500), which the evidence still counts
+    """
+  home = Legitimate { value: "99", source: "home", column: each(none, "age") }
+  expect texts(find_suspects(sites(30), [home, real_in("hospice"), real_in("town")])) == [expected]
+}
+
+test "a suspect with no record left isn't listed" {
+  expect find_suspects(sites(30), [real_in("home"), real_in("hospice"), real_in("kids")]).is_empty()
+}
+
+test "a declaration for another column or value leaves the source in" {
+  other = Legitimate { ..real_in("home"), value: "98" }
+  elsewhere = Legitimate { ..real_in("home"), column: "site" }
+  expect find_suspects(sites(30), [other, elsewhere]) == find_suspects(sites(30))
+}
+
+test "a suspect is ranked by the count that's left" {
+  dataset = Dataset.from_csv("site,x\na,asdf\na,asdf\nb,asdf\nb,null\nb,null\n", "site")
+  expect find_suspects(dataset).map(suspect => suspect.value) == ["asdf", "null"]
+  expect find_suspects(dataset, [Legitimate { value: "asdf", source: "a" }])
+      .map(suspect => suspect.value)
+    == ["null", "asdf"]
+}
+
+test "the sources that were left out are shown heaviest first, and then by name" {
+  dataset = Dataset.from_csv("site,x\nc,asdf\nb,asdf\nd,asdf\nd,asdf\n,asdf\na,asdf\nb,\n", "site")
+  declared = ["b", "c", "d", ""].map(source => Legitimate { value: "asdf", source })
+  expect "{find_suspects(dataset, declared)[0]}".lines().last()
+    == `  legitimate in "d" (2 of 2), "" (1 of 1), "b" (1 of 2), "c" (1 of 1), `
+      + "which the evidence still counts"
+}
+
+test "confirming spares the declared sources, in a later batch too" {
+  expect blanked_in(sites(30), outside_care()) == List.filled(30, Text("kids"))
+
+  in_care = ages("home", 99, 99, 1) + ages("hospice", 99, 99, 1)
+  expect blanked_in(register(in_care + ages("town", 99, 99, 1)), outside_care()) == ["town"]
+  expect register(in_care).clean([outside_care().confirm()]).unmatched == [outside_care().confirm()]
+}
+
+test "naming a source confirms it there, even if it was declared" {
+  expect blanked_in(sites(30), outside_care(), "home") == List.filled(20, Text("home"))
+}
+
+test "naming a source is refused when there's no source column" {
+  unsourced = Dataset.new(["site", "age"], sites().rows)
+  expect find_suspects(unsourced, [real_in("home")]) fails :no_source_column
+  expect "{DatasetError.no_source_column}" == "the dataset has no source column"
+}
