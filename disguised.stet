@@ -19,6 +19,9 @@ pub type DatasetError = dataset.DatasetError
 pub type Legitimate = declared.Legitimate
 pub type Suspect = suspects.Suspect
 pub type SourceUse = suspects.SourceUse
+pub type Owner = suspects.Owner
+pub type SourceSearch = suspects.SourceSearch
+pub type SourceSize = suspects.SourceSize
 pub type Evidence = evidence.Evidence
 pub type Sign = evidence.Sign
 pub type Strength = patterns.Strength
@@ -58,4 +61,12 @@ pub fn find_suspects(records: Dataset, legitimate: [Legitimate] = []) -> List<Su
   claim succeeds == declared.can_apply(legitimate, records)
 
   suspects.find(records, legitimate)
+}
+
+// Returns the same suspects, ranked together with each source's own: those that `find_suspects`
+// would return if that source's records were the whole table. A source with fewer than 30 records
+// isn't judged alone, and is listed as too small.
+pub fn find_suspects_by_source(records: Dataset, legitimate: [Legitimate] = []) -> SourceSearch
+    fails DatasetError {
+  suspects.find_by_source(records, legitimate)
 }

@@ -107,6 +107,13 @@ pub fn Dataset.to_csv(self, separator: csv.Separator = ',') -> Text {
   writer.take_text()
 }
 
+// Returns a table of just the rows at these positions.
+internal fn Dataset.with_rows(self, rows: [Size]) -> Dataset {
+  proved require every row in rows { row < @rows.size }
+
+  Dataset { columns: @columns, rows: rows.map(row => @rows[row]), source_column: @source_column }
+}
+
 // Returns the source of one of this dataset's rows, which is "" if there's no source column.
 internal fn Dataset.source_of(self, row: [Text]) -> Str {
   require row.size == @columns.size

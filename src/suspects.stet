@@ -1,6 +1,6 @@
 // Turns the evidence into a ranked list of suspects, with the sources that use each one.
 
-part suspects_rules
+part by_source, suspects_rules
 
 import ./dataset { Confirmation, Dataset, DatasetError }
 import ./declared { Declared, Legitimate, can_apply, is_declared }
@@ -8,10 +8,14 @@ import ./escaping { escaped }
 import ./evidence { Evidence, is_enough, points_of, records, score }
 import ./exactness { are_exact }
 import ./examine
-import ./profile { profile_of }
+import ./profile { Profile, profile_of }
 
 // Of this source's `records`, `count` hold the suspect.
 pub data SourceUse { source: Text, count: Int, records: Int }
+
+// The source whose `records` were judged alone. Other sources hold the value in `elsewhere`
+// records.
+pub data Owner { source: Text, records: Int, elsewhere: Int }
 
 // A value that probably stands for "missing" in one column, where `count` records hold it. The
 // sources are those that use it, heaviest first. The score adds up the strength of the evidence.
@@ -23,6 +27,13 @@ pub data Suspect {
   evidence: List<Evidence>,
   sources: List<SourceUse>,
 
+  // A source's own suspect has an owner, and the lists below are empty. The whole table's has none.
+  owner: Owner? = none,
+
+  // The sources whose own suspect it would have been, heaviest first. Only the search by source
+  // looks for them.
+  stands_out_in: List<Text> = [],
+
   // The sources that hold the value, but where it was declared legitimate, heaviest first. They
   // aren't in `count` or `sources`, though the evidence counts them.
   legitimate_in: List<SourceUse> = [],
@@ -31,26 +42,42 @@ pub data Suspect {
   spared: List<Text> = [],
 }
 
-// Returns a confirmation to pass to `clean`. Unless you name a source, it's for all but those where
-// the value is legitimate.
+// Returns a confirmation to pass to `clean`. Unless you name a source, it's for the suspect's
+// owner, or if it has none, for every source but those where the value is legitimate.
 pub fn Suspect.confirm(self, source: Str? = none) -> Confirmation {
-  claim result.column == @column and result.value == @value and result.source == source
-  claim if source is none { result.spared == @spared } else { result.spared.is_empty() }
+  claim result.column == @column and result.value == @value
+  claim if source is none {
+    result.source == @owner?.source and result.spared == @spared
+  } else {
+    result.source == source and result.spared.is_empty()
+  }
 
   if source is not none {
     return Confirmation { column: @column, value: @value, source }
   }
 
-  Confirmation { column: @column, value: @value, spared: @spared }
+  Confirmation { column: @column, value: @value, source: @owner?.source, spared: @spared }
 }
 
 pub Suspect is Shown {
   fn text(self) -> Text {
-    var text = "{escaped(@column)} = \"{escaped(@value)}\" in {records(@count)} (score {@score})"
+    var text = "{escaped(@column)} = {quoted(@value)} in {records(@count)}"
+    if @owner is some(owner) { text.add(" of {quoted(owner.source)}") }
+    text.add(" (score {@score})")
     for piece in @evidence { text.add("\n  - {piece}") }
+
+    if @owner is some(owner) {
+      text.add("\n  judged on that source's {records(owner.records)} alone; ")
+      text.add("other sources have it in {records(owner.elsewhere)}")
+      return text
+    }
 
     // There's nothing to add if the dataset doesn't name its sources.
     if @sources.any(use => not use.source.is_empty()) { text.add("\n  used by {shares(@sources)}") }
+    if not @stands_out_in.is_empty() {
+      text.add("\n  stands out within {@stands_out_in.map(source => quoted(source)).join(", ")}")
+    }
+
     if not @legitimate_in.is_empty() {
       text.add("\n  legitimate in {shares(@legitimate_in)}, which the evidence still counts")
     }
@@ -59,8 +86,10 @@ pub Suspect is Shown {
   }
 }
 
+fn quoted(text: Str) -> Text { "\"{escaped(text)}\"" }
+
 fn shares(sources: [SourceUse]) -> Text {
-  sources.map(use => "\"{escaped(use.source)}\" ({use.count} of {use.records})").join(", ")
+  sources.map(use => "{quoted(use.source)} ({use.count} of {use.records})").join(", ")
 }
 
 pub fn find(dataset: Dataset, legitimate: [Legitimate]) -> List<Suspect> fails DatasetError {
@@ -72,27 +101,48 @@ pub fn find(dataset: Dataset, legitimate: [Legitimate]) -> List<Suspect> fails D
   claim if succeeds { is_ranked(result) and has_no_repeats(result) }
 
   declared = Declared.new(legitimate, dataset)
+  ranked(pooled(dataset, profiles_of(dataset), declared))
+}
+
+// The source isn't examined, and isn't a companion either, since a disguise often belongs to just
+// one source.
+fn profiles_of(dataset: Dataset) -> List<Profile> {
+  examined_columns(dataset).map(column => profile_of(dataset, column))
+}
+
+// Returns the whole table's suspects.
+fn pooled(dataset: Dataset, profiles: [Profile], declared: Declared) -> List<Suspect> {
   source_sizes = records_by_source(dataset)
-
-  // The source isn't a companion either, since a disguise often belongs to just one source.
   examined = examined_columns(dataset)
-  profiles = examined.map(column => profile_of(dataset, column))
-
   var suspects = List<Suspect>()
   for at, column in examined {
-    invariant every suspect in suspects { is_sound(suspect, dataset, legitimate) }
     invariant has_no_repeats(suspects)
     invariant every suspect in suspects {
       every later in at..examined.size { suspect.column != dataset.columns[examined[later]] }
     }
 
-    name = dataset.columns[column]
-    var found = examine.evidence_in(profiles, at, proof_only(dataset))
-    found.retain((value, evidence) => is_enough(evidence) and not declared.has(name, value, none))
+    found = doubted_in(profiles, at, declared, proof_only(dataset))
     suspects.append(suspects_in(dataset, column, found, declared, source_sizes))
   }
 
-  ranked(suspects)
+  suspects
+}
+
+// Returns the values in `profiles[at]` that have enough evidence, and aren't legitimate everywhere.
+fn doubted_in(
+  profiles: [Profile],
+  at: Size,
+  declared: Declared,
+  dataset: ProofOnly<Dataset>,
+) -> Map<Text, List<Evidence>> {
+  require at < profiles.size
+  proved require every profile in profiles { profile.is_from(dataset) }
+
+  var found = examine.evidence_in(profiles, at, dataset)
+  found.retain(
+    (value, evidence) => is_enough(evidence) and not declared.has(profiles[at].name, value, none)
+  )
+  found
 }
 
 fn examined_columns(dataset: Dataset) -> List<Size> {
@@ -155,9 +205,19 @@ fn ranked(take suspects: List<Suspect>) -> List<Suspect> {
   claim is_permutation(result, old suspects) and is_ranked(result)
 
   suspects.sort_by(
-    suspect => (-suspect.score, -suspect.count, suspect.column[..], suspect.value[..])
+    suspect => (
+      -suspect.score,
+      -suspect.count,
+      suspect.column[..],
+      suspect.value[..],
+      suspect.owner_name(),
+    )
   )
   suspects
+}
+
+fn Suspect.owner_name(self) -> Str {
+  if @owner is some(owner) { owner.source } else { "" }
 }
 
 fn records_by_source(dataset: Dataset) -> Map<Text, Int> {

@@ -1,6 +1,6 @@
 // A suspect's text has to show which value it means, whatever characters the data has.
 
-import disguised { Companions, Dataset, Evidence, Range, SourceUse, Suspect, find_suspects }
+import disguised { Companions, Dataset, Evidence, Owner, Range, SourceUse, Suspect, find_suspects }
 
 test "a tab, a space and a no-break space don't look alike" {
   var values: List<Text> = List.filled_by(200, n => "{20 + n / 4}")
@@ -61,10 +61,12 @@ fn shown_with(data_text: Str) -> Text {
       Evidence { sign: :varied_companions(companions), strength: :strong },
     ],
     sources: [SourceUse { source: data_text, count: 5, records: 14 }],
+    stands_out_in: [data_text],
     legitimate_in: [SourceUse { source: data_text, count: 2, records: 3 }],
   }
 
-  "{suspect}"
+  own = Suspect { ..suspect, owner: Owner { source: data_text, records: 30, elsewhere: 0 } }
+  "{suspect}\n{own}"
 }
 
 test "each character is written in one way, wherever the data is shown" {
@@ -78,7 +80,12 @@ test "each character is written in one way, wherever the data is shown" {
 test "no suspect's text has a hidden character, or a line that isn't its own" (suspect: Suspect) {
   lines = "{suspect}".split('\n').map(line => Text(line))
   has_sources = suspect.sources.any(use => use.source != "")
-  expect lines.size
-    == 1 + suspect.evidence.size + Int(has_sources) + Int(not suspect.legitimate_in.is_empty())
+  endings = [
+    has_sources,
+    not suspect.stands_out_in.is_empty(),
+    not suspect.legitimate_in.is_empty(),
+  ]
+  last_lines = if suspect.owner is none { endings.count(is_shown => is_shown) } else { 1 }
+  expect lines.size == 1 + suspect.evidence.size + last_lines
   expect lines.all(line => not line.char_list().any(is_hidden))
 }
