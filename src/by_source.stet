@@ -17,7 +17,9 @@ pub fn find_by_source(dataset: Dataset, legitimate: [Legitimate]) -> SourceSearc
   profiles = profiles_of(dataset)
 
   var own = List<Suspect>(), too_small = List<SourceSize>()
+  var source_sizes = Map<Text, Int>()
   for source, rows in rows_by_source(dataset) {
+    source_sizes[source] = rows.size
     if rows.size < min_source_records {
       too_small.push(SourceSize { source, records: rows.size })
     } else {
@@ -26,7 +28,8 @@ pub fn find_by_source(dataset: Dataset, legitimate: [Legitimate]) -> SourceSearc
   }
 
   too_small.sort_by(small => small.source[..])
-  SourceSearch { suspects: ranked(merged(pooled(dataset, profiles, declared), own)), too_small }
+  whole = pooled(dataset, profiles, declared, source_sizes)
+  SourceSearch { suspects: ranked(merged(whole, own)), too_small }
 }
 
 fn rows_by_source(dataset: Dataset) -> Map<Text, List<Size>> {
@@ -45,8 +48,8 @@ fn own_suspects(
   rows: [Size],
   declared: Declared,
 ) -> List<Suspect> {
-  alone = dataset.with_rows(rows)
-  own_profiles = profiles_of(alone)
+  spec alone = dataset.with_rows(rows)
+  own_profiles = profiles.map(profile => profile.within(rows))
   var suspects = List<Suspect>()
   for at, profile in own_profiles {
     for value, evidence in doubted_in(own_profiles, at, declared, proof_only(alone)) {

@@ -41,6 +41,8 @@ internal fn read_date(value: Str, usual: DateOrder) -> DateTime? {
 
 // Reads 1980-04-03, 19800403, 3/4/1980, 3.4.80, 3 Apr 1980 or April 3, 1980, and a time after it.
 internal fn read_in_order(value: Str, order: DateOrder) -> DateTime? {
+  if value.size < "3.4.80".size { return none }  // No date is shorter.
+
   var scanner = Scanner { rest: value.trim().bytes }
   first = scanner.field()
   date = if first.size == 8 and first[0].is_digit() {

@@ -83,3 +83,7 @@ test "any text can be tried" (value: Text, order: DateOrder) {
   _ = read_date(value, order)
   _ = read_date("1980-04-03 {value}", order)
 }
+
+test "the shortest dates are read" {
+  expect read_date(each("3.4.80", "3Apr80", "3 4 80"), :day_first) is not none
+}

@@ -73,9 +73,12 @@ fn stands_apart(cluster: Ordinary, profile: Profile, scale: Scale) -> Bool {
   (below, above) = (scale.points[..cluster.first], scale.points[cluster.end..])
   points = scale.points[cluster.first..cluster.end]
   (low, high) = (points[0], points[points.size - 1])
-  wide = max(wide_gap(points), low.distance_to(high))
-  if below.last() is some(next) and next.distance_to(low) < wide { return false }
-  if above.first() is some(next) and high.distance_to(next) < wide { return false }
+  var gap = F64.infinity()
+  if below.last() is some(next) { gap = next.distance_to(low) }
+  if above.first() is some(next) { gap = min(gap, high.distance_to(next)) }
+
+  // The first test rules out most clusters, and is much cheaper.
+  if gap < low.distance_to(high) or gap < wide_gap(points) { return false }
 
   // The side with more points is the ordinary one. In a tie, it's the one with the commonest value.
   weight = (points.size, highest_count(points, profile))

@@ -185,7 +185,9 @@ fn is_shop_price(text: Str) -> Bool {
 
 // Whether the keys are next to each other in the row, in either direction.
 fn runs_along(row: Str, keys: [u8]) -> Bool {
-  keys.size <= row.size and (row.bytes.contains(keys) or row.bytes.contains(keys.reversed()))
+  // This rules out nearly every value, without a search or a copy.
+  if keys.size > row.size or not keys.all(key => row.has(key)) { return false }
+  row.bytes.contains(keys) or row.bytes.contains(keys.reversed())
 }
 
 // Returns the shortest piece that the keys are two or more copies of.

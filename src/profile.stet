@@ -42,6 +42,28 @@ internal fn profile_of(dataset: Dataset, column: Size) -> Profile {
   Profile { name: dataset.columns[column], counts, row_ids, filled, cells: proof_only(cells) }
 }
 
+// Returns the profile that these rows would have by themselves.
+internal fn Profile.within(self, rows: [Size]) -> Profile {
+  proved require every row in rows { row < @cells.size }
+
+  spec cells = rows.map(row => @cells[row])
+
+  // Fetching them all first lets the waits for memory overlap.
+  var row_ids = rows.map(row => @row_ids[row])
+  var counts = Map<Text, Size>()
+  counts.reserve(min(rows.size, @counts.size))
+  for edit cell in row_ids {
+    if cell is some(outer) {
+      id = counts.position_or_insert(@value(outer), 0)
+      counts.value_at(id) += 1
+      cell = id
+    }
+  }
+
+  filled = row_ids.count(id => id is not none)
+  Profile { name: @name, counts, row_ids, filled, cells: proof_only(cells) }
+}
+
 internal fn Profile.value(self, id: Size) -> Str {
   require id < @counts.size
 

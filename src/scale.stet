@@ -20,7 +20,7 @@ internal const reach = 5
 internal fn scale_of(profile: Profile) -> Scale {
   claim result.is_of(profile)
 
-  kind = kind_of(profile)
+  (kind, positions) = reading_of(profile)
   if kind is :text {
     var ids: List<Size> = List.filled_by(profile.counts.size, id => id)
     ids.sort_by(id => profile.value(id))
@@ -33,8 +33,8 @@ internal fn scale_of(profile: Profile) -> Scale {
   }
 
   var placed = List<(Position, Size)>(), misfits = List<Size>()
-  for id in 0..profile.counts.size {
-    match position_of(profile.value(id), kind) {
+  for id, found in positions {
+    match found {
       some(position) => placed.push((position, id))
       none => misfits.push(id)
     }
@@ -55,14 +55,26 @@ internal fn scale_of(profile: Profile) -> Scale {
   Scale { kind, points, misfits }
 }
 
-// Dates come first, since 19800403 is also a number.
-fn kind_of(profile: Profile) -> Kind {
-  if fit_of(profile, :dates(:day_first)).covers(profile) { return :dates(usual_order(profile)) }
-  if fit_of(profile, :numbers).covers(profile) { :numbers } else { :text }
+// Returns the column's kind, and unless that's text, each value's position. Dates come first, since
+// 19800403 is also a number.
+fn reading_of(profile: Profile) -> (Kind, List<Position?>) {
+  dates = positions_as(:dates(:day_first), profile)
+  if fit_of(profile, dates).covers(profile) {
+    if usual_order(profile) is :day_first { return (:dates(:day_first), dates) }
+    return (:dates(:month_first), positions_as(:dates(:month_first), profile))
+  }
+
+  numbers = positions_as(:numbers, profile)
+  if fit_of(profile, numbers).covers(profile) { (:numbers, numbers) } else { (:text, []) }
+}
+
+fn positions_as(kind: Kind, profile: Profile) -> List<Position?> {
+  profile.counts.map((value, _) => position_of(value, kind))
 }
 
 fn usual_order(profile: Profile) -> DateOrder {
   day_first = profile.counts.count((value, _) => read_in_order(value, :day_first) is not none)
+  if day_first == profile.counts.size { return :day_first }
   month_first = profile.counts.count((value, _) => read_in_order(value, :month_first) is not none)
   if day_first >= month_first { :day_first } else { :month_first }
 }
@@ -70,8 +82,10 @@ fn usual_order(profile: Profile) -> DateOrder {
 // How many of a column's values and records can be read as some kind.
 data Fit { values: Size, records: Size }
 
-fn fit_of(profile: Profile, kind: Kind) -> Fit {
-  fits = profile.counts.map((value, _) => position_of(value, kind) is not none)
+fn fit_of(profile: Profile, positions: [Position?]) -> Fit {
+  proved require positions.size == profile.counts.size
+
+  fits = positions.map(position => position is not none)
   Fit {
     values: fits.count(fit => fit),
     records: profile.row_ids.count(cell => cell is some(id) and fits[id]),

@@ -101,7 +101,7 @@ pub fn find(dataset: Dataset, legitimate: [Legitimate]) -> List<Suspect> fails D
   claim if succeeds { is_ranked(result) and has_no_repeats(result) }
 
   declared = Declared.new(legitimate, dataset)
-  ranked(pooled(dataset, profiles_of(dataset), declared))
+  ranked(pooled(dataset, profiles_of(dataset), declared, records_by_source(dataset)))
 }
 
 // The source isn't examined, and isn't a companion either, since a disguise often belongs to just
@@ -111,8 +111,12 @@ fn profiles_of(dataset: Dataset) -> List<Profile> {
 }
 
 // Returns the whole table's suspects.
-fn pooled(dataset: Dataset, profiles: [Profile], declared: Declared) -> List<Suspect> {
-  source_sizes = records_by_source(dataset)
+fn pooled(
+  dataset: Dataset,
+  profiles: [Profile],
+  declared: Declared,
+  source_sizes: Map<Text, Int>,
+) -> List<Suspect> {
   examined = examined_columns(dataset)
   var suspects = List<Suspect>()
   for at, column in examined {
