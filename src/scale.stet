@@ -20,7 +20,7 @@ internal const reach = 5
 internal fn scale_of(profile: Profile) -> Scale {
   claim result.is_of(profile)
 
-  (kind, positions) = reading_of(profile)
+  kind = kind_of(profile)
   if kind is :text {
     var ids: List<Size> = List.filled_by(profile.counts.size, id => id)
     ids.sort_by(id => profile.value(id))
@@ -33,8 +33,8 @@ internal fn scale_of(profile: Profile) -> Scale {
   }
 
   var placed = List<(Position, Size)>(), misfits = List<Size>()
-  for id, found in positions {
-    match found {
+  for id in 0..profile.counts.size {
+    match position_of(profile.value(id), kind) {
       some(position) => placed.push((position, id))
       none => misfits.push(id)
     }
@@ -55,21 +55,10 @@ internal fn scale_of(profile: Profile) -> Scale {
   Scale { kind, points, misfits }
 }
 
-// Returns the column's kind, and unless that's text, each value's position. Dates come first, since
-// 19800403 is also a number.
-fn reading_of(profile: Profile) -> (Kind, List<Position?>) {
-  dates = positions_as(:dates(:day_first), profile)
-  if fit_of(profile, dates).covers(profile) {
-    if usual_order(profile) is :day_first { return (:dates(:day_first), dates) }
-    return (:dates(:month_first), positions_as(:dates(:month_first), profile))
-  }
-
-  numbers = positions_as(:numbers, profile)
-  if fit_of(profile, numbers).covers(profile) { (:numbers, numbers) } else { (:text, []) }
-}
-
-fn positions_as(kind: Kind, profile: Profile) -> List<Position?> {
-  profile.counts.map((value, _) => position_of(value, kind))
+// Dates come first, since 19800403 is also a number.
+fn kind_of(profile: Profile) -> Kind {
+  if fit_of(profile, :dates(:day_first)).covers(profile) { return :dates(usual_order(profile)) }
+  if fit_of(profile, :numbers).covers(profile) { :numbers } else { :text }
 }
 
 fn usual_order(profile: Profile) -> DateOrder {
@@ -82,10 +71,8 @@ fn usual_order(profile: Profile) -> DateOrder {
 // How many of a column's values and records can be read as some kind.
 data Fit { values: Size, records: Size }
 
-fn fit_of(profile: Profile, positions: [Position?]) -> Fit {
-  proved require positions.size == profile.counts.size
-
-  fits = positions.map(position => position is not none)
+fn fit_of(profile: Profile, kind: Kind) -> Fit {
+  fits = profile.counts.map((value, _) => position_of(value, kind) is not none)
   Fit {
     values: fits.count(fit => fit),
     records: profile.row_ids.count(cell => cell is some(id) and fits[id]),
