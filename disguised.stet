@@ -68,5 +68,18 @@ pub fn find_suspects(records: Dataset, legitimate: [Legitimate] = []) -> List<Su
 // isn't judged alone, and is listed as too small.
 pub fn find_suspects_by_source(records: Dataset, legitimate: [Legitimate] = []) -> SourceSearch
     fails DatasetError {
+  // The same holds of every suspect as above. For a source's own, the counts are that source's.
+  claim if succeeds {
+    every suspect in result.suspects { suspects.is_sound_by_source(suspect, records, legitimate) }
+  }
+
+  // They're in order, and no cell belongs to two of them.
+  claim if succeeds {
+    suspects.is_ranked(result.suspects) and suspects.has_no_overlaps(result.suspects)
+  }
+
+  claim if succeeds { suspects.lists_too_small(result.too_small, records) }
+  claim succeeds == (records.source_column is not none and declared.can_apply(legitimate, records))
+
   suspects.find_by_source(records, legitimate)
 }

@@ -174,22 +174,38 @@ data Confirmed {
 }
 
 fn Confirmed.of(confirmations: [Confirmation]) -> Confirmed {
+  claim result.is_of(confirmations)
+
   var confirmed = Confirmed {}
-  for confirmation in confirmations {
-    Confirmation { column, value, source, spared } = confirmation
-    if source is some(name) {
-      if not spared.has(name) { confirmed.in_one.add((column, value, name)) }
-    } else if edit confirmed.in_all_but.get((column, value)) is some(spared_by_all) {
-      spared_by_all = spared_by_all.intersection(Set.of(spared))
-    } else {
-      confirmed.in_all_but[(column, value)] = Set.of(spared)
-    }
+  for done, confirmation in confirmations {
+    invariant confirmed.is_of(confirmations[..done])
+
+    confirmed.add(confirmation)
   }
 
   confirmed
 }
 
+fn Confirmed.add(edit self, confirmation: Confirmation) {
+  claim every column: Text, value: Text, source: Text {
+    @covers(column, value, source)
+      == ((old self).covers(column, value, source) or confirmation.covers(column, value, source))
+  }
+
+  key = (confirmation.column, confirmation.value)
+  spared = Set.of(confirmation.spared)
+  if confirmation.source is some(source) {
+    if not spared.has(source) { @in_one.add((key.0, key.1, source)) }
+  } else if edit @in_all_but.get(key) is some(spared_by_all) {
+    spared_by_all.retain(source => spared.has(source))
+  } else {
+    @in_all_but[key] = spared
+  }
+}
+
 fn Confirmed.has(self, column: Str, value: Str, source: Str) -> Bool {
+  claim result == @covers(column, value, source)
+
   (@in_all_but.get((column, value)) is some(spared) and not spared.has(source))
     or @in_one.has((column, value, source))
 }
@@ -275,27 +291,41 @@ fn unmatched_by(changes: [Change], confirmations: [Confirmation]) -> List<Confir
   claim is_in_given_order(result, confirmations)
 
   var changed = Map<(Text, Text), Set<Text>>()
-  for change in changes {
+  for done, change in changes {
+    invariant are_sources_of(changed, changes[..done])
+
     changed.get_or_insert((change.column, change.value), Set()).add(change.source)
   }
 
   var unmatched = Set<Confirmation>()
   for done, confirmation in confirmations {
     invariant every earlier in confirmations[..done] {
-      unmatched.has(earlier) != is_matched(earlier, changed)
+      unmatched.has(earlier) != any change in changes { asks_for(earlier, change) }
     }
 
     invariant every listed in unmatched { confirmations[..done].has(listed) }
     invariant is_in_given_order(unmatched.keys(), confirmations)
 
-    if not is_matched(confirmation, changed) { unmatched.add(confirmation) }
+    if not is_matched(confirmation, changed, proof_only(changes)) { unmatched.add(confirmation) }
   }
 
   unmatched.keys()
 }
 
 // `changed` has the sources in which each column's values were blanked.
-fn is_matched(confirmation: Confirmation, changed: Map<(Text, Text), Set<Text>>) -> Bool {
+fn is_matched(
+  confirmation: Confirmation,
+  changed: Map<(Text, Text), Set<Text>>,
+  changes: ProofOnly<List<Change>>,
+) -> Bool {
+  proved require are_sources_of(changed, changes)
+
+  claim result == any change in changes { asks_for(confirmation, change) }
+
+  prove every change in changes {
+    changed.get((change.column, change.value)) is some(sources) and sources.has(change.source)
+  }
+
   sources = changed.get((confirmation.column, confirmation.value)) else return false
   spared = Set.of(confirmation.spared)
   if confirmation.source is some(source) { return sources.has(source) and not spared.has(source) }

@@ -45,6 +45,31 @@ spec fn asks_for(confirmation: Confirmation, change: Change) -> Bool {
     and confirmation.applies_to(change.source)
 }
 
+spec fn Confirmed.covers(self, column: Text, value: Text, source: Text) -> Bool {
+  (@in_all_but.get((column, value)) is some(spared) and not spared.has(source))
+    or @in_one.has((column, value, source))
+}
+
+spec fn Confirmed.is_of(self, confirmations: [Confirmation]) -> Bool {
+  every column: Text, value: Text, source: Text {
+    @covers(column, value, source)
+      == any confirmation in confirmations { confirmation.covers(column, value, source) }
+  }
+}
+
+spec fn Confirmation.covers(self, column: Text, value: Text, source: Text) -> Bool {
+  @column == column and @value == value and @applies_to(source)
+}
+
+spec fn are_sources_of(changed: Map<(Text, Text), Set<Text>>, changes: [Change]) -> Bool {
+  every column: Text, value: Text, source: Text {
+    (changed.get((column, value)) is some(sources) and sources.has(source))
+      == any change in changes {
+        change.column == column and change.value == value and change.source == source
+      }
+  }
+}
+
 // Whether they're among those given, each once, in the order that they first come there.
 spec fn is_in_given_order(listed: [Confirmation], given: [Confirmation]) -> Bool {
   every j, later in listed {

@@ -107,13 +107,6 @@ pub fn Dataset.to_csv(self, separator: csv.Separator = ',') -> Text {
   writer.take_text()
 }
 
-// Returns a table of just the rows at these positions.
-internal fn Dataset.with_rows(self, rows: [Size]) -> Dataset {
-  proved require every row in rows { row < @rows.size }
-
-  Dataset { columns: @columns, rows: rows.map(row => @rows[row]), source_column: @source_column }
-}
-
 // Returns the source of one of this dataset's rows, which is "" if there's no source column.
 internal fn Dataset.source_of(self, row: [Text]) -> Str {
   require row.size == @columns.size
@@ -124,6 +117,12 @@ internal fn Dataset.source_of(self, row: [Text]) -> Str {
 // The same for claims, which don't share the code's definition.
 internal spec fn Dataset.source_in(self, row: [Text]) -> Text {
   if @source_column is some(column) and column < row.size { row[column] } else { "" }
+}
+
+// The table as it would be with just one source's records.
+internal spec fn Dataset.only(self, source: Text) -> Dataset {
+  rows = @rows.filter(row => @source_in(row) == source)
+  Dataset { columns: @columns, rows, source_column: @source_column }
 }
 
 // The cells of the column with this name, from the first record to the last.

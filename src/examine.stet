@@ -73,5 +73,7 @@ fn suspects_so_far(found: Map<Text, List<Evidence>>, profile: Profile) -> Set<Si
 }
 
 spec fn is_all_exact(found: Map<Text, List<Evidence>>, profile: Profile, dataset: Dataset) -> Bool {
-  every value, evidence in found { are_exact(evidence, value, profile.name, dataset) }
+  every value, evidence in found {
+    profile.counts.has(value) and are_exact(evidence, value, profile.name, dataset)
+  }
 }

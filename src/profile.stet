@@ -13,6 +13,7 @@ internal type Profile {
   claim are_ids_of(@cells, @row_ids, @counts)
   claim are_counts_of(@cells, @counts)
   claim @counts.keys() == values_in(@cells)
+  claim @filled == @row_ids.count(id => id is not none)
 
 internal fn profile_of(dataset: Dataset, column: Size) -> Profile {
   require column < dataset.columns.size
@@ -46,18 +47,28 @@ internal fn profile_of(dataset: Dataset, column: Size) -> Profile {
 internal fn Profile.within(self, rows: [Size]) -> Profile {
   proved require every row in rows { row < @cells.size }
 
+  claim result.name == @name and result.cells == rows.map(row => @cells[row])
+
   spec cells = rows.map(row => @cells[row])
 
   // Fetching them all first lets the waits for memory overlap.
-  var row_ids = rows.map(row => @row_ids[row])
-  var counts = Map<Text, Size>()
+  outer_ids = rows.map(row => @row_ids[row])
+  var counts = Map<Text, Size>(), row_ids = List<Size?>()
   counts.reserve(min(rows.size, @counts.size))
-  for edit cell in row_ids {
-    if cell is some(outer) {
-      id = counts.position_or_insert(@value(outer), 0)
-      counts.value_at(id) += 1
-      cell = id
+  row_ids.reserve(rows.size)
+  for done, cell in outer_ids {
+    invariant are_ids_of(cells[..done], row_ids, counts)
+    invariant are_counts_of(cells[..done], counts)
+    invariant counts.keys() == values_in(cells[..done])
+
+    outer = cell else {
+      row_ids.push(none)
+      continue
     }
+
+    id = counts.position_or_insert(@value(outer), 0)
+    counts.value_at(id) += 1
+    row_ids.push(id)
   }
 
   filled = row_ids.count(id => id is not none)

@@ -1,6 +1,6 @@
 // Turns the evidence into a ranked list of suspects, with the sources that use each one.
 
-part by_source, suspects_rules
+part by_source, by_source_rules, suspects_rules
 
 import ./dataset { Confirmation, Dataset, DatasetError }
 import ./declared { Declared, Legitimate, can_apply, is_declared }
@@ -98,6 +98,10 @@ pub fn find(dataset: Dataset, legitimate: [Legitimate]) -> List<Suspect> fails D
     every suspect in result { is_sound(suspect, dataset, legitimate) }
   }
 
+  claim if succeeds {
+    every suspect in result { suspect.stands_out_in.is_empty() }
+  }
+
   claim if succeeds { is_ranked(result) and has_no_repeats(result) }
 
   declared = Declared.new(legitimate, dataset)
@@ -107,6 +111,8 @@ pub fn find(dataset: Dataset, legitimate: [Legitimate]) -> List<Suspect> fails D
 // The source isn't examined, and isn't a companion either, since a disguise often belongs to just
 // one source.
 fn profiles_of(dataset: Dataset) -> List<Profile> {
+  claim are_profiles_of(result, dataset)
+
   examined_columns(dataset).map(column => profile_of(dataset, column))
 }
 
@@ -117,9 +123,22 @@ fn pooled(
   declared: Declared,
   source_sizes: Map<Text, Int>,
 ) -> List<Suspect> {
+  proved require are_profiles_of(profiles, dataset) and are_source_sizes(source_sizes, dataset)
+
+  claim every suspect in result {
+    is_sound(suspect, dataset, declared.given) and suspect.stands_out_in.is_empty()
+  }
+
+  claim has_no_repeats(result)
+
   examined = examined_columns(dataset)
+  prove examined.size == profiles.size
   var suspects = List<Suspect>()
   for at, column in examined {
+    invariant every suspect in suspects {
+      is_sound(suspect, dataset, declared.given) and suspect.stands_out_in.is_empty()
+    }
+
     invariant has_no_repeats(suspects)
     invariant every suspect in suspects {
       every later in at..examined.size { suspect.column != dataset.columns[examined[later]] }
@@ -142,6 +161,13 @@ fn doubted_in(
   require at < profiles.size
   proved require every profile in profiles { profile.is_from(dataset) }
 
+  claim every value, evidence in result {
+    is_enough(evidence)
+      and profiles[at].counts.has(value)
+      and are_exact(evidence, value, profiles[at].name, dataset)
+      and not is_declared(declared.given, profiles[at].name, value, none)
+  }
+
   var found = examine.evidence_in(profiles, at, dataset)
   found.retain(
     (value, evidence) => is_enough(evidence) and not declared.has(profiles[at].name, value, none)
@@ -155,6 +181,7 @@ fn examined_columns(dataset: Dataset) -> List<Size> {
   }
 
   claim result.all_distinct(column => column)
+  claim result == examined_in(dataset)
 
   var columns = List<Size>()
   for column in 0..dataset.columns.size {
@@ -178,29 +205,44 @@ fn suspects_in(
 
   claim has_no_repeats(result)
   claim every suspect in result {
-    suspect.column == dataset.columns[column]
-      and found.has(suspect.value)
-      and identical(suspect.evidence, found[suspect.value])
-      and suspect.score == points_of(suspect.evidence)
-      and has_exact_counts(suspect, dataset, column)
+    found.has(suspect.value)
+      and is_made_of(suspect, found[suspect.value], dataset, column, declared.given)
   }
 
   var usages = usage_of(dataset, column, found, declared)
   usages.retain((_, usage) => usage.count > 0)
   usages.map((value, usage) => {
-    evidence = found[value]
-    sources = sources_of(usage, source_sizes)
-    Suspect {
-      column: dataset.columns[column],
-      value,
-      count: usage.count,
-      score: score(evidence),
-      evidence,
-      sources: sources.filter(use => not usage.spared.has(use.source)),
-      legitimate_in: sources.filter(use => usage.spared.has(use.source)),
-      spared: usage.spared.keys().sorted(),
-    }
+    suspect_of(dataset, column, value, found[value], usage, source_sizes, declared.given)
   })
+}
+
+fn suspect_of(
+  dataset: Dataset,
+  column: Size,
+  value: Str,
+  evidence: [Evidence],
+  usage: Usage,
+  source_sizes: Map<Text, Int>,
+  legitimate: ProofOnly<List<Legitimate>>,
+) -> Suspect {
+  require column < dataset.columns.size
+  proved require are_source_sizes(source_sizes, dataset)
+  proved require usage.count > 0
+    and is_usage(usage, dataset, dataset.rows, column, value, legitimate)
+
+  claim result.value == value and is_made_of(result, evidence, dataset, column, legitimate)
+
+  sources = sources_of(usage, source_sizes)
+  Suspect {
+    column: dataset.columns[column],
+    value,
+    count: usage.count,
+    score: score(evidence),
+    evidence,
+    sources: sources.filter(use => not usage.spared.has(use.source)),
+    legitimate_in: sources.filter(use => usage.spared.has(use.source)),
+    spared: usage.spared.keys().sorted(),
+  }
 }
 
 fn ranked(take suspects: List<Suspect>) -> List<Suspect> {
@@ -246,13 +288,14 @@ fn usage_of(
   require column < dataset.columns.size
 
   claim every value, usage in result {
-    wanted.has(value) and is_usage(usage, dataset, dataset.rows, column, value)
+    wanted.has(value) and is_usage(usage, dataset, dataset.rows, column, value, declared.given)
   }
 
   var usages = Map<Text, Usage>()
   for done, row in dataset.rows {
     invariant every value, usage in usages {
-      wanted.has(value) and is_usage(usage, dataset, dataset.rows[..done], column, value)
+      wanted.has(value)
+        and is_usage(usage, dataset, dataset.rows[..done], column, value, declared.given)
     }
 
     invariant every earlier in dataset.rows[..done] {
@@ -264,8 +307,11 @@ fn usage_of(
       Usage { spared: declared.sources_for(dataset.columns[column], row[column]) }
     })
 
-    if not usage.spared.has(dataset.source_of(row)) { usage.count += 1 }
-    usage.by_source.increment(dataset.source_of(row))
+    prove is_usage(usage, dataset, dataset.rows[..done], column, row[column], declared.given)
+    source = dataset.source_of(row)
+    if not usage.spared.has(source) { usage.count += 1 }
+    usage.by_source.increment(source)
+    prove is_usage(usage, dataset, dataset.rows[..done + 1], column, row[column], declared.given)
   }
 
   usages
