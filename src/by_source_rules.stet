@@ -113,3 +113,113 @@ proof fn counts_within(dataset: Dataset, source: Text, column: Int, value: Text)
   claim dataset.cells_in(name).count_of(value)
     == inside + holding_elsewhere(dataset, column, value, source)
 }
+
+// Whether the record holds the suspect's value, in one of the sources that the suspect lists.
+spec fn is_counted(cells: [Text], suspect: Suspect, dataset: Dataset, column: Int) -> Bool {
+  cells.get(column) == suspect.value
+    and any use in suspect.sources { use.source == dataset.source_in(cells) }
+}
+
+spec fn blanks_just_counted(cleaned: Dataset, suspect: Suspect, dataset: Dataset) -> Bool {
+  suspect.value != "" and any column, name in dataset.columns {
+    name == suspect.column
+      and suspect.count == dataset.rows.count(cells => is_counted(cells, suspect, dataset, column))
+      and every row, cells in dataset.rows {
+        every at, value in cells {
+          cleaned.rows.get(row)?.get(at)
+            == if at == column and is_counted(cells, suspect, dataset, column) { "" } else { value }
+        }
+      }
+  }
+}
+
+// Confirming any suspect of either search, without naming a source, blanks just the records in its
+// count.
+pub fn find_and_clean(
+  dataset: Dataset,
+  legitimate: [Legitimate],
+  is_by_source: Bool,
+  rank: Size,
+) -> (Suspect, Dataset)? {
+  claim succeeds
+  claim if succeeds and result is some((suspect, cleaned)) {
+    blanks_just_counted(cleaned, suspect, dataset)
+  }
+
+  found = (if is_by_source {
+    find_by_source(dataset, legitimate).suspects
+  } else {
+    find(dataset, legitimate)
+  }) catch _ {
+    return none
+  }
+
+  suspect = try found.get(rank)
+  (suspect, clean_one(dataset, suspect, proof_only(legitimate)))
+}
+
+fn clean_one(
+  dataset: Dataset,
+  suspect: Suspect,
+  legitimate: ProofOnly<List<Legitimate>>,
+) -> Dataset {
+  proved require is_sound_by_source(suspect, dataset, legitimate) and can_apply(legitimate, dataset)
+  proved require suspect.owner is none or dataset.source_column is not none
+
+  claim succeeds and blanks_just_counted(result, suspect, dataset)
+
+  spec column = dataset.columns.find_where(name => name == suspect.column) else 0
+  proof counts_sources(suspect, dataset, legitimate, column)
+  cleaned = dataset.clean([suspect.confirm()]).dataset
+  prove every row, cells in dataset.rows {
+    every at, value in cells {
+      cleaned.rows[row][at]
+        == if at == column and is_counted(cells, suspect, dataset, column) { "" } else { value }
+    }
+  }
+
+  cleaned
+}
+
+// A suspect's count is of the records in the sources that it lists, which are those that its
+// confirmation is for.
+proof fn counts_sources(suspect: Suspect, dataset: Dataset, legitimate: [Legitimate], column: Int) {
+  require is_sound_by_source(suspect, dataset, legitimate),
+    dataset.columns.get(column) == suspect.column
+
+  claim suspect.count == dataset.rows.count(cells => is_counted(cells, suspect, dataset, column))
+  claim every cells in dataset.rows {
+    is_counted(cells, suspect, dataset, column)
+      == (cells[column] == suspect.value
+        and if suspect.owner is some(owner) {
+          dataset.source_in(cells) == owner.source
+        } else {
+          not suspect.spared.has(dataset.source_in(cells))
+        })
+  }
+
+  if suspect.owner is some(owner) {
+    prove suspect.count == holding_from(dataset, dataset.rows, column, suspect.value, owner.source)
+    prove every cells in dataset.rows {
+      is_counted(cells, suspect, dataset, column)
+        == (cells.get(column) == suspect.value and dataset.source_in(cells) == owner.source)
+    }
+  } else {
+    prove has_exact_counts(suspect, dataset, column, legitimate)
+    prove every cells in dataset.rows {
+      cells[column] != suspect.value
+        or holding_from(dataset, dataset.rows, column, suspect.value, dataset.source_in(cells)) > 0
+    }
+
+    prove every cells in dataset.rows {
+      is_counted(cells, suspect, dataset, column)
+        == (cells.get(column) == suspect.value
+          and not is_declared(
+            legitimate,
+            name_of(column, dataset),
+            suspect.value,
+            dataset.source_in(cells),
+          ))
+    }
+  }
+}
