@@ -49,6 +49,7 @@ Reversible: true
 | `Dataset.new(columns, rows, source_column)` | Makes a table of text. The source column is optional. |
 | `Dataset.from_csv(text, source_column)`, `to_csv()` | Read and write CSV with a header. Both take a `separator`. |
 | `find_suspects(dataset, legitimate)` | Returns ranked `Suspect`s, each with its `count`, `evidence` and `sources`. |
+| `find_suspects_by_source(dataset, legitimate)` | Returns those `suspects` together with each source's own, and the sources that are `too_small` to judge alone. |
 | `suspect.confirm(source)` | Makes a `Confirmation`. You can also write one for a value that wasn't flagged. |
 | `dataset.clean(confirmations)` | Returns the cleaned `dataset`, its `changes`, and the `unmatched` confirmations, which matched no filled cell. Look at those, since a misspelled source or value isn't an error. |
 | `dataset.restore(changes)` | Undoes any or all of the changes, or refuses the whole list with a `Conflict`. |
@@ -57,6 +58,46 @@ There are two demos. The first examines a made-up patient register, and the seco
 
     stet build demo/main.stet -o tmp/demo && tmp/demo
     stet build demo/scan.stet -o tmp/scan && tmp/scan FILE.csv [SOURCE_COLUMN]
+
+## Searching by source
+Pooling can hide one source's habit. A children's clinic may enter 99 for an unknown age, while a care
+home has real 99-year-olds. The search by source also judges each source as if its records were the
+whole table, and ranks all that it finds in one list. It needs a source column.
+
+```stet
+search = find_suspects_by_source(register)
+for suspect in search.suspects { Console.print("{suspect}") }
+for small in search.too_small { Console.print("{small.source} has only {small.records} records") }
+```
+```text
+age = "99" in 6 records of "kids" (score 3)
+  - is a number that programs use for "missing"
+  - is far from the 60 records that lie between 1 and 15
+  judged on that source's 66 records alone; other sources have it in 20 records
+```
+
+That's a source's own suspect, whose `owner` names the source. A source needs 30 records to be judged
+alone. If the value is a suspect for the whole table too, it's listed once, and `stands_out_in` has the
+sources whose own it would have been.
+
+In either search, a declaration can name a source, with or without a column. Here the clinic has thirty
+99s, and the search is given `[Legitimate { column: "age", value: "99", source: "home" }]`:
+
+```text
+age = "99" in 30 records (score 2)
+  - is a number that programs use for "missing"
+  - spikes above 10 of its neighbors, which have at most 20 records each
+  used by "kids" (30 of 90)
+  stands out within "kids"
+  legitimate in "home" (20 of 500), which the evidence still counts
+```
+
+The suspect's `count` and `sources` leave the care home out, and `legitimate_in` has it.
+
+`suspect.confirm()` blanks the records in the count. For a source's own suspect, it's limited to that
+source. For the whole table's, it's for every source but those where you declared the value legitimate.
+The confirmation lists those as `spared`, so they're spared in later batches too, and a batch with no
+source column is refused. `suspect.confirm(source)` is for the source that you name, declared or not.
 
 ## Undoing a cleaning
 A change holds its row's position, its column, the value that was blanked, the source, and its
@@ -118,16 +159,27 @@ The whole table is kept in memory. A million records of eight columns take about
 examine. The time grows with the rows, and with the square of the number of columns. A saved change
 list grows with the number of changes times the number of columns.
 
+Searching those million records by source takes under twice as long, with ten sources or thirty
+thousand. Where the columns only have a few different values, the ordinary search is much quicker, so
+thirty thousand sources take about three times as long as it, or four with just one column of ages.
+
 ## What's proved
-Of the suspects:
-- A value that you declared legitimate is never a suspect. `find_suspects` only fails for a
-  declaration that names an unknown column.
+Of the suspects, in both searches:
+- A value that you declared legitimate is never a suspect. If you named a source, it's never that
+  source's own suspect, never stands out there, and that source isn't in a suspect's count or `sources`.
+- A search only fails for a declaration that names an unknown column, or for lack of a source column
+  when it's by source or a declaration names one.
 - Every suspect has some evidence other than a spike. Its score is the sum of its evidence, and is at
   least 2.
-- Some record holds each suspect, and it isn't in the source column. No suspect is listed twice.
-  They're in order of score, count, column and value.
-- A suspect's count of records is exact. So are each source's count and size. Every source that uses
-  the value is listed once, heaviest first.
+- Some record holds each suspect, and it isn't blank or in the source column. A column's value is listed
+  once for the whole table, or else at most once for each source. They're in order of score, count,
+  column, value and source.
+- A suspect's count of records is exact. So are each source's count and size. A suspect of the whole
+  table lists every source that uses the value once, heaviest first, in `sources` or `legitimate_in`.
+- For a source's own suspect, the count and the counts in its evidence are of that source's records
+  alone. The number of records in other sources is exact too.
+- Only a source with 30 records or more has its own suspects, or is named as one where a suspect stands
+  out. Every smaller one is listed once, by name, with its exact size.
 - Every count in the fields of its evidence is exact: the records of each neighbor, those between a
   range's ends, those that are numbers or dates, those on January 1 and the days after it, those left
   out for having a time, and a value's companions and peers. src/exactness.stet says what each means.
@@ -137,10 +189,12 @@ Of the suspects:
 Of cleaning:
 - `Dataset.new` keeps the table as you gave it. It only refuses two columns with one name, a row of
   the wrong length or an unknown source column.
-- `confirm` names its suspect's column and value, and the source that you gave.
+- `confirm` names its suspect's column and value, and any source that you gave. If you gave none,
+  cleaning the table that was searched blanks just the records in the suspect's count.
 - `clean` blanks every confirmed cell and changes no other. A confirmation for one source leaves the
-  other sources' records as they were. It only fails for a confirmation that names an unknown column
-  or the source column, or that names a source when there's no source column.
+  other sources' records as they were, and none blanks a source that it spares. It only fails for a
+  confirmation that names an unknown column or the source column, or that names or spares a source when
+  there's no source column.
 - Every confirmation either matches a filled cell or is listed as unmatched, never both. Those are
   listed once each, in the order given.
 - The change list has each cell that changed once, in reading order, and no other. Restoring it gives
@@ -163,6 +217,9 @@ No call panics or runs forever, whatever data it's given.
 - Which values are found, which evidence they get and how strong it is. That includes the choice of a
   spike's neighbors, a range's ends and the days after January 1. The tests use examples of each kind
   of evidence, and made-up registers with and without disguises, of up to a million records.
+- That a source's own suspects, their evidence and the sources where a suspect stands out are just what
+  the ordinary search finds in that source's records, and that declaring a value legitimate in a source
+  leaves the evidence as it was. The tests run the ordinary search on each source of random tables.
 - The sentences that a reviewer reads. The tests recount random tables from their rows, write what
   each suspect should say and compare it. Those tables have 19-digit numbers, several spellings of
   one number, dates in four forms, and times of day with and without zones.
