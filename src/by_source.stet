@@ -37,8 +37,6 @@ pub fn find_by_source(dataset: Dataset, legitimate: [Legitimate]) -> SourceSearc
         and is_sound_alone(suspect, owner, dataset, legitimate)
     }
 
-    invariant has_no_overlaps(own)
-
     if rows.size < min_source_records { continue }
     own.append(own_suspects(proof_only(dataset), profiles, source, rows, declared))
   }

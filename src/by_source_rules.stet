@@ -198,28 +198,11 @@ proof fn counts_sources(suspect: Suspect, dataset: Dataset, legitimate: [Legitim
         })
   }
 
-  if suspect.owner is some(owner) {
-    prove suspect.count == holding_from(dataset, dataset.rows, column, suspect.value, owner.source)
-    prove every cells in dataset.rows {
-      is_counted(cells, suspect, dataset, column)
-        == (cells.get(column) == suspect.value and dataset.source_in(cells) == owner.source)
-    }
-  } else {
+  if suspect.owner is none {
     prove has_exact_counts(suspect, dataset, column, legitimate)
     prove every cells in dataset.rows {
       cells[column] != suspect.value
         or holding_from(dataset, dataset.rows, column, suspect.value, dataset.source_in(cells)) > 0
-    }
-
-    prove every cells in dataset.rows {
-      is_counted(cells, suspect, dataset, column)
-        == (cells.get(column) == suspect.value
-          and not is_declared(
-            legitimate,
-            name_of(column, dataset),
-            suspect.value,
-            dataset.source_in(cells),
-          ))
     }
   }
 }

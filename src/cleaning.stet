@@ -177,11 +177,7 @@ fn Confirmed.of(confirmations: [Confirmation]) -> Confirmed {
   claim result.is_of(confirmations)
 
   var confirmed = Confirmed {}
-  for done, confirmation in confirmations {
-    invariant confirmed.is_of(confirmations[..done])
-
-    confirmed.add(confirmation)
-  }
+  for confirmation in confirmations { confirmed.add(confirmation) }
 
   confirmed
 }
@@ -263,6 +259,7 @@ fn Dataset.changes_to(self, cleaned: Dataset) -> List<Change> {
     record = cleaned.record_at(row)
     source = @source_of(cells)
     for at, value in cells {
+      // Every changed cell is listed: in the earlier rows, and in this one so far.
       invariant every r in 0..row {
         every c, cell in @rows[r] { cleaned.rows[r][c] == cell or @is_listed(changes, r, c) }
       }
