@@ -161,7 +161,8 @@ list grows with the number of changes times the number of columns.
 
 Searching those million records by source takes under twice as long, with ten sources or thirty
 thousand. Where the columns only have a few different values, the ordinary search is much quicker, so
-thirty thousand sources take about three times as long as it, or four with just one column of ages.
+thirty thousand sources take about three times as long as it. With just one column of ages they take
+four or five times as long, which is about 0.2 seconds.
 
 ## What's proved
 Of the suspects, in both searches:
