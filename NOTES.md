@@ -1,10 +1,11 @@
 # Notes
 
 ## Open questions
-- **Should a confirmation that spares some sources be refused on a batch with no source column?** There
-  the spared records can't be told from the rest, so it's refused, as one that names a source is.
-- **Should "legitimate in" show a declared source that's in the table but doesn't hold the value?**
-  Nothing of it was left out of the count, so it isn't shown. Confirming still spares it.
+- **Should declaring `n/a` legitimate cover `N/A` too?** It doesn't: a declaration is for one spelling,
+  as a confirmation that's written by hand is. So a source that declares one spelling and also uses
+  another is in both "used by" and "legitimate in", for different records. Rule 7 is read as once in each.
+- **Should confirming for a source that I name blank a spelling that's legitimate there?** It does if the
+  suspect gives that spelling, since naming a source has always overridden a declaration.
 
 ## Rules that must always hold
 1. A value is never flagged just because it's common.
@@ -19,12 +20,23 @@
 10. Every confirmation either matches a filled cell or is listed as unmatched, never both.
 11. A source's own suspect has just the count and evidence that its source's records would give alone.
 12. Confirming a suspect without naming a source blanks exactly the records in its count.
+13. The counts of a suspect's spellings are exact, and add up to its count.
+14. Restoring gives each cell back in the spelling that it had.
 
 ## Other rules
 - A spike alone is frequency alone. It supports other evidence, and never makes a suspect by itself.
 - A source is the text in the column that the caller names.
-- Values are the same only when their text is identical. `N/A` and `n/a`, or `0` and `0.0`, are
-  counted, declared legitimate and confirmed separately.
+- Values are the same only when their text is identical. `N/A` and `n/a`, or `0` and `0.0`, get their
+  evidence, are declared legitimate and are confirmed by hand separately.
+- A suspect takes in its other spellings, which differ only in the case of A to Z, whether or not they
+  have evidence. Of those that would be suspects alone, the one that would rank highest leads, and gives
+  the value, evidence and score. The count, sources and rank are of them all.
+- A suspect gives its leader, and then its other spellings by count and value. Confirming it is for just
+  those, in any batch, and is unmatched only if it meets none.
+- A spelling isn't taken in where it's legitimate. One with no record left isn't given, confirmed or
+  counted in "legitimate in".
+- If a spelling besides the leader is legitimate in some source, "legitimate in" ends by saying which
+  spelling the evidence counts.
 - An empty line is a record in a one-column CSV, anywhere below the header, even at the end. With more
   columns, it's skipped.
 - How a column is written is guessed. The caller can't say.
@@ -35,20 +47,24 @@
 - Suspects with equal scores are ranked by their counts, and then by column name, value and source.
   The order of the records makes no difference.
 - The search by source lists the ordinary search's suspects and each source's own. A value that's a
-  suspect for the whole table isn't listed again, but names the sources whose own it would have been.
+  suspect for the whole table isn't listed again in any spelling, but names the sources whose own any
+  spelling would have been. A source's own suspect only takes in that source's records.
 - A source with fewer than 30 records has no suspects of its own, and nothing stands out there. Its
   records still count for the whole table, and as "other sources".
-- "Other sources have it in" counts sources where the value is legitimate too, and is said even of 0.
+- "Other sources have it in" counts every spelling, legitimate or not, and is said even of 0.
 - A source where a value is legitimate is left out of a whole-table suspect's count, sources and rank,
   but not its evidence or score. A suspect with no record left isn't listed.
+- "Legitimate in" doesn't show a declared source that holds none of the value. Confirming still spares it.
 - Confirming with no source is for an own suspect's source alone, and otherwise for all but the sources
-  where the value was declared legitimate, in any batch. A source that I name overrides both.
+  where each spelling was declared legitimate, in any batch. A source that I name overrides both.
+- A confirmation that spares a source, even for one spelling, is refused on a batch with no source column.
 - A confirmation never blanks a source that it spares, even one that it also names, though another
   confirmation may. One that only meets spared cells is unmatched.
 - "Used by" is left out when its only source is "". The other lines show that source like any other.
 - A suspect's text writes Unicode's format characters (Cf) by their codes, as it does control characters.
-- A legitimate value still counts as a neighbor or a companion, so declaring one changes no other
-  suspect. It can still be blanked if someone writes a confirmation for it.
+- A legitimate value still counts as a neighbor or a companion, so declaring one changes no suspect
+  but its own, which another spelling may then lead. It can still be blanked if someone writes a
+  confirmation for it.
 - A declaration that names an unknown column is refused, but one for an unknown source is accepted.
   With no source column, the search by source is refused, and so is a declaration that names a source.
 - A confirmation that matches no cell, even for an unknown source, is accepted and changes nothing. One
