@@ -37,6 +37,7 @@ pub type Companions = evidence.Companions
 pub type Norm = evidence.Norm
 
 pub type Confirmation = dataset.Confirmation
+pub type SparedSpelling = dataset.SparedSpelling
 pub type Change = dataset.Change
 pub type Record = dataset.Record
 pub type Cleaned = dataset.Cleaned

@@ -6,7 +6,29 @@ import json { Json }
 
 // The user's word that a value in a column stands for "missing". With a source, it only applies to
 // the records from that source. It never applies to those from the sources that it spares.
-pub data Confirmation { column: Text, value: Text, source: Text? = none, spared: List<Text> = [] }
+pub data Confirmation {
+  column: Text,
+  value: Text,
+  source: Text? = none,
+  spared: List<Text> = [],
+
+  // It's for these as well as `value`, and for no spelling that isn't listed.
+  other_spellings: List<Text> = [],
+  spared_spellings: List<SparedSpelling> = [],
+}
+
+// One spelling that's left alone in one source, where the others may be blanked.
+pub data SparedSpelling { value: Text, source: Text }
+
+fn Confirmation.values(self) -> List<Text> { [@value] + @other_spellings }
+
+// Returns the sources in which this spelling is left alone.
+fn Confirmation.spared_for(self, value: Str) -> Set<Text> {
+  claim every source: Text { result.has(source) == @spares(value, source) }
+
+  sources = @spared_spellings.filter(spared => spared.value == value).map(spared => spared.source)
+  Set.of(@spared + sources)
+}
 
 // A record's filled cells, by the names of their columns. The changes in one row share it.
 pub type Record = Frozen<Map<Text, Text>>
@@ -161,7 +183,9 @@ pub fn Dataset.restore(self, changes: [Change]) -> Dataset fails Conflict {
 fn Dataset.refusal(self, confirmation: Confirmation) -> CleanError? {
   column = @column_named(confirmation.column) else return :unknown_column(confirmation.column)
   if @source_column == column { return :is_source_column(confirmation.column) }
-  names_a_source = confirmation.source is not none or not confirmation.spared.is_empty()
+  names_a_source = confirmation.source is not none
+    or not confirmation.spared.is_empty()
+    or not confirmation.spared_spellings.is_empty()
   if names_a_source and @source_column is none { return :no_source_column }
   none
 }
@@ -177,19 +201,24 @@ fn Confirmed.of(confirmations: [Confirmation]) -> Confirmed {
   claim result.is_of(confirmations)
 
   var confirmed = Confirmed {}
-  for confirmation in confirmations { confirmed.add(confirmation) }
+  for confirmation in confirmations {
+    for spelling in confirmation.values() { confirmed.add(confirmation, spelling) }
+  }
 
   confirmed
 }
 
-fn Confirmed.add(edit self, confirmation: Confirmation) {
+fn Confirmed.add(edit self, confirmation: Confirmation, spelling: Str) {
   claim every column: Text, value: Text, source: Text {
     @covers(column, value, source)
-      == ((old self).covers(column, value, source) or confirmation.covers(column, value, source))
+      == ((old self).covers(column, value, source)
+        or (column == confirmation.column
+          and value == spelling
+          and confirmation.applies_to(value, source)))
   }
 
-  key = (confirmation.column, confirmation.value)
-  spared = Set.of(confirmation.spared)
+  key = (confirmation.column, Text(spelling))
+  spared = confirmation.spared_for(spelling)
   if confirmation.source is some(source) {
     if not spared.has(source) { @in_one.add((key.0, key.1, source)) }
   } else if edit @in_all_but.get(key) is some(spared_by_all) {
@@ -217,7 +246,7 @@ fn Dataset.blanked(self, confirmations: [Confirmation]) -> Dataset {
   confirmed = Confirmed.of(confirmations)
 
   // Most cells are ruled out by their value alone, which saves building a key for them.
-  values = Set.of(confirmations.map(confirmation => confirmation.value))
+  values = Set.of(confirmations.flat_map(confirmation => confirmation.values()))
   var rows = @rows
   for row, cells in @rows {
     source = @source_of(cells)
@@ -323,10 +352,12 @@ fn is_matched(
     changed.get((change.column, change.value)) is some(sources) and sources.has(change.source)
   }
 
-  sources = changed.get((confirmation.column, confirmation.value)) else return false
-  spared = Set.of(confirmation.spared)
-  if confirmation.source is some(source) { return sources.has(source) and not spared.has(source) }
-  not spared.has_all(sources)
+  confirmation.values().any(value => {
+    sources = changed.get((confirmation.column, value)) else return false
+    spared = confirmation.spared_for(value)
+    if confirmation.source is some(source) { return sources.has(source) and not spared.has(source) }
+    not spared.has_all(sources)
+  })
 }
 
 fn Dataset.record_at(self, row: Size) -> Record {

@@ -52,6 +52,36 @@ test "sources can't be spared in a batch that doesn't name them" {
   expect Dataset.from_csv("age\n99\n").clean([sparing(["north"])]) fails :no_source_column
 }
 
+fn answers() -> Dataset {
+  Dataset.from_csv("site,age\nnorth,N/A\nnorth,n/a\nsouth,N/A\nsouth,n/a\nsouth,n/A\n", "site")
+}
+
+fn both_spellings() -> Confirmation {
+  Confirmation { column: "age", value: "N/A", other_spellings: ["n/a"] }
+}
+
+fn rows_blanked_by(confirmation: Confirmation) -> List<Size> {
+  answers().clean([confirmation]).changes.map(change => change.row)
+}
+
+test "a confirmation is for just the spellings that it lists, and each is restored as it was" {
+  cleaned = answers().clean([both_spellings()])
+  expect cleaned.changes.map(change => change.value) == ["N/A", "n/a", "N/A", "n/a"]
+  expect cleaned.dataset.restore(cleaned.changes) == answers()
+}
+
+test "a source that's named or spared is so for every spelling" {
+  expect rows_blanked_by(Confirmation { ..both_spellings(), source: "south" }) == [2, 3]
+  expect rows_blanked_by(Confirmation { ..both_spellings(), spared: ["south"] }) == [0, 1]
+}
+
+test "one spelling can be spared in one source, in a batch that names them" {
+  spared_spellings: List<SparedSpelling> = [SparedSpelling { value: "N/A", source: "south" }]
+  confirmation = Confirmation { ..both_spellings(), spared_spellings }
+  expect rows_blanked_by(confirmation) == [0, 1, 3]
+  expect Dataset.from_csv("age\nN/A\n").clean([confirmation]) fails :no_source_column
+}
+
 test "confirmations that match no value change nothing" {
   cleaned = visits().clean([
     Confirmation { column: "age", value: "99.0" },
@@ -106,7 +136,14 @@ table Word | spelling: Str {
   zero     | "0"
 }
 
-data Wish { is_left: Bool, value: Word, source: Word?, sparing: Sparing }
+data Wish {
+  is_left: Bool,
+  value: Word,
+  source: Word?,
+  sparing: Sparing,
+  other_value: Word?,
+  spared_value_and_source: (Word, Word)?,
+}
 
 // A generated list would nearly always spare every source.
 type Sparing = nobody | one(Word) | two(Word, Word)
@@ -128,12 +165,22 @@ fn dataset_of(records: [(Word, Word, Word)]) -> Dataset {
 }
 
 fn Wish.confirmation(self) -> Confirmation {
-  Confirmation {
+  var confirmation = Confirmation {
     column: if @is_left { "left" } else { "right" },
     value: @value.spelling,
     source: @source?.spelling,
     spared: @spared().map(word => Text(word.spelling)),
   }
+
+  if @other_value is some(word) { confirmation.other_spellings.push(word.spelling) }
+  if @spared_value_and_source is some((value, source)) {
+    confirmation.spared_spellings.push(SparedSpelling {
+      value: value.spelling,
+      source: source.spelling,
+    })
+  }
+
+  confirmation
 }
 
 test "exactly the confirmed cells are blanked" (
@@ -147,7 +194,8 @@ test "exactly the confirmed cells are blanked" (
       if wish.source is some(source) and source != record.1 { continue }
       if wish.spared().has(record.1) { continue }
       edit cell = if wish.is_left { record.0 } else { record.2 }
-      if cell == wish.value and cell != :blank {
+      if wish.spared_value_and_source == (cell, record.1) { continue }
+      if (cell == wish.value or cell == wish.other_value) and cell != :blank {
         cell = :blank
         changed += 1
       }

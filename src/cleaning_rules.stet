@@ -4,7 +4,9 @@ part of dataset
 
 spec fn Dataset.can_apply(self, confirmation: Confirmation) -> Bool {
   (any at, name in @columns { name == confirmation.column and @source_column != at })
-    and ((confirmation.source is none and confirmation.spared.size == 0)
+    and ((confirmation.source is none
+        and confirmation.spared.size == 0
+        and confirmation.spared_spellings.size == 0)
       or @source_column is not none)
 }
 
@@ -23,14 +25,22 @@ spec fn Dataset.is_confirmed(self, confirmations: [Confirmation], row: Int, at: 
 }
 
 spec fn Dataset.matches(self, confirmation: Confirmation, row: Int, at: Int) -> Bool {
-  @has_cell(row, at)
-    and confirmation.column == @columns[at]
-    and confirmation.value == @rows[row][at]
-    and confirmation.applies_to(@source_in(@rows[row]))
+  @has_cell(row, at) and confirmation.covers(@columns[at], @rows[row][at], @source_in(@rows[row]))
 }
 
-spec fn Confirmation.applies_to(self, source: Text) -> Bool {
-  (@source is none or @source == source) and not @spared.has(source)
+spec fn Confirmation.covers(self, column: Text, value: Text, source: Text) -> Bool {
+  @column == column
+    and (@value == value or @other_spellings.has(value))
+    and @applies_to(value, source)
+}
+
+spec fn Confirmation.applies_to(self, value: Text, source: Text) -> Bool {
+  (@source is none or @source == source) and not @spares(value, source)
+}
+
+internal spec fn Confirmation.spares(self, value: Text, source: Text) -> Bool {
+  @spared.has(source)
+    or any spared in @spared_spellings { spared.value == value and spared.source == source }
 }
 
 spec fn Dataset.has_match(self, confirmation: Confirmation) -> Bool {
@@ -40,9 +50,7 @@ spec fn Dataset.has_match(self, confirmation: Confirmation) -> Bool {
 }
 
 spec fn asks_for(confirmation: Confirmation, change: Change) -> Bool {
-  confirmation.column == change.column
-    and confirmation.value == change.value
-    and confirmation.applies_to(change.source)
+  confirmation.covers(change.column, change.value, change.source)
 }
 
 spec fn Confirmed.covers(self, column: Text, value: Text, source: Text) -> Bool {
@@ -55,10 +63,6 @@ spec fn Confirmed.is_of(self, confirmations: [Confirmation]) -> Bool {
     @covers(column, value, source)
       == any confirmation in confirmations { confirmation.covers(column, value, source) }
   }
-}
-
-spec fn Confirmation.covers(self, column: Text, value: Text, source: Text) -> Bool {
-  @column == column and @value == value and @applies_to(source)
 }
 
 spec fn are_sources_of(changed: Map<(Text, Text), Set<Text>>, changes: [Change]) -> Bool {
