@@ -11,6 +11,7 @@ import ./src/dataset
 import ./src/declared
 import ./src/evidence
 import ./src/patterns
+import ./src/spellings
 import ./src/suspects
 
 pub type Dataset = dataset.Dataset
@@ -18,6 +19,7 @@ pub type DatasetError = dataset.DatasetError
 
 pub type Legitimate = declared.Legitimate
 pub type Suspect = suspects.Suspect
+pub type Spelling = spellings.Spelling
 pub type SourceUse = suspects.SourceUse
 pub type Owner = suspects.Owner
 pub type SourceSearch = suspects.SourceSearch

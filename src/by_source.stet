@@ -174,12 +174,14 @@ fn own_suspects_in(
       score: score(evidence),
       evidence,
       sources: [SourceUse { source, count, records }],
+      spellings: [Spelling { value, count }],
       owner: Owner { source, records, elsewhere: whole.counts[value] - count },
     }
   })
 }
 
-// A source's own suspect isn't listed if it's the whole table's too. That one names the source.
+// A source's own suspect isn't listed if it's the whole table's too, in any spelling. That one
+// names the source.
 fn merged(
   take whole: List<Suspect>,
   take own: List<Suspect>,
@@ -202,8 +204,8 @@ fn merged(
 
   marked = whole.map(suspect => with_standing_out(suspect, standing_out, dataset, legitimate))
 
-  listed = Set.of(marked.map(suspect => (suspect.column, suspect.value)))
-  own.retain(suspect => not listed.has((suspect.column, suspect.value)))
+  listed = Set.of(marked.map(suspect => (suspect.column, folded(suspect.value))))
+  own.retain(suspect => not listed.has((suspect.column, folded(suspect.value))))
   marked + own
 }
 
@@ -223,10 +225,11 @@ fn with_standing_out(
     and result.owner is none
   claim is_sound_by_source(result, dataset, legitimate)
 
+  value = folded(suspect.value)
   suspect.stands_out_in = suspect.sources
-    .filter(use => standing_out.has((suspect.column, suspect.value, use.source)))
+    .filter(use => standing_out.has((suspect.column, value, use.source)))
     .map(use => use.source)
   suspect
 }
 
-fn Suspect.key(self) -> (Text, Text, Text?) { (@column, @value, @owner?.source) }
+fn Suspect.key(self) -> (Text, Text, Text?) { (@column, folded(@value), @owner?.source) }

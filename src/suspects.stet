@@ -2,13 +2,14 @@
 
 part by_source, by_source_rules, suspects_rules
 
-import ./dataset { Confirmation, Dataset, DatasetError }
+import ./dataset { Confirmation, Dataset, DatasetError, SparedSpelling }
 import ./declared { Declared, Legitimate, can_apply, is_declared }
 import ./escaping { escaped }
 import ./evidence { Evidence, is_enough, points_of, records, score }
 import ./exactness { are_exact }
 import ./examine
 import ./profile { Profile, profile_of }
+import ./spellings { Spelling, folded, leader_first, spellings_in }
 
 // Of this source's `records`, `count` hold the suspect.
 pub data SourceUse { source: Text, count: Int, records: Int }
@@ -17,8 +18,9 @@ pub data SourceUse { source: Text, count: Int, records: Int }
 // records.
 pub data Owner { source: Text, records: Int, elsewhere: Int }
 
-// A value that probably stands for "missing" in one column, where `count` records hold it. The
-// sources are those that use it, heaviest first. The score adds up the strength of the evidence.
+// A value that probably stands for "missing" in one column, where `count` records hold it in some
+// spelling. The sources are those that use it, heaviest first. The evidence is for `value` as it's
+// written, and the score adds up its strength.
 pub data Suspect {
   column: Text,
   value: Text,
@@ -34,16 +36,21 @@ pub data Suspect {
   // looks for them.
   stands_out_in: List<Text> = [],
 
-  // The sources that hold the value, but where it was declared legitimate, heaviest first. They
-  // aren't in `count` or `sources`, though the evidence counts them.
+  // The sources that hold a spelling that was declared legitimate there, heaviest first. Those
+  // records aren't in `count` or `sources`, though the evidence doesn't leave them out.
   legitimate_in: List<SourceUse> = [],
 
-  // Every source where it was declared legitimate, by name, including those that don't hold it.
+  // Every source where all its spellings were declared legitimate, by name, including those that
+  // don't hold it.
   spared: List<Text> = [],
+
+  // The first is `value`, and the rest are heaviest first. Their counts add up to `count`.
+  spellings: List<Spelling> = [],
 }
 
-// Returns a confirmation to pass to `clean`. Unless you name a source, it's for the suspect's
-// owner, or if it has none, for every source but those where the value is legitimate.
+// Returns a confirmation of its spellings, to pass to `clean`. Unless you name a source, it's for
+// the suspect's owner, or if it has none, for every source but those where a spelling is
+// legitimate.
 pub fn Suspect.confirm(self, source: Str? = none) -> Confirmation {
   claim result.column == @column and result.value == @value
   claim if source is none {
@@ -52,11 +59,31 @@ pub fn Suspect.confirm(self, source: Str? = none) -> Confirmation {
     result.source == source and result.spared.is_empty()
   }
 
-  if source is not none {
-    return Confirmation { column: @column, value: @value, source }
+  other_spellings = @spellings.map(spelling => spelling.value).filter(value => value != @value)
+  confirmation = Confirmation { column: @column, value: @value, source, other_spellings }
+  if source is not none { return confirmation }
+
+  Confirmation {
+    ..confirmation,
+    source: @owner?.source,
+    spared: @spared,
+    spared_spellings: @spared_spellings(),
+  }
+}
+
+// Returns the sources where only some of its spellings are legitimate, with each of those.
+fn Suspect.spared_spellings(self) -> List<SparedSpelling> {
+  spared_for_all = Set.of(@spared)
+  var listed = List<SparedSpelling>()
+  for spelling in @spellings {
+    for source in spelling.spared {
+      if not spared_for_all.has(source) {
+        listed.push(SparedSpelling { value: spelling.value, source })
+      }
+    }
   }
 
-  Confirmation { column: @column, value: @value, source: @owner?.source, spared: @spared }
+  listed
 }
 
 pub Suspect is Shown {
@@ -65,6 +92,10 @@ pub Suspect is Shown {
     if @owner is some(owner) { text.add(" of {quoted(owner.source)}") }
     text.add(" (score {@score})")
     for piece in @evidence { text.add("\n  - {piece}") }
+    if @spellings.size > 1 {
+      written = @spellings.map(spelling => "{quoted(spelling.value)} ({spelling.count})")
+      text.add("\n  written {written.join(", ")}; the evidence is for the first")
+    }
 
     if @owner is some(owner) {
       text.add("\n  judged on that source's {records(owner.records)} alone; ")
@@ -80,6 +111,9 @@ pub Suspect is Shown {
 
     if not @legitimate_in.is_empty() {
       text.add("\n  legitimate in {shares(@legitimate_in)}, which the evidence still counts")
+      if @spellings.any(spelling => spelling.value != @value and not spelling.spared.is_empty()) {
+        text.add(" where it's written {quoted(@value)}")
+      }
     }
 
     text
@@ -145,7 +179,7 @@ fn pooled(
     }
 
     found = doubted_in(profiles, at, declared, proof_only(dataset))
-    suspects.append(suspects_in(dataset, column, found, declared, source_sizes))
+    suspects.append(suspects_in(dataset, column, profiles[at], found, declared, source_sizes))
   }
 
   suspects
@@ -191,11 +225,12 @@ fn examined_columns(dataset: Dataset) -> List<Size> {
   columns
 }
 
-// Makes a suspect of each of the column's values that's in `found`, unless it's legitimate in
-// every source that holds it.
+// Makes one suspect of the spellings of each value in `found`. A spelling has no part in it if it's
+// legitimate in every source that holds it.
 fn suspects_in(
   dataset: Dataset,
   column: Size,
+  profile: Profile,
   found: Map<Text, List<Evidence>>,
   declared: Declared,
   source_sizes: Map<Text, Int>,
@@ -209,39 +244,51 @@ fn suspects_in(
       and is_made_of(suspect, found[suspect.value], dataset, column, declared.given)
   }
 
-  var usages = usage_of(dataset, column, found, declared)
-  usages.retain((_, usage) => usage.count > 0)
-  usages.map((value, usage) => {
-    suspect_of(dataset, column, value, found[value], usage, source_sizes, declared.given)
+  groups = spellings_in(profile, found.keys())
+  var wanted = Set<Text>()
+  for _, group in groups { wanted.extend(group.map(spelling => spelling.value)) }
+  wanted.retain(value => not declared.has(profile.name, value, none))
+
+  usages = usage_of(dataset, column, wanted, declared)
+  groups.filter_map((_, group) => {
+    spellings = try leader_first(counted(group, usages), found)
+    suspect_of(dataset, column, spellings, found[spellings[0].value], usages, source_sizes)
+  })
+}
+
+// Leaves out the records where each spelling is legitimate, and the spellings with none left.
+fn counted(spellings: [Spelling], usages: Map<Text, Usage>) -> List<Spelling> {
+  spellings.filter_map(spelling => {
+    usage = try usages.get(spelling.value)
+    if usage.count == 0 { return none }
+    Spelling { value: spelling.value, count: usage.count, spared: usage.spared.keys().sorted() }
   })
 }
 
 fn suspect_of(
   dataset: Dataset,
   column: Size,
-  value: Str,
+  spellings: [Spelling],
   evidence: [Evidence],
-  usage: Usage,
+  usages: Map<Text, Usage>,
   source_sizes: Map<Text, Int>,
-  legitimate: ProofOnly<List<Legitimate>>,
 ) -> Suspect {
   require column < dataset.columns.size
   proved require are_source_sizes(source_sizes, dataset)
-  proved require usage.count > 0
-    and is_usage(usage, dataset, dataset.rows, column, value, legitimate)
 
-  claim result.value == value and is_made_of(result, evidence, dataset, column, legitimate)
+  var usage = usages[spellings[0].value]
+  for spelling in spellings[1..] { usage.add(usages[spelling.value]) }
 
-  sources = sources_of(usage, source_sizes)
   Suspect {
     column: dataset.columns[column],
-    value,
+    value: spellings[0].value,
     count: usage.count,
     score: score(evidence),
     evidence,
-    sources: sources.filter(use => not usage.spared.has(use.source)),
-    legitimate_in: sources.filter(use => usage.spared.has(use.source)),
+    sources: sources_of(usage.by_source, source_sizes),
+    legitimate_in: sources_of(usage.left_out, source_sizes),
     spared: usage.spared.keys().sorted(),
+    spellings,
   }
 }
 
@@ -275,14 +322,32 @@ fn records_by_source(dataset: Dataset) -> Map<Text, Int> {
   sizes
 }
 
-// How many records hold a value, in each source and in all but the spared ones.
-data Usage { spared: Set<Text>, count: Int = 0, by_source: Map<Text, Int> = Map() }
+// How many records hold a value, in all and by source. Those in the spared sources are left out,
+// and are counted apart.
+data Usage {
+  spared: Set<Text>,
+  count: Int = 0,
+  by_source: Map<Text, Int> = Map(),
+  left_out: Map<Text, Int> = Map(),
+}
+
+// Takes in another spelling's records.
+fn Usage.add(edit self, other: Usage) {
+  @spared.retain(source => other.spared.has(source))
+  @count += other.count
+  add_counts(edit @by_source, other.by_source)
+  add_counts(edit @left_out, other.left_out)
+}
+
+fn add_counts(edit counts: Map<Text, Int>, more: Map<Text, Int>) {
+  for source, count in more { counts.get_or_insert(source, 0) += count }
+}
 
 // Counts the wanted values afresh from the rows, so that no detector's mistake can reach a count.
 fn usage_of(
   dataset: Dataset,
   column: Size,
-  wanted: Map<Text, List<Evidence>>,
+  wanted: Set<Text>,
   declared: Declared,
 ) -> Map<Text, Usage> {
   require column < dataset.columns.size
@@ -309,30 +374,34 @@ fn usage_of(
 
     prove is_usage(usage, dataset, dataset.rows[..done], column, row[column], declared.given)
     source = dataset.source_of(row)
-    if not usage.spared.has(source) { usage.count += 1 }
-    usage.by_source.increment(source)
+    if usage.spared.has(source) {
+      usage.left_out.increment(source)
+    } else {
+      usage.count += 1
+      usage.by_source.increment(source)
+    }
+
     prove is_usage(usage, dataset, dataset.rows[..done + 1], column, row[column], declared.given)
   }
 
   usages
 }
 
-fn sources_of(usage: Usage, source_sizes: Map<Text, Int>) -> List<SourceUse> {
-  proved require every source, count in usage.by_source { count > 0 and source_sizes.has(source) }
+fn sources_of(counts: Map<Text, Int>, source_sizes: Map<Text, Int>) -> List<SourceUse> {
+  proved require every source, count in counts { count > 0 and source_sizes.has(source) }
 
   claim every use in result {
-    usage.by_source.get(use.source) == use.count and source_sizes.get(use.source) == use.records
+    counts.get(use.source) == use.count and source_sizes.get(use.source) == use.records
   }
 
-  claim every source, _ in usage.by_source {
+  claim every source, _ in counts {
     any use in result { use.source == source }
   }
 
   claim result.all_distinct(use => use.source) and is_heaviest_first(result)
 
-  var sources = usage.by_source.map((source, count) => {
-    SourceUse { source, count, records: source_sizes[source] }
-  })
+  var sources =
+    counts.map((source, count) => { SourceUse { source, count, records: source_sizes[source] } })
 
   sources.sort_by(use => (-use.count, use.source[..]))
   sources

@@ -1,7 +1,7 @@
 // Works out both searches slowly, on messy random tables with random declarations. All that it
 // takes from the package is the ordinary search with no declarations, which recount.tests checks.
 
-import disguised { Dataset, Legitimate, Owner, SourceSize, Suspect }
+import disguised { Dataset, Legitimate, Owner, SourceSize, Spelling, Suspect }
 import disguised { find_suspects, find_suspects_by_source }
 import random
 import ./messy
@@ -65,12 +65,14 @@ fn ordinary_slowly(dataset: Dataset, legitimate: [Legitimate]) -> List<Suspect> 
   suspects = find_suspects(dataset).map(suspect => {
     sources = suspect.sources.filter(use => not is_real_in(use.source, suspect, legitimate))
     named = declared_for(suspect, legitimate).filter_map(declared => declared.source)
+    (count, spared) = (sources.sum(use => use.count), Set.of(named).keys().sorted())
     Suspect {
       ..suspect,
-      count: sources.sum(use => use.count),
+      count,
       sources,
       legitimate_in: suspect.sources.filter(use => not sources.has(use)),
-      spared: Set.of(named).keys().sorted(),
+      spared,
+      spellings: [Spelling { value: suspect.value, count, spared }],
     }
   })
 

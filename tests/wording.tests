@@ -1,6 +1,7 @@
 // A suspect's text has to show which value it means, whatever characters the data has.
 
-import disguised { Companions, Dataset, Evidence, Owner, Range, SourceUse, Suspect, find_suspects }
+import disguised { Companions, Dataset, Evidence, Owner, Range, SourceUse, Spelling, Suspect }
+import disguised { find_suspects }
 
 test "a tab, a space and a no-break space don't look alike" {
   var values: List<Text> = List.filled_by(200, n => "{20 + n / 4}")
@@ -63,6 +64,10 @@ fn shown_with(data_text: Str) -> Text {
     sources: [SourceUse { source: data_text, count: 5, records: 14 }],
     stands_out_in: [data_text],
     legitimate_in: [SourceUse { source: data_text, count: 2, records: 3 }],
+    spellings: [
+      Spelling { value: data_text, count: 3 },
+      Spelling { value: "{data_text}!", count: 2, spared: [data_text] },
+    ],
   }
 
   own = Suspect { ..suspect, owner: Owner { source: data_text, records: 30, elsewhere: 0 } }
@@ -86,6 +91,7 @@ test "no suspect's text has a hidden character, or a line that isn't its own" (s
     not suspect.legitimate_in.is_empty(),
   ]
   last_lines = if suspect.owner is none { endings.count(is_shown => is_shown) } else { 1 }
-  expect lines.size == 1 + suspect.evidence.size + last_lines
+  written_lines = if suspect.spellings.size > 1 { 1 } else { 0 }
+  expect lines.size == 1 + suspect.evidence.size + written_lines + last_lines
   expect lines.all(line => not line.char_list().any(is_hidden))
 }

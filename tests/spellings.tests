@@ -1,0 +1,154 @@
+// A suspect takes in the values that differ from it only in their capitals.
+
+import disguised { Confirmation, Dataset, Legitimate, Spelling, Suspect }
+import disguised { find_suspects, find_suspects_by_source }
+import ./sites { ages, blanked_in, register, texts }
+
+// Each entry is a site, a value and a number of records.
+fn rows_of(entries: [(Str, Str, Size)]) -> List<List<Text>> {
+  entries.flat_map(((site, value, copies)) => List.filled(copies, [Text(site), Text(value)]))
+}
+
+fn ages_and(entries: [(Str, Str, Size)]) -> Dataset {
+  register(ages("north", 20, 59, 1) + ages("south", 30, 69, 1) + rows_of(entries))
+}
+
+fn not_applicable() -> Dataset {
+  ages_and([("north", "N/A", 3), ("south", "n/a", 2), ("south", "N/a", 1)])
+}
+
+fn written(suspect: Suspect) -> List<Text> {
+  suspect.spellings.map(spelling => "{spelling.value} {spelling.count}")
+}
+
+test "three spellings are one suspect" {
+  expected = """
+    age = "N/A" in 6 records (score 3)
+      - is a placeholder word
+      - isn't a number, unlike 80 records
+      written "N/A" (3), "n/a" (2), "N/a" (1); the evidence is for the first
+      used by "north" (3 of 43), "south" (3 of 43)
+    """
+  expect texts(find_suspects(not_applicable())) == [expected]
+  expect texts(find_suspects_by_source(not_applicable()).suspects)
+    == [expected + "\n" + `  stands out within "north", "south"`]
+}
+
+test "confirming blanks every spelling, and restoring gives each back" {
+  suspect = find_suspects_by_source(not_applicable()).suspects[0]
+  cleaned = not_applicable().clean([suspect.confirm()])
+  expect cleaned.dataset == ages_and([("north", "", 3), ("south", "", 3)])
+  expect cleaned.changes.size == 6 and cleaned.dataset.restore(cleaned.changes) == not_applicable()
+  expect blanked_in(not_applicable(), suspect, "south") == ["south", "south", "south"]
+}
+
+test "a confirmation that's written by hand is for one spelling" {
+  expect not_applicable().clean([Confirmation { column: "age", value: "N/A" }]).dataset
+    == ages_and([("north", "", 3), ("south", "n/a", 2), ("south", "N/a", 1)])
+}
+
+test "a later batch loses just the spellings that the suspect gave" {
+  confirmation = find_suspects(not_applicable())[0].confirm(each(none, "south"))
+  cleaned = register(rows_of([("south", "n/a", 1), ("south", "n/A", 1)])).clean([confirmation])
+  expect cleaned.dataset.rows == [["south", ""], ["south", "n/A"]] and cleaned.unmatched.is_empty()
+  expect register(rows_of([("south", "n/A", 1)])).clean([confirmation]).unmatched == [confirmation]
+}
+
+test "a spelling that isn't a suspect by itself is taken in" {
+  expected = """
+    age = "ask later" in 7 records (score 2)
+      - isn't a number, unlike 80 records
+      written "ask later" (5), "Ask later" (2); the evidence is for the first
+      used by "north" (5 of 45), "south" (2 of 42)
+      stands out within "north"
+    """
+  dataset = ages_and([("north", "ask later", 5), ("south", "Ask later", 2)])
+  expect texts(find_suspects_by_source(dataset).suspects) == [expected]
+}
+
+test "spellings don't pool their evidence" {
+  dataset = ages_and([("north", "ask later", 4), (each("south", "north"), "Ask later", 4)])
+  expect find_suspects(dataset).is_empty() and find_suspects_by_source(dataset).suspects.is_empty()
+}
+
+test "a suspect is ranked by the count of all its spellings" {
+  found =
+    find_suspects(ages_and([("north", "N/A", 2), ("north", "unknown", 3), ("south", "n/a", 2)]))
+  expect found.map(suspect => (suspect.value, suspect.count, suspect.score))
+    == [("N/A", 4, 3), ("unknown", 3, 3)]
+
+  expected = """
+    age = "unknown" in 3 records (score 3)
+      - is a placeholder word
+      - isn't a number, unlike 80 records
+      used by "north" (3 of 45)
+    """
+  expect "{found[1]}" == expected
+    and found[1].spellings == [Spelling { value: "unknown", count: 3 }]
+}
+
+test "only the case of A to Z makes a spelling" {
+  others: List<(Str, Str, Size)> = [
+    ("north", "REFUSé", 1),
+    ("north", "REFUSÉ", 1),
+    ("north", "refusé ", 1),
+  ]
+  [suspect] = find_suspects(ages_and(others + [("north", "refusé", 5)])) else panic("there's one")
+  expect suspect.count == 6 and written(suspect) == ["refusé 5", "REFUSé 1"]
+}
+
+fn real(value: Str, source: Str? = none) -> Legitimate { Legitimate { value, source } }
+
+test "a legitimate spelling isn't taken in, and another may lead" {
+  without_second = find_suspects(not_applicable(), [real("n/a", each(none, "south"))])
+  expect without_second.map(written) == [["N/A 3", "N/a 1"]]
+  expect blanked_in(not_applicable(), without_second[0], "south") == ["south"]
+  expect without_second[0].legitimate_in.is_empty()
+
+  expect find_suspects(not_applicable(), [real("N/A", each(none, "north"))]).map(written)
+    == [["n/a 2", "N/a 1"]]
+}
+
+test "a spelling without evidence goes when its leader is legitimate" {
+  dataset = ages_and([("north", "ask later", 5), ("south", "Ask later", 2)])
+  expect find_suspects(dataset, [real("ask later", each(none, "north"))]).is_empty()
+}
+
+test "the leader has the highest score, though another spelling has more records left" {
+  dataset = ages_and([("north", "nil", 5), ("south", "nil", 1), ("south", "NIL", 4)])
+  expect find_suspects(dataset, [real("nil", "north")]).map(written) == [["nil 1", "NIL 4"]]
+}
+
+fn both_in_both() -> Dataset {
+  ages_and([("north", "N/A", 4), ("north", "n/a", 1), ("south", "N/A", 3), ("south", "n/a", 2)])
+}
+
+test "a source that declares one spelling keeps just that one, in a later batch too" {
+  [suspect] = find_suspects(both_in_both(), [real("N/A", "south"), real("n/a", "west")])
+    else panic("there's one")
+  expect suspect.count == 7 and written(suspect) == ["N/A 4", "n/a 3"]
+  expect both_in_both().clean([suspect.confirm()]).dataset
+    == ages_and([("north", "", 5), ("south", "N/A", 3), ("south", "", 2)])
+
+  later = register(rows_of([("west", "N/A", 1), ("west", "n/a", 1)]))
+  expect later.clean([suspect.confirm()]).dataset.rows == [["west", ""], ["west", "n/a"]]
+  expect blanked_in(both_in_both(), suspect, "south").size == 5
+}
+
+fn last_lines(declared: [Legitimate]) -> List<Text> {
+  "{find_suspects(both_in_both(), declared)[0]}".lines()
+    .last_items(2)
+    .map(line => Text(line.trim()))
+}
+
+test "the text doesn't say that the evidence counts another spelling's legitimate records" {
+  expect last_lines([real("N/A", "south")]) == [
+    `used by "north" (5 of 45), "south" (2 of 45)`,
+    `legitimate in "south" (3 of 45), which the evidence still counts`,
+  ]
+
+  expect last_lines([real("N/A", "south"), real("n/a", "south")]) == [
+    `used by "north" (5 of 45)`,
+    `legitimate in "south" (5 of 45), which the evidence still counts where it's written "N/A"`,
+  ]
+}
