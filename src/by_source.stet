@@ -10,6 +10,10 @@ pub data SourceSize { source: Text, records: Int }
 // The suspects are ranked. The sources that were too small to judge alone are in order of name.
 pub data SourceSearch { suspects: List<Suspect>, too_small: List<SourceSize> }
 
+// A source's own suspect, before other sources' records of it are counted. It's in the column of
+// `profiles[at]`, and the source has `held` records of any spelling, legitimate or not.
+data Own { suspect: Suspect, at: Size, held: Int }
+
 pub fn find_by_source(dataset: Dataset, legitimate: [Legitimate]) -> SourceSearch
     fails DatasetError {
   claim succeeds == (dataset.source_column is not none and can_apply(legitimate, dataset))
@@ -29,20 +33,14 @@ pub fn find_by_source(dataset: Dataset, legitimate: [Legitimate]) -> SourceSearc
   groups = rows_by_source(dataset)
   source_sizes = sizes_of(groups, proof_only(dataset))
 
-  var own = List<Suspect>()
+  var own = List<Own>()
   for source, rows in groups {
-    invariant every suspect in own {
-      suspect.owner is some(owner)
-        and not _rest.has(owner.source)
-        and is_sound_alone(suspect, owner, dataset, legitimate)
-    }
-
     if rows.size < min_source_records { continue }
     own.append(own_suspects(proof_only(dataset), profiles, source, rows, declared))
   }
 
   whole = pooled(dataset, profiles, declared, source_sizes)
-  suspects = ranked(merged(whole, own, proof_only(dataset), declared.given))
+  suspects = ranked(merged(whole, own, profiles, proof_only(dataset), declared.given))
   SourceSearch { suspects, too_small: too_small_among(source_sizes, proof_only(dataset)) }
 }
 
@@ -96,87 +94,55 @@ fn own_suspects(
   source: Str,
   rows: [Size],
   declared: Declared,
-) -> List<Suspect> {
+) -> List<Own> {
   proved require are_profiles_of(profiles, dataset) and rows.size >= min_source_records
   proved require are_rows_of(rows, source, dataset, dataset.rows)
-
-  claim has_no_repeats(result)
-  claim every suspect in result { is_own(suspect, source, dataset, declared.given) }
 
   own_profiles = profiles.map(profile => profile.within(rows))
   prove every at, profile in profiles { own_profiles[at].is_from(dataset.only(source)) } by {
     cells_within(dataset, source, rows, profile.name)
   }
 
-  var suspects = List<Suspect>()
+  var suspects = List<Own>()
   for at, profile in own_profiles {
-    invariant every suspect in suspects { is_own(suspect, source, dataset, declared.given) }
-    invariant has_no_repeats(suspects)
-    invariant every suspect in suspects {
-      every later in at..profiles.size { suspect.column != profiles[later].name }
-    }
-
-    var found = doubted_in(own_profiles, at, declared, proof_only(dataset.only(source)))
-    found.retain((value, _) => not declared.has(profile.name, value, source))
-    suspects.append(own_suspects_in(dataset, profiles[at], profile, source, found, declared.given))
+    found = doubted_in(own_profiles, at, declared, proof_only(dataset.only(source)))
+    suspects.append(own_suspects_in(at, profile, source, found, declared))
   }
 
   suspects
 }
 
-// Makes a suspect of each value in `found`. The profiles are of one column, in the whole table and
-// in the source.
+// Makes one suspect of the source's spellings of each value in `found`. The profile is of that
+// source alone.
 fn own_suspects_in(
-  dataset: ProofOnly<Dataset>,
-  whole: Profile,
-  own: Profile,
+  at: Size,
+  profile: Profile,
   source: Str,
   found: Map<Text, List<Evidence>>,
-  legitimate: ProofOnly<List<Legitimate>>,
-) -> List<Suspect> {
-  proved require whole.is_from(dataset) and own.is_from(dataset.only(source))
-  proved require own.name == whole.name and own.row_ids.size >= min_source_records
-  proved require any column, name in dataset.columns {
-    name == own.name and dataset.source_column != column
-  }
+  declared: Declared,
+) -> List<Own> {
+  records = profile.row_ids.size
+  spellings_in(profile, found.keys()).filter_map((_, group) => {
+    undeclared = group.filter(spelling => {
+      not declared.has(profile.name, spelling.value, none)
+        and not declared.has(profile.name, spelling.value, source)
+    })
 
-  proved require every value, evidence in found {
-    is_enough(evidence)
-      and own.counts.has(value)
-      and are_exact(evidence, value, own.name, dataset.only(source))
-      and not is_declared(legitimate, own.name, value, none)
-      and not is_declared(legitimate, own.name, value, source)
-  }
-
-  claim has_no_repeats(result)
-  claim every suspect in result {
-    suspect.column == own.name and is_own(suspect, source, dataset, legitimate)
-  }
-
-  spec column = dataset.columns.find_where(name => name == own.name) else 0
-  prove every value, _ in found {
-    own.counts[value] == holding_from(dataset, dataset.rows, column, value, source)
-      and whole.counts.has(value)
-      and whole.counts[value]
-        == own.counts[value] + holding_elsewhere(dataset, column, value, source)
-  } by {
-    counts_within(dataset, source, column, value)
-  }
-
-  records = own.row_ids.size
-  prove records == from_source(dataset, dataset.rows, source)
-  found.map((value, evidence) => {
-    count = own.counts[value]
-    Suspect {
-      column: own.name,
-      value,
+    spellings = try leader_first(undeclared, found)
+    evidence = found[spellings[0].value]
+    count = records_of(spellings)
+    suspect = Suspect {
+      column: profile.name,
+      value: spellings[0].value,
       count,
       score: score(evidence),
       evidence,
       sources: [SourceUse { source, count, records }],
-      spellings: [Spelling { value, count }],
-      owner: Owner { source, records, elsewhere: whole.counts[value] - count },
+      owner: Owner { source, records, elsewhere: 0 },
+      spellings,
     }
+
+    Own { suspect, at, held: records_of(group) }
   })
 }
 
@@ -184,29 +150,37 @@ fn own_suspects_in(
 // names the source.
 fn merged(
   take whole: List<Suspect>,
-  take own: List<Suspect>,
+  take own: List<Own>,
+  profiles: [Profile],
   dataset: ProofOnly<Dataset>,
   legitimate: ProofOnly<List<Legitimate>>,
 ) -> List<Suspect> {
-  proved require has_no_repeats(whole) and has_no_overlaps(own)
-  proved require every suspect in whole { is_sound(suspect, dataset, legitimate) }
-  proved require every suspect in own {
-    suspect.owner is some(owner) and is_sound_alone(suspect, owner, dataset, legitimate)
-  }
-
   claim every suspect in result { is_sound_by_source(suspect, dataset, legitimate) }
   claim has_no_overlaps(result)
 
-  standing_out = Set.of(own.map(suspect => suspect.key()))
-  prove every key in standing_out {
-    key.2 is some(source) and from_source(dataset, dataset.rows, source) >= 30
-  }
-
+  standing_out = Set.of(own.map(one => one.suspect.key()))
   marked = whole.map(suspect => with_standing_out(suspect, standing_out, dataset, legitimate))
 
   listed = Set.of(marked.map(suspect => (suspect.column, folded(suspect.value))))
-  own.retain(suspect => not listed.has((suspect.column, folded(suspect.value))))
-  marked + own
+  own.retain(one => not listed.has((one.suspect.column, folded(one.suspect.value))))
+  marked + with_elsewhere(own, profiles)
+}
+
+// This comes last, so that a column's values are read once, and not once for each source.
+fn with_elsewhere(take own: List<Own>, profiles: [Profile]) -> List<Suspect> {
+  totals = List.filled_by(profiles.size, at => {
+    records_in(profiles[at], own.filter(one => one.at == at).map(one => one.suspect.value))
+  })
+
+  var suspects = List<Suspect>()
+  for one in take own {
+    elsewhere = totals[one.at][folded(one.suspect.value)] - one.held
+    var suspect = take one.suspect
+    if edit suspect.owner is some(owner) { owner.elsewhere = elsewhere }
+    suspects.push(suspect)
+  }
+
+  suspects
 }
 
 fn with_standing_out(

@@ -41,3 +41,13 @@ internal fn leader_first(
   spellings.insert(0, leader)
   spellings
 }
+
+// Returns how many records hold each of these values in any spelling, by what it folds to.
+internal fn records_in(profile: Profile, values: [Text]) -> Map<Text, Int> {
+  var totals = Map<Text, Int>()
+  for key, group in spellings_in(profile, values) { totals[key] = records_of(group) }
+
+  totals
+}
+
+internal fn records_of(spellings: [Spelling]) -> Int { spellings.sum(spelling => spelling.count) }

@@ -9,13 +9,13 @@ import ./evidence { Evidence, is_enough, points_of, records, score }
 import ./exactness { are_exact }
 import ./examine
 import ./profile { Profile, profile_of }
-import ./spellings { Spelling, folded, leader_first, spellings_in }
+import ./spellings { Spelling, folded, leader_first, records_in, records_of, spellings_in }
 
 // Of this source's `records`, `count` hold the suspect.
 pub data SourceUse { source: Text, count: Int, records: Int }
 
 // The source whose `records` were judged alone. Other sources hold the value in `elsewhere`
-// records.
+// records, in any spelling.
 pub data Owner { source: Text, records: Int, elsewhere: Int }
 
 // A value that probably stands for "missing" in one column, where `count` records hold it in some

@@ -152,3 +152,45 @@ test "the text doesn't say that the evidence counts another spelling's legitimat
     `legitimate in "south" (5 of 45), which the evidence still counts where it's written "N/A"`,
   ]
 }
+
+// The ages from "west" aren't numbers, so the whole table's column is text.
+fn with_west(entries: [(Str, Str, Size)]) -> Dataset {
+  years = ages("west", 20, 59, 1).map(row => [row[0], "{row[1]} years"].list())
+  register(ages_and(entries).rows + years)
+}
+
+fn asked_later() -> Dataset {
+  with_west([("north", "ask later", 5), ("north", "Ask later", 1), ("west", "ASK LATER", 2)])
+}
+
+test "a source's own suspect takes in only its spellings, but other sources have it in any" {
+  expected = """
+    age = "ask later" in 6 records of "north" (score 2)
+      - isn't a number, unlike 40 records
+      written "ask later" (5), "Ask later" (1); the evidence is for the first
+      judged on that source's 46 records alone; other sources have it in 2 records
+    """
+  found = find_suspects_by_source(asked_later()).suspects
+  expect find_suspects(asked_later()).is_empty() and texts(found) == [expected]
+  expect blanked_in(asked_later(), found[0]) == List.filled(6, Text("north"))
+  expect blanked_in(asked_later(), found[0], "west").is_empty()
+}
+
+test "a spelling that's legitimate in the owner isn't its suspect's, nor another source's" {
+  declared = [real("Ask later", each(none, "north")), real("ASK LATER", each(none, "west"))]
+  [suspect] = find_suspects_by_source(asked_later(), declared).suspects else panic("there's one")
+  expect written(suspect) == ["ask later 5"] and suspect.owner?.elsewhere == 2
+  expect blanked_in(asked_later(), suspect).size == 5
+}
+
+test "two sources' own suspects may each be led by another spelling" {
+  dataset = with_west([("north", "ask later", 5), ("south", "Ask later", 6)])
+  expect find_suspects_by_source(dataset).suspects.map(one => (one.value, one.owner?.elsewhere))
+    == [("Ask later", 5), ("ask later", 6)]
+}
+
+test "a suspect stands out where another spelling would have been the source's own" {
+  dataset = ages_and([("north", "later", 3), ("south", "LATER", 5), ("west", "later", 3)])
+  [suspect] = find_suspects_by_source(dataset).suspects else panic("there's one")
+  expect written(suspect) == ["later 6", "LATER 5"] and suspect.stands_out_in == ["south"]
+}
