@@ -1,22 +1,42 @@
 // Works out both searches slowly, on messy random tables with random declarations. All that it
-// takes from the package is the ordinary search with no declarations, which recount.tests checks.
+// takes from the package is the evidence that the ordinary search gives a value by itself, which
+// recount.tests checks.
 
-import disguised { Dataset, Legitimate, Owner, SourceSize, Spelling, Suspect }
-import disguised { find_suspects, find_suspects_by_source }
+import disguised { Dataset, Legitimate, Owner, SourceSize, SourceUse, Spelling, Suspect }
+import disguised { Cleaned, find_suspects, find_suspects_by_source }
 import random
 import ./messy
 
-const columns: List<Text> = messy.columns + ["age"]
+const columns: List<Text> = messy.columns + ["age", "nights"]
 const source_at = 2
 
+// Each word is spelled in three ways. They have strong, weak and no evidence of their own.
+const words: List<List<Text>> = [
+  ["n/a", "N/A", "N/a"],
+  ["nil", "NIL", "Nil"],
+  ["ask", "ASK", "Ask"],
+]
+
 // A messy table's sources are all alike. So this adds ages, of which one source has all, and the
-// others have only children's and a few disguises.
+// others have only children's and a few disguises. It also adds nights, with words among them.
+// In half of the tables one source gives a unit, so the whole table's nights aren't numbers.
 fn table_with_habits(seed: Size) -> Dataset {
   var rng = random.new(seed), rows = copy messy.messy_table(seed).dataset.rows
   for edit row in rows {
     var age = rng.between(1, if row[source_at] == "south" { 104 } else { 15 })
     if rng.chance(0.06) { age = [88, 99][rng.below(2)] }
     row.push("{age}")
+  }
+
+  (word_share, has_units) = (rng.float() * 0.3, rng.chance(0.5))
+  for edit row in rows {
+    var nights = "{rng.between(1, 20)}"
+    if has_units and row[source_at] == "" { nights += " nights" }
+    if rng.chance(word_share) {
+      nights = words[max(rng.below(3), rng.below(3))][rng.below(3)]
+    }
+
+    row.push(nights)
   }
 
   Dataset.new(columns, rows, "source")
@@ -30,22 +50,26 @@ fn sources_in(dataset: Dataset) -> List<Text> {
   Set.of(dataset.rows.map(row => row[source_at])).keys().sorted()
 }
 
-fn holders(dataset: Dataset, suspect: Suspect) -> Int {
+// Returns the value and the source of each record that has some spelling of the suspect.
+fn holders(dataset: Dataset, suspect: Suspect) -> List<(Text, Text)> {
   at = columns.find(suspect.column) else panic("a suspect names a column")
-  dataset.rows.count(row => row[at] == suspect.value)
+  dataset.rows
+    .filter(row => row[at].equals_no_case_ascii(suspect.value))
+    .map(row => (row[at], row[source_at]))
 }
 
-fn is_same_value(a: Suspect, b: Suspect) -> Bool { a.column == b.column and a.value == b.value }
+fn is_same_habit(a: Suspect, b: Suspect) -> Bool {
+  a.column == b.column and a.value.equals_no_case_ascii(b.value)
+}
 
-fn declared_for(suspect: Suspect, legitimate: [Legitimate]) -> List<Legitimate> {
+fn declared_for(column: Str, value: Str, legitimate: [Legitimate]) -> List<Legitimate> {
   legitimate.filter(declared => {
-    declared.value == suspect.value
-      and (declared.column is none or declared.column == suspect.column)
+    declared.value == value and (declared.column is none or declared.column == column)
   })
 }
 
-fn is_real_in(source: Str, suspect: Suspect, legitimate: [Legitimate]) -> Bool {
-  declared_for(suspect, legitimate)
+fn is_real_in(source: Str, column: Str, value: Str, legitimate: [Legitimate]) -> Bool {
+  declared_for(column, value, legitimate)
     .any(declared => declared.source is none or declared.source == source)
 }
 
@@ -61,22 +85,79 @@ fn in_rank_order(suspects: [Suspect]) -> List<Suspect> {
   })
 }
 
-fn ordinary_slowly(dataset: Dataset, legitimate: [Legitimate]) -> List<Suspect> {
-  suspects = find_suspects(dataset).map(suspect => {
-    sources = suspect.sources.filter(use => not is_real_in(use.source, suspect, legitimate))
-    named = declared_for(suspect, legitimate).filter_map(declared => declared.source)
-    (count, spared) = (sources.sum(use => use.count), Set.of(named).keys().sorted())
-    Suspect {
-      ..suspect,
-      count,
-      sources,
-      legitimate_in: suspect.sources.filter(use => not sources.has(use)),
-      spared,
-      spellings: [Spelling { value: suspect.value, count, spared }],
+// Returns a suspect for each spelling that has enough evidence, by hiding the others in turn.
+fn unmerged(dataset: Dataset) -> List<Suspect> {
+  var suspects = List<Suspect>()
+  for shown in 0..3 {
+    hidden = words.flat_map(word => word.filter(value => value != word[shown]))
+    for suspect in find_suspects(dataset, hidden.map(value => Legitimate {
+      value,
+      column: "nights",
+    })) {
+      expect suspect.spellings.size == 1
+      suspects.push_unique(suspect)
     }
+  }
+
+  suspects
+}
+
+fn uses_of(records: [(Text, Text)], dataset: Dataset) -> List<SourceUse> {
+  sources_in(dataset)
+    .map(source => {
+      count = records.count(record => record.1 == source)
+      SourceUse { source, count, records: dataset.rows.count(row => row[source_at] == source) }
+    })
+    .filter(use => use.count > 0)
+    .sorted_by(use => -use.count)
+}
+
+// Counts the suspect afresh, from these records of it.
+fn recounted(
+  suspect: Suspect,
+  records: [(Text, Text)],
+  dataset: Dataset,
+  legitimate: [Legitimate],
+) -> Suspect {
+  counted =
+    records.filter(((value, source)) => not is_real_in(source, suspect.column, value, legitimate))
+  values = Set.of(counted.map(record => record.0))
+  spellings = values
+    .map(value => {
+      named =
+        declared_for(suspect.column, value, legitimate).filter_map(declared => declared.source)
+      count = counted.count(record => record.0 == value)
+      Spelling { value, count, spared: Set.of(named).keys().sorted() }
+    })
+    .sorted_by(spelling => (spelling.value != suspect.value, -spelling.count, spelling.value[..]))
+
+  left_out = records.filter(record => values.has(record.0) and not counted.has(record))
+  Suspect {
+    ..suspect,
+    count: counted.size,
+    sources: uses_of(counted, dataset),
+    legitimate_in: uses_of(left_out, dataset),
+    spared: Set.of(spellings.flat_map(spelling => spelling.spared))
+      .filter(source => spellings.all(spelling => spelling.spared.has(source)))
+      .keys()
+      .sorted(),
+    spellings,
+  }
+}
+
+fn ordinary_slowly(dataset: Dataset, legitimate: [Legitimate]) -> List<Suspect> {
+  singles = unmerged(dataset).map(suspect => {
+    records = holders(dataset, suspect).filter(record => record.0 == suspect.value)
+    recounted(suspect, records, dataset, legitimate)
   })
 
-  in_rank_order(suspects.filter(suspect => suspect.count > 0))
+  var suspects = List<Suspect>()
+  for single in in_rank_order(singles.filter(suspect => suspect.count > 0)) {
+    if suspects.any(leader => is_same_habit(leader, single)) { continue }
+    suspects.push(recounted(single, holders(dataset, single), dataset, legitimate))
+  }
+
+  in_rank_order(suspects)
 }
 
 fn by_source_slowly(dataset: Dataset, legitimate: [Legitimate]) -> List<Suspect> {
@@ -84,12 +165,15 @@ fn by_source_slowly(dataset: Dataset, legitimate: [Legitimate]) -> List<Suspect>
   for source in sources_in(dataset) {
     records = alone(dataset, source).rows.size
     if records < 30 { continue }
-    for suspect in find_suspects(alone(dataset, source)) {
-      if is_real_in(source, suspect, legitimate) { continue }
-      if edit pooled.first_where(other => is_same_value(other, suspect)) is some(whole) {
+    real_here = legitimate
+      .filter(declared => declared.source is none or declared.source == source)
+      .map(declared => Legitimate { ..declared, source: none })
+
+    for suspect in ordinary_slowly(alone(dataset, source), real_here) {
+      if edit pooled.first_where(other => is_same_habit(other, suspect)) is some(whole) {
         whole.stands_out_in.push(source)
       } else {
-        elsewhere = holders(dataset, suspect) - suspect.count
+        elsewhere = holders(dataset, suspect).count(record => record.1 != source)
         own.push(Suspect { ..suspect, owner: Owner { source, records, elsewhere } })
       }
     }
@@ -106,10 +190,12 @@ fn by_source_slowly(dataset: Dataset, legitimate: [Legitimate]) -> List<Suspect>
 // Declares some of the values that would be suspects, so that most declarations matter.
 fn declarations(dataset: Dataset, seed: Size) -> List<Legitimate> {
   var rng = random.new(seed), legitimate = List<Legitimate>()
-  for suspect in by_source_slowly(dataset, []) {
+  values = by_source_slowly(dataset, [])
+    .flat_map(suspect => suspect.spellings.map(spelling => (suspect.column, spelling.value)))
+  for (column, value) in values {
     for source in ["south", "north", "", "west"] {
       if not rng.chance(0.2) { continue }
-      var declared = Legitimate { value: suspect.value, column: suspect.column, source }
+      var declared = Legitimate { value, column, source }
       if rng.chance(0.3) { declared.column = none }
       if rng.chance(0.1) { declared.column = "town" }
       if rng.chance(0.1) { declared.source = none }
@@ -134,9 +220,16 @@ fn check(seed: Size) -> List<Suspect> {
       .filter(size => size.records < 30)
 
   for suspect in search.suspects {
-    changes = dataset.clean([suspect.confirm()]).changes
+    Cleaned { dataset: cleaned, changes, .. } = dataset.clean([suspect.confirm()])
+    expect cleaned.restore(changes) == dataset
     expect changes.size == suspect.count
-    expect changes.all(change => not is_real_in(change.source, suspect, legitimate))
+    expect changes.all(
+      change => not is_real_in(change.source, change.column, change.value, legitimate)
+    )
+    for spelling in suspect.spellings {
+      expect changes.count(change => change.value == spelling.value) == spelling.count
+    }
+
     for use in suspect.sources {
       expect changes.count(change => change.source == use.source) == use.count
     }
@@ -152,6 +245,11 @@ test "both searches agree with the slow ones, and confirming blanks just what wa
   expect found.count(suspect => suspect.owner is not none) >= 20
   expect found.count(suspect => suspect.stands_out_in.size >= 2) >= 20
   expect found.count(suspect => suspect.legitimate_in.size >= 1) >= 20
+
+  merged = found.filter(suspect => suspect.spellings.size >= 2)
+  expect merged.count(suspect => suspect.owner is not none) >= 3
+  expect merged.count(suspect => not suspect.confirm().spared_spellings.is_empty()) >= 20
+  expect merged.count(suspect => not suspect.spared.is_empty()) >= 1
 }
 
 test "that's so for any seed" (seed: u32) { _ = check(seed) }
