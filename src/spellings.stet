@@ -16,7 +16,10 @@ internal fn spellings_in(profile: Profile, values: [Text]) -> Map<Text, List<Spe
   for value in values { groups[folded(value)] = [] }
   if groups.is_empty() { return groups }
 
+  // Most values are ruled out by their size alone, which saves folding them.
+  sizes = Set.of(values.map(value => value.size))
   for value, count in profile.counts {
+    if not sizes.has(value.size) { continue }
     if edit groups.get(folded(value)) is some(group) { group.push(Spelling { value, count }) }
   }
 
