@@ -16,52 +16,143 @@ pub spec fn is_sound_by_source(
     }
 }
 
-spec fn is_own(suspect: Suspect, source: Text, dataset: Dataset, legitimate: [Legitimate]) -> Bool {
-  suspect.owner is some(owner)
+spec fn is_own(own: Own, source: Text, dataset: Dataset, legitimate: [Legitimate]) -> Bool {
+  own.suspect.owner is some(owner)
     and owner.source == source
-    and is_sound_alone(suspect, owner, dataset, legitimate)
+    and is_sound_within(own.suspect, owner, dataset, legitimate)
+    and own.held == in_any_spelling(
+      lowered(own.suspect.value),
+      dataset.only(source).cells_in(own.suspect.column),
+    )
 }
 
-// What holds of a source's own suspect. Its counts are those of that source's records alone.
+spec fn is_own_among(
+  own: Own,
+  profiles: [Profile],
+  dataset: Dataset,
+  legitimate: [Legitimate],
+) -> Bool {
+  own.suspect.owner is some(owner)
+    and is_own(own, owner.source, dataset, legitimate)
+    and own.at < profiles.size
+    and profiles[own.at].name == own.suspect.column
+}
+
+// What holds of a source's own suspect.
 spec fn is_sound_alone(
   suspect: Suspect,
   owner: Owner,
   dataset: Dataset,
   legitimate: [Legitimate],
 ) -> Bool {
-  suspect.value != ""
-    and not is_declared(legitimate, suspect.column, suspect.value, none)
-    and not is_declared(legitimate, suspect.column, suspect.value, owner.source)
+  is_sound_within(suspect, owner, dataset, legitimate) and any column, name in dataset.columns {
+    name == suspect.column
+      and owner.elsewhere
+        == holding_elsewhere(dataset, column, lowered(suspect.value), owner.source)
+  }
+}
+
+// Its counts are those of that source's records alone.
+spec fn is_sound_within(
+  suspect: Suspect,
+  owner: Owner,
+  dataset: Dataset,
+  legitimate: [Legitimate],
+) -> Bool {
+  cells = dataset.only(owner.source).cells_in(suspect.column)
+  is_well_spelled(suspect, legitimate)
+    and are_own_spellings(
+      suspect.spellings,
+      lowered(suspect.value),
+      cells,
+      suspect.column,
+      owner.source,
+      legitimate,
+    )
     and is_well_founded(suspect)
     and are_exact(suspect.evidence, suspect.value, suspect.column, dataset.only(owner.source))
     and owner.records == from_source(dataset, dataset.rows, owner.source)
     and owner.records >= 30
     and suspect.count > 0
+    and suspect.count == cells.count(cell => gives(suspect.spellings, cell))
     and suspect.sources
       == [SourceUse { source: owner.source, count: suspect.count, records: owner.records }]
     and suspect.stands_out_in.size == 0
     and suspect.legitimate_in.size == 0
     and suspect.spared.size == 0
     and any column, name in dataset.columns {
-      name == suspect.column
-        and dataset.source_column != column
-        and suspect.count
-          == holding_from(dataset, dataset.rows, column, suspect.value, owner.source)
-        and owner.elsewhere == holding_elsewhere(dataset, column, suspect.value, owner.source)
+      name == suspect.column and dataset.source_column != column
     }
 }
 
-spec fn holding_elsewhere(dataset: Dataset, column: Int, value: Text, source: Text) -> Int {
-  dataset.rows.count(row => row.get(column) == value and dataset.source_in(row) != source)
+// Whether they're just the spellings of `key` in the source's cells that aren't legitimate there,
+// with their exact counts.
+spec fn are_own_spellings(
+  spellings: [Spelling],
+  key: Text,
+  cells: [Text],
+  column: Text,
+  source: Text,
+  legitimate: [Legitimate],
+) -> Bool {
+  are_counted(spellings, cells)
+    and fold_to(key, spellings)
+    and (every spelling in spellings { not is_real_in(source, column, spelling.value, legitimate) })
+    and every cell in cells {
+      cell == ""
+        or lowered(cell) != key
+        or gives(spellings, cell)
+        or is_real_in(source, column, cell, legitimate)
+    }
 }
 
-// A column's value is listed once for the whole table, or else at most once for each source.
+spec fn is_real_in(source: Text, column: Text, value: Text, legitimate: [Legitimate]) -> Bool {
+  is_declared(legitimate, column, value, none) or is_declared(legitimate, column, value, source)
+}
+
+spec fn holding_elsewhere(dataset: Dataset, column: Int, key: Text, source: Text) -> Int {
+  dataset.rows.count(row => {
+    row.get(column) is some(cell) and lowered(cell) == key and dataset.source_in(row) != source
+  })
+}
+
+// Whether the profile is of a column that's examined, in a source that's large enough, and `found`
+// has evidence from it.
+spec fn can_judge(
+  profile: Profile,
+  found: Map<Text, List<Evidence>>,
+  source: Text,
+  dataset: Dataset,
+) -> Bool {
+  profile.is_from(dataset.only(source))
+    and profile.row_ids.size >= min_source_records
+    and (any column, name in dataset.columns {
+      name == profile.name and dataset.source_column != column
+    })
+    and every value, evidence in found {
+      is_enough(evidence) and are_exact(evidence, value, profile.name, dataset.only(source))
+    }
+}
+
+spec fn is_same_own(a: Suspect, b: Suspect) -> Bool {
+  a.column == b.column and a.value == b.value and a.owner?.source == b.owner?.source
+}
+
+// No source has two suspects of one value, in any spellings.
+spec fn are_apart(own: [Own]) -> Bool {
+  own.all_distinct(
+    one => (one.suspect.column, lowered(one.suspect.value), one.suspect.owner?.source)
+  )
+}
+
+// A column's value is listed once for the whole table, or else at most once for each source,
+// whatever its spelling.
 pub spec fn has_no_overlaps(suspects: [Suspect]) -> Bool {
   every i, a in suspects {
     every j, b in suspects {
       i == j
         or a.column != b.column
-        or a.value != b.value
+        or lowered(a.value) != lowered(b.value)
         or (a.owner is some(first) and b.owner is some(second) and first.source != second.source)
     }
   }
@@ -104,30 +195,46 @@ proof fn cells_within(dataset: Dataset, source: Text, rows: [Size], name: Text) 
 }
 
 // A value's records are either this source's or some other's.
-proof fn counts_within(dataset: Dataset, source: Text, column: Int, value: Text) {
+proof fn counts_within(dataset: Dataset, source: Text, column: Int, key: Text) {
   require 0 <= column < dataset.columns.size
 
   spec name = dataset.columns[column]
-  spec inside = holding_from(dataset, dataset.rows, column, value, source)
-  claim dataset.only(source).cells_in(name).count_of(value) == inside
-  claim dataset.cells_in(name).count_of(value)
-    == inside + holding_elsewhere(dataset, column, value, source)
+  claim in_any_spelling(key, dataset.cells_in(name))
+    == in_any_spelling(key, dataset.only(source).cells_in(name))
+      + holding_elsewhere(dataset, column, key, source)
 }
 
-// Whether the record holds the suspect's value, in one of the sources that the suspect lists.
-spec fn is_counted(cells: [Text], suspect: Suspect, dataset: Dataset, column: Int) -> Bool {
-  cells.get(column) == suspect.value
+// Whether the record holds one of the suspect's spellings, in one of the sources that the suspect
+// lists, and that spelling isn't legitimate there.
+spec fn is_counted(
+  cells: [Text],
+  suspect: Suspect,
+  dataset: Dataset,
+  column: Int,
+  legitimate: [Legitimate],
+) -> Bool {
+  holds_one(cells, dataset, column, suspect.spellings, legitimate, false)
     and any use in suspect.sources { use.source == dataset.source_in(cells) }
 }
 
-spec fn blanks_just_counted(cleaned: Dataset, suspect: Suspect, dataset: Dataset) -> Bool {
-  suspect.value != "" and any column, name in dataset.columns {
+spec fn blanks_just_counted(
+  cleaned: Dataset,
+  suspect: Suspect,
+  dataset: Dataset,
+  legitimate: [Legitimate],
+) -> Bool {
+  not gives(suspect.spellings, "") and any column, name in dataset.columns {
     name == suspect.column
-      and suspect.count == dataset.rows.count(cells => is_counted(cells, suspect, dataset, column))
+      and suspect.count
+        == dataset.rows.count(cells => is_counted(cells, suspect, dataset, column, legitimate))
       and every row, cells in dataset.rows {
         every at, value in cells {
           cleaned.rows.get(row)?.get(at)
-            == if at == column and is_counted(cells, suspect, dataset, column) { "" } else { value }
+            == if at == column and is_counted(cells, suspect, dataset, column, legitimate) {
+              ""
+            } else {
+              value
+            }
         }
       }
   }
@@ -143,7 +250,7 @@ pub fn find_and_clean(
 ) -> (Suspect, Dataset)? {
   claim succeeds
   claim if succeeds and result is some((suspect, cleaned)) {
-    blanks_just_counted(cleaned, suspect, dataset)
+    blanks_just_counted(cleaned, suspect, dataset, legitimate)
   }
 
   found = (if is_by_source {
@@ -166,19 +273,77 @@ fn clean_one(
   proved require is_sound_by_source(suspect, dataset, legitimate) and can_apply(legitimate, dataset)
   proved require suspect.owner is none or dataset.source_column is not none
 
-  claim succeeds and blanks_just_counted(result, suspect, dataset)
+  claim succeeds and blanks_just_counted(result, suspect, dataset, legitimate)
 
   spec column = dataset.columns.find_where(name => name == suspect.column) else 0
   proof counts_sources(suspect, dataset, legitimate, column)
-  cleaned = dataset.clean([suspect.confirm()]).dataset
+  confirmation = confirmation_of(suspect, proof_only(dataset), legitimate)
+  cleaned = dataset.clean([confirmation]).dataset
   prove every row, cells in dataset.rows {
     every at, value in cells {
       cleaned.rows[row][at]
-        == if at == column and is_counted(cells, suspect, dataset, column) { "" } else { value }
+        == if at == column and is_counted(cells, suspect, dataset, column, legitimate) {
+          ""
+        } else {
+          value
+        }
     }
   }
 
   cleaned
+}
+
+fn confirmation_of(
+  suspect: Suspect,
+  dataset: ProofOnly<Dataset>,
+  legitimate: ProofOnly<List<Legitimate>>,
+) -> Confirmation {
+  proved require is_sound_by_source(suspect, dataset, legitimate) and can_apply(legitimate, dataset)
+  proved require suspect.owner is none or dataset.source_column is not none
+
+  claim dataset.can_apply(result)
+  claim every column: Text, value: Text, source: Text {
+    result.covers(column, value, source)
+      == (column == suspect.column and is_for(suspect, value, source, legitimate))
+  }
+
+  confirmation = suspect.confirm()
+  prove every value: Text {
+    (confirmation.value == value or confirmation.other_spellings.has(value))
+      == gives(suspect.spellings, value)
+  }
+
+  prove every one in confirmation.spared_spellings {
+    suspect.owner is none and is_declared(legitimate, suspect.column, one.value, one.source)
+  }
+
+  prove every source in confirmation.spared {
+    suspect.owner is none and is_declared(legitimate, suspect.column, suspect.value, source)
+  }
+
+  prove every spelling in suspect.spellings {
+    every source in spelling.spared {
+      confirmation.spared.has(source)
+        or confirmation.spared_spellings.has(SparedSpelling { value: spelling.value, source })
+    }
+  }
+
+  prove every value: Text, source: Text {
+    not gives(suspect.spellings, value)
+      or confirmation.spares(value, source)
+        == (suspect.owner is none and is_declared(legitimate, suspect.column, value, source))
+  }
+
+  confirmation
+}
+
+spec fn is_for(suspect: Suspect, value: Text, source: Text, legitimate: [Legitimate]) -> Bool {
+  gives(suspect.spellings, value)
+    and if suspect.owner is some(owner) {
+      source == owner.source
+    } else {
+      not is_declared(legitimate, suspect.column, value, source)
+    }
 }
 
 // A suspect's count is of the records in the sources that it lists, which are those that its
@@ -187,22 +352,29 @@ proof fn counts_sources(suspect: Suspect, dataset: Dataset, legitimate: [Legitim
   require is_sound_by_source(suspect, dataset, legitimate),
     dataset.columns.get(column) == suspect.column
 
-  claim suspect.count == dataset.rows.count(cells => is_counted(cells, suspect, dataset, column))
+  claim suspect.count
+    == dataset.rows.count(cells => is_counted(cells, suspect, dataset, column, legitimate))
   claim every cells in dataset.rows {
-    is_counted(cells, suspect, dataset, column)
-      == (cells[column] == suspect.value
-        and if suspect.owner is some(owner) {
-          dataset.source_in(cells) == owner.source
-        } else {
-          not suspect.spared.has(dataset.source_in(cells))
-        })
+    is_counted(cells, suspect, dataset, column, legitimate)
+      == is_for(suspect, cells[column], dataset.source_in(cells), legitimate)
   }
 
-  if suspect.owner is none {
+  if suspect.owner is some(owner) {
+    prove suspect.count == dataset.rows.count(cells => {
+      dataset.source_in(cells) == owner.source and gives(suspect.spellings, cells[column])
+    })
+  } else {
     prove has_exact_counts(suspect, dataset, column, legitimate)
     prove every cells in dataset.rows {
-      cells[column] != suspect.value
-        or holding_from(dataset, dataset.rows, column, suspect.value, dataset.source_in(cells)) > 0
+      not holds_one(cells, dataset, column, suspect.spellings, legitimate, false)
+        or counted_from(
+          dataset,
+          column,
+          suspect.spellings,
+          legitimate,
+          dataset.source_in(cells),
+          false,
+        ) > 0
     }
   }
 }

@@ -201,14 +201,30 @@ fn Confirmed.of(confirmations: [Confirmation]) -> Confirmed {
   claim result.is_of(confirmations)
 
   var confirmed = Confirmed {}
-  for confirmation in confirmations {
-    for spelling in confirmation.values() { confirmed.add(confirmation, spelling) }
-  }
+  for confirmation in confirmations { confirmed.add(confirmation) }
 
   confirmed
 }
 
-fn Confirmed.add(edit self, confirmation: Confirmation, spelling: Str) {
+fn Confirmed.add(edit self, confirmation: Confirmation) {
+  claim every column: Text, value: Text, source: Text {
+    @covers(column, value, source)
+      == ((old self).covers(column, value, source) or confirmation.covers(column, value, source))
+  }
+
+  spellings = confirmation.values()
+  for done, spelling in spellings {
+    invariant every column: Text, value: Text, source: Text {
+      @covers(column, value, source)
+        == ((old self).covers(column, value, source)
+          or (spellings[..done].has(value) and confirmation.covers(column, value, source)))
+    }
+
+    @add_spelling(confirmation, spelling)
+  }
+}
+
+fn Confirmed.add_spelling(edit self, confirmation: Confirmation, spelling: Str) {
   claim every column: Text, value: Text, source: Text {
     @covers(column, value, source)
       == ((old self).covers(column, value, source)

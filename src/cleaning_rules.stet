@@ -2,7 +2,7 @@
 
 part of dataset
 
-spec fn Dataset.can_apply(self, confirmation: Confirmation) -> Bool {
+internal spec fn Dataset.can_apply(self, confirmation: Confirmation) -> Bool {
   (any at, name in @columns { name == confirmation.column and @source_column != at })
     and ((confirmation.source is none
         and confirmation.spared.size == 0
@@ -28,7 +28,7 @@ spec fn Dataset.matches(self, confirmation: Confirmation, row: Int, at: Int) -> 
   @has_cell(row, at) and confirmation.covers(@columns[at], @rows[row][at], @source_in(@rows[row]))
 }
 
-spec fn Confirmation.covers(self, column: Text, value: Text, source: Text) -> Bool {
+internal spec fn Confirmation.covers(self, column: Text, value: Text, source: Text) -> Bool {
   @column == column
     and (@value == value or @other_spellings.has(value))
     and @applies_to(value, source)

@@ -10,6 +10,9 @@ import ./exactness { are_exact }
 import ./examine
 import ./profile { Profile, profile_of }
 import ./spellings { Spelling, folded, leader_first, records_in, records_of, spellings_in }
+import ./spellings {
+  are_counted, fold_to, gives, group_is_whole, in_any_spelling, is_group, is_rest_in_order, lowered,
+}
 
 // Of this source's `records`, `count` hold the suspect.
 pub data SourceUse { source: Text, count: Int, records: Int }
@@ -53,10 +56,16 @@ pub data Suspect {
 // legitimate.
 pub fn Suspect.confirm(self, source: Str? = none) -> Confirmation {
   claim result.column == @column and result.value == @value
+  claim every value: Text {
+    result.other_spellings.has(value) == (value != @value and gives(@spellings, value))
+  }
+
   claim if source is none {
-    result.source == @owner?.source and result.spared == @spared
+    result.source == @owner?.source
+      and result.spared == @spared
+      and are_spared_spellings(result.spared_spellings, self)
   } else {
-    result.source == source and result.spared.is_empty()
+    result.source == source and result.spared.is_empty() and result.spared_spellings.is_empty()
   }
 
   other_spellings = @spellings.map(spelling => spelling.value).filter(value => value != @value)
@@ -73,10 +82,23 @@ pub fn Suspect.confirm(self, source: Str? = none) -> Confirmation {
 
 // Returns the sources where only some of its spellings are legitimate, with each of those.
 fn Suspect.spared_spellings(self) -> List<SparedSpelling> {
+  claim are_spared_spellings(result, self)
+
   spared_for_all = Set.of(@spared)
   var listed = List<SparedSpelling>()
-  for spelling in @spellings {
-    for source in spelling.spared {
+  for done, spelling in @spellings {
+    invariant every one: SparedSpelling {
+      listed.has(one) == (not @spared.has(one.source) and is_spared_by(@spellings[..done], one))
+    }
+
+    for at, source in spelling.spared {
+      invariant every one: SparedSpelling {
+        listed.has(one)
+          == (not @spared.has(one.source)
+            and (is_spared_by(@spellings[..done], one)
+              or (one.value == spelling.value and spelling.spared[..at].has(one.source))))
+      }
+
       if not spared_for_all.has(source) {
         listed.push(SparedSpelling { value: spelling.value, source })
       }
@@ -237,6 +259,8 @@ fn suspects_in(
 ) -> List<Suspect> {
   require column < dataset.columns.size
   proved require are_source_sizes(source_sizes, dataset)
+  proved require profile.name == dataset.columns[column] and profile.is_from(dataset)
+  proved require every _, evidence in found { points_of(evidence) > 0 }
 
   claim has_no_repeats(result)
   claim every suspect in result {
@@ -245,24 +269,65 @@ fn suspects_in(
   }
 
   groups = spellings_in(profile, found.keys())
-  var wanted = Set<Text>()
-  for _, group in groups { wanted.extend(group.map(spelling => spelling.value)) }
-  wanted.retain(value => not declared.has(profile.name, value, none))
+  usages = usage_of(dataset, column, undeclared_in(groups, profile.name, declared), declared)
+  var suspects = List<Suspect>()
+  for key, group in groups {
+    invariant has_no_repeats(suspects)
+    invariant every suspect in suspects { not _rest.has(lowered(suspect.value)) }
+    invariant every suspect in suspects {
+      found.has(suspect.value)
+        and is_made_of(suspect, found[suspect.value], dataset, column, declared.given)
+    }
 
-  usages = usage_of(dataset, column, wanted, declared)
-  groups.filter_map((_, group) => {
-    spellings = try leader_first(counted(group, usages), found)
-    suspect_of(dataset, column, spellings, found[spellings[0].value], usages, source_sizes)
-  })
+    unordered = counted(group, usages)
+    proof counted_are_taken_in(unordered, group, key, usages, dataset, column, declared.given)
+    spec before = unordered
+    spellings = leader_first(unordered, found) else continue
+    proof reordered_are_taken_in(spellings, before, key, dataset, column, declared.given)
+    prove found.has(spellings[0].value)
+    evidence = found[spellings[0].value]
+    suspects.push(
+      suspect_of(dataset, column, spellings, evidence, usages, source_sizes, declared.given)
+    )
+  }
+
+  suspects
+}
+
+// Returns the spellings that aren't legitimate everywhere.
+fn undeclared_in(groups: Map<Text, List<Spelling>>, column: Str, declared: Declared) -> Set<Text> {
+  claim every value in result { not is_declared(declared.given, column, value, none) }
+  claim every _, group in groups {
+    every spelling in group {
+      result.has(spelling.value) or is_declared(declared.given, column, spelling.value, none)
+    }
+  }
+
+  var values = Set<Text>()
+  for _, group in groups {
+    invariant every key, done in groups {
+      _rest.has(key) or every spelling in done { values.has(spelling.value) }
+    }
+
+    values.extend(group.map(spelling => spelling.value))
+  }
+
+  values.retain(value => not declared.has(column, value, none))
+  values
 }
 
 // Leaves out the records where each spelling is legitimate, and the spellings with none left.
 fn counted(spellings: [Spelling], usages: Map<Text, Usage>) -> List<Spelling> {
-  spellings.filter_map(spelling => {
-    usage = try usages.get(spelling.value)
-    if usage.count == 0 { return none }
-    Spelling { value: spelling.value, count: usage.count, spared: usage.spared.keys().sorted() }
-  })
+  proved require spellings.all_distinct(spelling => spelling.value)
+
+  claim are_recounted(result, spellings, usages)
+
+  spellings
+    .filter(spelling => usages.get(spelling.value) is some(usage) and usage.count > 0)
+    .map(spelling => {
+      usage = usages[spelling.value]
+      Spelling { value: spelling.value, count: usage.count, spared: usage.spared.keys().sorted() }
+    })
 }
 
 fn suspect_of(
@@ -272,13 +337,19 @@ fn suspect_of(
   evidence: [Evidence],
   usages: Map<Text, Usage>,
   source_sizes: Map<Text, Int>,
+  legitimate: ProofOnly<List<Legitimate>>,
 ) -> Suspect {
-  require column < dataset.columns.size
+  require column < dataset.columns.size, spellings.size > 0
   proved require are_source_sizes(source_sizes, dataset)
+    and are_usages(usages, dataset, column, legitimate)
+  proved require is_rest_in_order(spellings)
+    and are_taken_in(spellings, lowered(spellings[0].value), dataset, column, legitimate)
+  proved require every spelling in spellings { usages.has(spelling.value) }
 
-  var usage = usages[spellings[0].value]
-  for spelling in spellings[1..] { usage.add(usages[spelling.value]) }
+  claim result.value == spellings[0].value
+    and is_made_of(result, evidence, dataset, column, legitimate)
 
+  usage = joint_usage(spellings, usages, proof_only(dataset), column, legitimate)
   Suspect {
     column: dataset.columns[column],
     value: spellings[0].value,
@@ -331,16 +402,69 @@ data Usage {
   left_out: Map<Text, Int> = Map(),
 }
 
-// Takes in another spelling's records.
-fn Usage.add(edit self, other: Usage) {
-  @spared.retain(source => other.spared.has(source))
-  @count += other.count
-  add_counts(edit @by_source, other.by_source)
-  add_counts(edit @left_out, other.left_out)
+// Adds up the spellings' usages. A source is spared if it's spared for them all.
+fn joint_usage(
+  spellings: [Spelling],
+  usages: Map<Text, Usage>,
+  dataset: ProofOnly<Dataset>,
+  column: Size,
+  legitimate: ProofOnly<List<Legitimate>>,
+) -> Usage {
+  require spellings.size > 0
+  proved require are_usages(usages, dataset, column, legitimate)
+    and spellings.all_distinct(spelling => spelling.value)
+  proved require every spelling in spellings {
+    usages.has(spelling.value) and usages[spelling.value].count == spelling.count
+  }
+
+  claim is_joint_usage(result, dataset, column, spellings, legitimate)
+  claim result.count == spellings.sum(spelling => spelling.count)
+
+  var joint = usages[spellings[0].value]
+  proof first_usage(joint, dataset, column, spellings, legitimate)
+  for done in 1..spellings.size {
+    invariant is_joint_usage(joint, dataset, column, spellings[..done], legitimate)
+    invariant joint.count == spellings[..done].sum(spelling => spelling.count)
+
+    proof one_more_spelling(dataset, column, spellings, done, legitimate)
+    usage = usages[spellings[done].value]
+    prove every source: Text {
+      (usage.by_source.get(source) else 0) + (joint.by_source.get(source) else 0)
+        == counted_from(dataset, column, spellings[..done + 1], legitimate, source, false)
+    }
+
+    prove every source: Text {
+      (usage.left_out.get(source) else 0) + (joint.left_out.get(source) else 0)
+        == counted_from(dataset, column, spellings[..done + 1], legitimate, source, true)
+    }
+
+    joint.spared.retain(source => usage.spared.has(source))
+    joint.count += usage.count
+    add_counts(edit joint.by_source, usage.by_source)
+    add_counts(edit joint.left_out, usage.left_out)
+  }
+
+  joint
 }
 
 fn add_counts(edit counts: Map<Text, Int>, more: Map<Text, Int>) {
-  for source, count in more { counts.get_or_insert(source, 0) += count }
+  proved require every _, count in counts { 0 < count <= Size.max_items() }
+  proved require every _, count in more { 0 < count <= Size.max_items() }
+
+  claim every _, count in counts { count > 0 }
+  claim every source: Text {
+    (counts.get(source) else 0) == ((old counts).get(source) else 0) + (more.get(source) else 0)
+  }
+
+  for source, count in more {
+    invariant every _, total in counts { total > 0 }
+    invariant every name: Text {
+      (counts.get(name) else 0)
+        == ((old counts).get(name) else 0) + if _rest.has(name) { 0 } else { more.get(name) else 0 }
+    }
+
+    counts.get_or_insert(source, 0) += count
+  }
 }
 
 // Counts the wanted values afresh from the rows, so that no detector's mistake can reach a count.
@@ -352,9 +476,9 @@ fn usage_of(
 ) -> Map<Text, Usage> {
   require column < dataset.columns.size
 
-  claim every value, usage in result {
-    wanted.has(value) and is_usage(usage, dataset, dataset.rows, column, value, declared.given)
-  }
+  claim are_usages(result, dataset, column, declared.given)
+  claim every value, _ in result { wanted.has(value) }
+  claim every row in dataset.rows { result.has(row[column]) or not wanted.has(row[column]) }
 
   var usages = Map<Text, Usage>()
   for done, row in dataset.rows {
