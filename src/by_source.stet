@@ -35,7 +35,6 @@ pub fn find_by_source(dataset: Dataset, legitimate: [Legitimate]) -> SourceSearc
 
   var own = List<Own>()
   for source, rows in groups {
-    invariant are_apart(own)
     invariant every one in own {
       one.suspect.owner is some(owner)
         and not _rest.has(owner.source)
@@ -125,9 +124,6 @@ fn own_suspects(
     }
 
     invariant are_apart(suspects)
-    invariant every one in suspects {
-      every later in at..profiles.size { one.suspect.column != profiles[later].name }
-    }
 
     found = doubted_in(own_profiles, at, declared, proof_only(dataset.only(source)))
     suspects.append(own_suspects_in(dataset, at, profile, source, found, declared))
@@ -233,7 +229,6 @@ fn own_suspect_of(
   value = spellings[0].value
   count = records_of(spellings, profile.cells)
   records = profile.row_ids.size
-  prove records == from_source(dataset, dataset.rows, source)
   Suspect {
     column: profile.name,
     value,

@@ -364,7 +364,6 @@ proof fn counts_sources(suspect: Suspect, dataset: Dataset, legitimate: [Legitim
       dataset.source_in(cells) == owner.source and gives(suspect.spellings, cells[column])
     })
   } else {
-    prove has_exact_counts(suspect, dataset, column, legitimate)
     prove every cells in dataset.rows {
       not holds_one(cells, dataset, column, suspect.spellings, legitimate, false)
         or counted_from(

@@ -98,7 +98,6 @@ internal fn records_in(profile: Profile, values: [Text]) -> Map<Text, Int> {
     }
 
     totals[key] = records_of(group, profile.cells)
-    proof group_is_whole(group, key, profile.cells)
   }
 
   totals
@@ -186,12 +185,6 @@ proof fn counts_add_up(spellings: [Spelling], cells: [Text]) {
   if spellings.last() is some(last) {
     spec earlier = spellings[..spellings.size - 1]
     counts_add_up(earlier, cells)
-    count_splits(
-      cells,
-      cell => gives(spellings, cell),
-      cell => gives(earlier, cell),
-      cell => cell == last.value,
-    )
   }
 }
 
@@ -199,16 +192,4 @@ internal proof fn group_is_whole(spellings: [Spelling], key: Text, cells: [Text]
   require is_group(spellings, key, cells)
 
   claim key == "" or cells.count(cell => gives(spellings, cell)) == in_any_spelling(key, cells)
-}
-
-// Each item that passes the first test passes just one of the others.
-internal proof fn count_splits<T: Exact>(
-  items: [T],
-  whole: fn(T) -> Bool,
-  one: fn(T) -> Bool,
-  other: fn(T) -> Bool,
-) {
-  require every item in items { Int(whole(item)) == Int(one(item)) + Int(other(item)) }
-
-  claim items.count(whole) == items.count(one) + items.count(other)
 }

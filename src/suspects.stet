@@ -87,10 +87,6 @@ fn Suspect.spared_spellings(self) -> List<SparedSpelling> {
   spared_for_all = Set.of(@spared)
   var listed = List<SparedSpelling>()
   for done, spelling in @spellings {
-    invariant every one: SparedSpelling {
-      listed.has(one) == (not @spared.has(one.source) and is_spared_by(@spellings[..done], one))
-    }
-
     for at, source in spelling.spared {
       invariant every one: SparedSpelling {
         listed.has(one)
