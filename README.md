@@ -48,9 +48,9 @@ Reversible: true
 |-|-|
 | `Dataset.new(columns, rows, source_column)` | Makes a table of text. The source column is optional. |
 | `Dataset.from_csv(text, source_column)`, `to_csv()` | Read and write CSV with a header. Both take a `separator`. |
-| `find_suspects(dataset, legitimate)` | Returns ranked `Suspect`s, each with its `count`, `evidence` and `sources`. |
+| `find_suspects(dataset, legitimate)` | Returns ranked `Suspect`s, each with its `count`, `evidence`, `spellings` and `sources`. |
 | `find_suspects_by_source(dataset, legitimate)` | Returns those `suspects` together with each source's own, and the sources that are `too_small` to judge alone. |
-| `suspect.confirm(source)` | Makes a `Confirmation`. You can also write one for a value that wasn't flagged. |
+| `suspect.confirm(source)` | Makes a `Confirmation` of its spellings. You can also write one for a value that wasn't flagged. |
 | `dataset.clean(confirmations)` | Returns the cleaned `dataset`, its `changes`, and the `unmatched` confirmations, which matched no filled cell. Look at those, since a misspelled source or value isn't an error. |
 | `dataset.restore(changes)` | Undoes any or all of the changes, or refuses the whole list with a `Conflict`. |
 
@@ -58,6 +58,30 @@ There are two demos. The first examines a made-up patient register, and the seco
 
     stet build demo/main.stet -o tmp/demo && tmp/demo
     stet build demo/scan.stet -o tmp/scan && tmp/scan FILE.csv [SOURCE_COLUMN]
+
+## One suspect, whatever its capitals
+In both searches, a suspect takes in its other spellings, which are the values in its column that differ
+only in the case of A to Z. They needn't have any evidence of their own.
+
+```text
+age = "N/A" in 6 records (score 3)
+  - is a placeholder word
+  - isn't a number, unlike 80 records
+  written "N/A" (3), "n/a" (2), "N/a" (1); the evidence is for the first
+  used by "north" (3 of 43), "south" (3 of 43)
+```
+
+Each spelling is judged by itself, and the one that would rank highest leads. The suspect has its value,
+evidence and score, while the count, sources and rank are of them all. `spellings` lists the leader and
+then the rest, heaviest first.
+
+`suspect.confirm()` is for just those spellings, so in a later batch it leaves an `n/A` alone. It's
+unmatched only if it meets none of them. A confirmation that you write is for the one value, unless you
+list `other_spellings`.
+
+A declaration is for one spelling too. If `n/a` is legitimate, it isn't taken in. If it's legitimate in
+one source, its records there aren't counted, and the confirmation lists that among its
+`spared_spellings`. That source's `N/A`s are still counted and blanked.
 
 ## Searching by source
 Pooling can hide one source's habit. A children's clinic may enter 99 for an unknown age, while a care
@@ -77,8 +101,9 @@ age = "99" in 6 records of "kids" (score 3)
 ```
 
 That's a source's own suspect, whose `owner` names the source. A source needs 30 records to be judged
-alone. If the value is a suspect for the whole table too, it's listed once, and `stands_out_in` has the
-sources whose own it would have been.
+alone. It only takes in that source's spellings, but "other sources have it" counts any. If the value is
+a suspect for the whole table too, it's listed once, and `stands_out_in` has the sources whose own any
+spelling would have been.
 
 In either search, a declaration can name a source, with or without a column. Here the clinic has thirty
 99s, and the search is given `[Legitimate { column: "age", value: "99", source: "home" }]`:
@@ -155,6 +180,8 @@ English.
 **An ordinary-looking value that fills most of a column may be missed,** such as a front desk's phone
 number in over half of the records. So may three codes beside yes and no.
 
+**With thousands of small sources, some get suspects of their own by chance.**
+
 The whole table is kept in memory. A million records of eight columns take about four seconds to
 examine. The time grows with the rows, and with the square of the number of columns. A saved change
 list grows with the number of changes times the number of columns.
@@ -166,19 +193,24 @@ four or five times as long, which is about 0.2 seconds.
 
 ## What's proved
 Of the suspects, in both searches:
-- A value that you declared legitimate is never a suspect. If you named a source, it's never that
-  source's own suspect, never stands out there, and that source isn't in a suspect's count or `sources`.
+- A value that you declared legitimate is never a suspect, or one of a suspect's spellings. If you named
+  a source, its records there aren't in any suspect's count or `sources`. A suspect only stands out in a
+  source where some of its records are counted.
 - A search only fails for a declaration that names an unknown column, or for lack of a source column
   when it's by source or a declaration names one.
 - Every suspect has some evidence other than a spike. Its score is the sum of its evidence, and is at
   least 2.
 - Some record holds each suspect, and it isn't blank or in the source column. A column's value is listed
-  once for the whole table, or else at most once for each source. They're in order of score, count,
-  column, value and source.
+  once for the whole table, or else at most once for each source, whatever its capitals. They're in
+  order of score, count, column, value and source.
+- The counts of a suspect's spellings are exact, and add up to its count. Its value comes first, and the
+  rest are in order of count and value. They differ from it only in the case of A to Z, and none is left
+  out that has a record to count.
 - A suspect's count of records is exact. So are each source's count and size. A suspect of the whole
-  table lists every source that uses the value once, heaviest first, in `sources` or `legitimate_in`.
+  table lists in `sources` every source that has a counted record, and in `legitimate_in` every one where
+  a spelling that it gives is held and legitimate. Each list has a source once, heaviest first.
 - For a source's own suspect, the count and the counts in its evidence are of that source's records
-  alone. The number of records in other sources is exact too.
+  alone. The number of records in other sources, in any spelling, is exact too.
 - Only a source with 30 records or more has its own suspects, or is named as one where a suspect stands
   out. Every smaller one is listed once, by name, with its exact size.
 - Every count in the fields of its evidence is exact: the records of each neighbor, those between a
@@ -190,8 +222,8 @@ Of the suspects, in both searches:
 Of cleaning:
 - `Dataset.new` keeps the table as you gave it. It only refuses two columns with one name, a row of
   the wrong length or an unknown source column.
-- `confirm` names its suspect's column and value, and any source that you gave. If you gave none,
-  cleaning the table that was searched blanks just the records in the suspect's count.
+- `confirm` names its suspect's column, just its spellings, and any source that you gave. If you gave
+  none, cleaning the table that was searched blanks just the records in the suspect's count.
 - `clean` blanks every confirmed cell and changes no other. A confirmation for one source leaves the
   other sources' records as they were, and none blanks a source that it spares. It only fails for a
   confirmation that names an unknown column or the source column, or that names or spares a source when
@@ -199,7 +231,7 @@ Of cleaning:
 - Every confirmation either matches a filled cell or is listed as unmatched, never both. Those are
   listed once each, in the order given.
 - The change list has each cell that changed once, in reading order, and no other. Restoring it gives
-  back the original.
+  back the original, with each cell in the spelling that it had.
 - Each change holds all the filled cells of its record in the cleaned copy, and no others.
 - `restore` never overwrites a cell that has a value, and never fills in another source's record, or
   one that disagrees with the change's.
@@ -221,12 +253,14 @@ No call panics or runs forever, whatever data it's given.
 - That a source's own suspects, their evidence and the sources where a suspect stands out are just what
   the ordinary search finds in that source's records, and that declaring a value legitimate in a source
   leaves the evidence as it was. The tests run the ordinary search on each source of random tables.
+- Which spelling leads. Choosing the highest ranked of those with enough evidence is proved as one step,
+  but not as part of a whole search. The same tests work it out slowly, from each spelling's evidence.
 - The sentences that a reviewer reads. The tests recount random tables from their rows, write what
   each suspect should say and compare it. Those tables have 19-digit numbers, several spellings of
   one number, dates in four forms, and times of day with and without zones.
 - How the data's characters are written in those sentences.
 - That the order of the records makes no difference, and that declaring a value legitimate changes no
-  other suspect.
+  suspect but the one that it's a spelling of.
 - That long numbers get the same distances and neighbors as short ones, and that a regular customer
   doesn't become a suspect by coming back more often.
 - That restoring still works after two cleanings, or after edits to other records and columns.

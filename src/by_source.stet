@@ -293,6 +293,7 @@ fn with_elsewhere(
   own.map(one => one.among(totals[one.at][folded(one.suspect.value)], dataset, legitimate))
 }
 
+// Counts the whole table's records of the suspects in one column.
 fn totals_for(own: [Own], at: Size, profile: Profile) -> Map<Text, Int> {
   proved require every one in own { one.suspect.value != "" }
 

@@ -32,7 +32,8 @@ pub data Suspect {
   evidence: List<Evidence>,
   sources: List<SourceUse>,
 
-  // A source's own suspect has an owner, and the lists below are empty. The whole table's has none.
+  // A source's own suspect has an owner, and the next three lists are empty. The whole table's
+  // has none.
   owner: Owner? = none,
 
   // The sources whose own suspect it would have been, heaviest first. Only the search by source
