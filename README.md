@@ -193,31 +193,32 @@ four or five times as long, which is about 0.2 seconds.
 
 ## What's proved
 Of the suspects, in both searches:
-- A value that you declared legitimate is never a suspect, or one of a suspect's spellings. If you named
-  a source, its records there aren't in any suspect's count or `sources`. A suspect only stands out in a
-  source where some of its records are counted.
-- A search only fails for a declaration that names an unknown column, or for lack of a source column
-  when it's by source or a declaration names one.
+- A value that you declared legitimate is never a suspect, or one of a suspect's spellings. If you
+  declared it for one source, its records there aren't counted in any suspect. Either way, that's just
+  the spelling that you declared.
+- A search only fails if a declaration names an unknown column, or if it needs a source column and the
+  table has none. The search by source needs one, and so does a declaration that names a source.
 - Every suspect has some evidence other than a spike. Its score is the sum of its evidence, and is at
   least 2.
 - Some record holds each suspect, and it isn't blank or in the source column. A column's value is listed
-  once for the whole table, or else at most once for each source, whatever its capitals. They're in
-  order of score, count, column, value and source.
-- The counts of a suspect's spellings are exact, and add up to its count. Its value comes first, and the
-  rest are in order of count and value. They differ from it only in the case of A to Z, and none is left
-  out that has a record to count.
-- A suspect's count of records is exact. So are each source's count and size. A suspect of the whole
-  table lists in `sources` every source that has a counted record, and in `legitimate_in` every one where
-  a spelling that it gives is held and legitimate. Each list has a source once, heaviest first.
+  once for the whole table, or else at most once for each source, whatever its capitals.
+- Suspects are in order of score, count, column, value and source.
+- A suspect's spellings differ only in the case of A to Z, and none is missed, apart from legitimate
+  ones. Their counts are exact, and add up to its count. Its value comes first, and the rest are in
+  order of count and value.
+- A suspect's count of records is exact. So are each source's count and size. `sources` has every source
+  with a counted record. For a suspect of the whole table, `legitimate_in` has every source that holds
+  one of its spellings legitimately. Both list a source once, heaviest first.
 - For a source's own suspect, the count and the counts in its evidence are of that source's records
   alone. The number of records in other sources, in any spelling, is exact too.
-- Only a source with 30 records or more has its own suspects, or is named as one where a suspect stands
-  out. Every smaller one is listed once, by name, with its exact size.
-- Every count in the fields of its evidence is exact: the records of each neighbor, those between a
-  range's ends, those that are numbers or dates, those on January 1 and the days after it, those left
-  out for having a time, and a value's companions and peers. src/exactness.stet says what each means.
-- A value that's said not to be a number or a date can't be read as one, with the day or the month
-  first.
+- Only a source with 30 records or more has its own suspects. The search by source lists every smaller
+  one once, by name, with its exact size.
+- A suspect only stands out in a source that has 30 records or more, some of which it counts.
+- Every count in a suspect's `evidence` is exact: the records of each neighbor, those between a range's
+  ends, those that are numbers or dates, those on January 1 and the days after it, those left out for
+  having a time, and a value's companions and peers. The evidence is for the first spelling, and doesn't
+  leave out legitimate records. src/exactness.stet says what each count means.
+- If a value is said not to be a number or a date, the package can't read it as one.
 
 Of cleaning:
 - `Dataset.new` keeps the table as you gave it. It only refuses two columns with one name, a row of
@@ -233,16 +234,20 @@ Of cleaning:
 - The change list has each cell that changed once, in reading order, and no other. Restoring it gives
   back the original, with each cell in the spelling that it had.
 - Each change holds all the filled cells of its record in the cleaned copy, and no others.
-- `restore` never overwrites a cell that has a value, and never fills in another source's record, or
-  one that disagrees with the change's.
+- `restore` never overwrites a cell that has a value. It never fills in another source's record, or one
+  that disagrees with the change's in a column that's filled in both.
 
 No call panics or runs forever, whatever data it's given.
 
 ### Where the proofs stop
-- The claims about numbers and dates use the package's own readers, in src/places.stet and
-  src/dates.stet. So a count is proved exact for the values as they were read, with the day or the
-  month first. That they were read and ordered rightly is only tested.
-- The claims about suspects would also hold if none were found.
+- Counts of numbers and dates are proved exact for the values as the package reads them, with either the
+  day or the month first. That it reads and orders them rightly is only tested. So a real date in a form
+  that it doesn't know "isn't a date", and a misread time is counted in the wrong place.
+- It isn't proved that any disguise is found, or that a suspect deserves its evidence: that it really
+  has the pattern, lies far from the range or spikes. So the rule that a value is never flagged just
+  for being common is only partly proved.
+- It isn't proved that a value goes back into the right record once rows have moved. See "Undoing a
+  cleaning".
 - A table that's too large for memory can still end the program.
 - The proofs take Stet's own libraries, such as `csv`, at their word.
 
