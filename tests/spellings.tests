@@ -132,7 +132,41 @@ test "a source that declares one spelling keeps just that one, in a later batch 
 
   later = register(rows_of([("west", "N/A", 1), ("west", "n/a", 1)]))
   expect later.clean([suspect.confirm()]).dataset.rows == [["west", ""], ["west", "n/a"]]
-  expect blanked_in(both_in_both(), suspect, "south").size == 5
+  expect both_in_both().clean([suspect.confirm("south")]).dataset
+    == ages_and([("north", "N/A", 4), ("north", "n/a", 1), ("south", "N/A", 3), ("south", "", 2)])
+}
+
+// Returns the one suspect of either search, given that "n/a" is real in the south.
+fn despite_south(dataset: Dataset) -> Suspect {
+  declared = [real("n/a", "south")]
+  found = if each(true, false) {
+    find_suspects_by_source(dataset, declared).suspects
+  } else {
+    find_suspects(dataset, declared)
+  }
+
+  [suspect] = found else panic("there's one")
+  suspect
+}
+
+test "naming a source where it counts records blanks just those, in a later batch too" {
+  dataset = ages_and([("north", "n/a", 4), ("south", "n/a", 2), ("south", "N/A", 1)])
+  suspect = despite_south(dataset)
+  expect "{suspect}".contains(`used by "north" (4 of 44), "south" (1 of 43)`)
+  expect blanked_in(dataset, suspect, "north") == List.filled(4, Text("north"))
+
+  in_south = suspect.confirm("south")
+  expect dataset.clean([in_south]).dataset
+    == ages_and([("north", "n/a", 4), ("south", "n/a", 2), ("south", "", 1)])
+
+  later = register(rows_of([("south", "n/a", 1), ("south", "N/A", 1)]))
+  expect later.clean([in_south]).dataset.rows == [["south", "n/a"], ["south", ""]]
+  expect register(rows_of([("south", "n/a", 1)])).clean([in_south]).unmatched == [in_south]
+}
+
+test "naming a source where it counts no record overrides the declaration" {
+  dataset = ages_and([("north", "n/a", 4), ("south", "n/a", 2)])
+  expect blanked_in(dataset, despite_south(dataset), "south") == ["south", "south"]
 }
 
 fn last_lines(declared: [Legitimate]) -> List<Text> {
