@@ -231,7 +231,9 @@ fn check(seed: Size) -> List<Suspect> {
     }
 
     for use in suspect.sources {
-      expect changes.count(change => change.source == use.source) == use.count
+      counted = changes.filter(change => change.source == use.source)
+      expect counted.size == use.count
+      expect dataset.clean([suspect.confirm(use.source)]).changes == counted
     }
   }
 
