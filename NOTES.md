@@ -1,11 +1,7 @@
 # Notes
 
 ## Open questions
-- **Should declaring `n/a` legitimate cover `N/A` too?** It doesn't: a declaration is for one spelling,
-  as a confirmation that's written by hand is. So a source that declares one spelling and also uses
-  another is in both "used by" and "legitimate in", for different records. Rule 7 is read as once in each.
-- **Should confirming for a source that I name blank a spelling that's legitimate there?** It does if the
-  suspect gives that spelling, since naming a source has always overridden a declaration.
+None.
 
 ## Rules that must always hold
 1. A value is never flagged just because it's common.
@@ -14,7 +10,7 @@
 4. A confirmation that I limited to one source leaves every other source's records alone.
 5. The change list gives me back exactly the data that I started with.
 6. Every count that I'm shown as evidence is exact, and its sentence says what it leaves out.
-7. No suspect, source of a suspect or changed cell is listed twice.
+7. No suspect or changed cell is listed twice, and a source is at most once in each of a suspect's lists.
 8. No data of mine makes the package panic.
 9. A value is never put back into a record that disagrees with the one it was taken from.
 10. Every confirmation either matches a filled cell or is listed as unmatched, never both.
@@ -22,6 +18,7 @@
 12. Confirming a suspect without naming a source blanks exactly the records in its count.
 13. The counts of a suspect's spellings are exact, and add up to its count.
 14. Restoring gives each cell back in the spelling that it had.
+15. Confirming a suspect for a source in which it counts records blanks exactly those records.
 
 ## Other rules
 - A spike alone is frequency alone. It supports other evidence, and never makes a suspect by itself.
@@ -56,7 +53,11 @@
   but not its evidence or score. A suspect with no record left isn't listed.
 - "Legitimate in" doesn't show a declared source that holds none of the value. Confirming still spares it.
 - Confirming with no source is for an own suspect's source alone, and otherwise for all but the sources
-  where each spelling was declared legitimate, in any batch. A source that I name overrides both.
+  where each spelling was declared legitimate, in any batch.
+- Confirming for a source in which the suspect counts records spares each spelling that's legitimate
+  there, in any batch. Naming any other source overrides the declarations, and an own suspect's source.
+- A source that declares one spelling and also uses another is in both "used by" and "legitimate in",
+  for different records.
 - A confirmation that spares a source, even for one spelling, is refused on a batch with no source column.
 - A confirmation never blanks a source that it spares, even one that it also names, though another
   confirmation may. One that only meets spared cells is unmatched.

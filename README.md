@@ -122,7 +122,11 @@ The suspect's `count` and `sources` leave the care home out, and `legitimate_in`
 `suspect.confirm()` blanks the records in the count. For a source's own suspect, it's limited to that
 source. For the whole table's, it's for every source but those where you declared the value legitimate.
 The confirmation lists those as `spared`, so they're spared in later batches too, and a batch with no
-source column is refused. `suspect.confirm(source)` is for the source that you name, declared or not.
+source column is refused.
+
+`suspect.confirm(source)` is for the source that you name. If the suspect counts records there, it blanks
+just those, and spares each spelling that's legitimate there, in later batches too. Naming any other
+source overrides your declarations for it, so `confirm("home")` blanks the care home's 99s.
 
 ## Undoing a cleaning
 A change holds its row's position, its column, the value that was blanked, the source, and its
@@ -224,7 +228,9 @@ Of cleaning:
 - `Dataset.new` keeps the table as you gave it. It only refuses two columns with one name, a row of
   the wrong length or an unknown source column.
 - `confirm` names its suspect's column, just its spellings, and any source that you gave. If you gave
-  none, cleaning the table that was searched blanks just the records in the suspect's count.
+  none, cleaning the table that was searched blanks just the records in the suspect's count. If you gave
+  a source in which it counts records, it blanks just those, and as many as it shows for that source.
+  In any batch, that confirmation spares each spelling that you declared legitimate there.
 - `clean` blanks every confirmed cell and changes no other. A confirmation for one source leaves the
   other sources' records as they were, and none blanks a source that it spares. It only fails for a
   confirmation that names an unknown column or the source column, or that names or spares a source when

@@ -231,7 +231,9 @@ spec fn shows_count(suspect: Suspect, named: Text?, count: Int) -> Bool {
 
 // Whether no source is named, or the table has sources and the suspect counts records in that one.
 spec fn can_name(named: Text?, suspect: Suspect, dataset: Dataset) -> Bool {
-  if named is some(source) { dataset.source_column is not none and lists_source(suspect, source) }
+  if named is some(source) {
+    dataset.source_column is not none and lists_source(suspect, source)
+  }
 }
 
 spec fn blanks_just_counted(
@@ -243,7 +245,11 @@ spec fn blanks_just_counted(
 ) -> Bool {
   not gives(suspect.spellings, "") and any column, name in dataset.columns {
     name == suspect.column
-      and shows_count(suspect, named, dataset.rows.count(cells => is_counted(cells, suspect, named, dataset, column, legitimate)))
+      and shows_count(
+        suspect,
+        named,
+        dataset.rows.count(cells => is_counted(cells, suspect, named, dataset, column, legitimate)),
+      )
       and every row, cells in dataset.rows {
         every at, value in cells {
           cleaned.rows.get(row)?.get(at)
@@ -257,8 +263,8 @@ spec fn blanks_just_counted(
   }
 }
 
-// Confirming any suspect of either search blanks just the records in its count. For a source in which
-// it counts records, it blanks just those.
+// Confirming any suspect of either search blanks just the records in its count. For a source in
+// which it counts records, it blanks just those.
 pub fn find_and_clean(
   dataset: Dataset,
   legitimate: [Legitimate],
@@ -281,7 +287,9 @@ pub fn find_and_clean(
 
   suspect = try found.get(rank)
   if named is some(source) {
-    if dataset.source_column is none or not suspect.sources.any(use => use.source == source) { return none }
+    if dataset.source_column is none or not suspect.sources.any(use => use.source == source) {
+      return none
+    }
   }
 
   (suspect, clean_one(dataset, suspect, named, proof_only(legitimate)))
@@ -366,7 +374,13 @@ fn confirmation_of(
   confirmation
 }
 
-spec fn is_for(suspect: Suspect, named: Text?, value: Text, source: Text, legitimate: [Legitimate]) -> Bool {
+spec fn is_for(
+  suspect: Suspect,
+  named: Text?,
+  value: Text,
+  source: Text,
+  legitimate: [Legitimate],
+) -> Bool {
   gives(suspect.spellings, value)
     and (named is none or named == source)
     and if suspect.owner is some(owner) {
@@ -378,11 +392,21 @@ spec fn is_for(suspect: Suspect, named: Text?, value: Text, source: Text, legiti
 
 // A suspect's count is of the records in the sources that it lists, which are those that its
 // confirmation is for.
-proof fn counts_sources(suspect: Suspect, named: Text?, dataset: Dataset, legitimate: [Legitimate], column: Int) {
+proof fn counts_sources(
+  suspect: Suspect,
+  named: Text?,
+  dataset: Dataset,
+  legitimate: [Legitimate],
+  column: Int,
+) {
   require is_sound_by_source(suspect, dataset, legitimate),
     dataset.columns.get(column) == suspect.column
 
-  claim shows_count(suspect, named, dataset.rows.count(cells => is_counted(cells, suspect, named, dataset, column, legitimate)))
+  claim shows_count(
+    suspect,
+    named,
+    dataset.rows.count(cells => is_counted(cells, suspect, named, dataset, column, legitimate)),
+  )
   claim every cells in dataset.rows {
     is_counted(cells, suspect, named, dataset, column, legitimate)
       == is_for(suspect, named, cells[column], dataset.source_in(cells), legitimate)

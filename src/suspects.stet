@@ -54,24 +54,29 @@ pub data Suspect {
 
 // Returns a confirmation of its spellings, to pass to `clean`. Unless you name a source, it's for
 // the suspect's owner, or if it has none, for every source but those where a spelling is
-// legitimate.
+// legitimate. If you name one of its `sources`, it spares the spellings that are legitimate there.
+// Naming any other overrides the declarations.
 pub fn Suspect.confirm(self, source: Str? = none) -> Confirmation {
   claim result.column == @column and result.value == @value
   claim every value: Text {
     result.other_spellings.has(value) == (value != @value and gives(@spellings, value))
   }
 
-  claim if source is none {
+  claim if source is some(named) {
+    result.source == source
+      and result.spared.is_empty()
+      and are_spared_in(named, result.spared_spellings, self)
+  } else {
     result.source == @owner?.source
       and result.spared == @spared
       and are_spared_spellings(result.spared_spellings, self)
-  } else {
-    result.source == source and result.spared.is_empty() and result.spared_spellings.is_empty()
   }
 
   other_spellings = @spellings.map(spelling => spelling.value).filter(value => value != @value)
   confirmation = Confirmation { column: @column, value: @value, source, other_spellings }
-  if source is not none { return confirmation }
+  if source is some(named) {
+    return Confirmation { ..confirmation, spared_spellings: @spared_in(named) }
+  }
 
   Confirmation {
     ..confirmation,
@@ -79,6 +84,15 @@ pub fn Suspect.confirm(self, source: Str? = none) -> Confirmation {
     spared: @spared,
     spared_spellings: @spared_spellings(),
   }
+}
+
+// Returns the spellings that are legitimate in this source, unless it counts no record there.
+fn Suspect.spared_in(self, source: Text) -> List<SparedSpelling> {
+  claim are_spared_in(source, result, self)
+
+  real = @spellings.filter(spelling => spelling.spared.has(source))
+  if real.is_empty() or not @sources.any(use => use.source == source) { return [] }
+  real.map(spelling => SparedSpelling { value: spelling.value, source })
 }
 
 // Returns the sources where only some of its spellings are legitimate, with each of those.

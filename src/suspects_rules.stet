@@ -376,6 +376,16 @@ spec fn are_spared_spellings(listed: [SparedSpelling], suspect: Suspect) -> Bool
   }
 }
 
+// Whether they're just what a confirmation for this source spares.
+spec fn are_spared_in(source: Text, listed: [SparedSpelling], suspect: Suspect) -> Bool {
+  every one: SparedSpelling {
+    listed.has(one)
+      == (one.source == source
+        and lists_source(suspect, source)
+        and is_spared_by(suspect.spellings, one))
+  }
+}
+
 spec fn is_spared_by(spellings: [Spelling], one: SparedSpelling) -> Bool {
   any spelling in spellings {
     spelling.value == one.value and spelling.spared.has(one.source)
