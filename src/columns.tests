@@ -27,3 +27,8 @@ pub fn verdicts(dataset: Dataset) -> List<Text> {
 pub fn flagged(values: [Text]) -> List<Text> {
   suspects.find(column(values), []).map(suspect => suspect.value)
 }
+
+// Returns all that a reviewer reads of each suspect.
+pub fn reports(values: [Text]) -> List<Text> {
+  suspects.find(column(values), []).map(suspect => "{suspect}")
+}

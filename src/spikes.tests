@@ -1,4 +1,4 @@
-import ./columns { column, flagged, numbers, times, verdicts }
+import ./columns { column, flagged, numbers, reports, times, verdicts }
 
 test "a spike at a value with a pattern is a suspect" {
   expect verdicts(column(numbers(50, 110, 10) + times(40, "99"))) == [
@@ -36,6 +36,34 @@ test "zero is an ordinary count, but not an ordinary measurement" {
 test "two spellings of a number don't hide each other" {
   values = numbers(50, 110, 10) + times(40, "99") + times(40, "99.0")
   expect flagged(values) == ["99", "99.0"]
+}
+
+fn found_code(code: Str) -> Text {
+  """
+    value = "{code}" in 100 records (score 2)
+      - is a number that programs use for "missing"
+      - spikes above 5 of its neighbors, which have at most 10 records each
+    """
+}
+
+test "two codes at the top of a column don't hide each other, even below an outlier" {
+  ages = numbers(18, 95, 10) + times(each(0, 1), "450")
+  expect reports(ages + numbers(98, 99, 100)) == [found_code("98"), found_code("99")]
+  expect flagged(ages + numbers(98, 99, 10)).is_empty()
+}
+
+test "nor do two at the bottom" {
+  expect reports(numbers(0, 89, 10) + times(100, "-1") + times(100, "-9"))
+    == [found_code("-1"), found_code("-9")]
+}
+
+test "in the midst of other numbers, those with a pattern are still each other's neighbors" {
+  var temperatures = List<Text>()
+  for at, count in [2, 5, 20, 200, 300, 200, 20, 5, 2] {
+    temperatures.append(times(count, "{94 + at}"))
+  }
+
+  expect flagged(temperatures).is_empty()
 }
 
 test "text spikes above its alphabetical neighbors, other disguises aside" {
