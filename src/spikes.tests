@@ -57,6 +57,30 @@ test "nor do two at the bottom" {
     == [found_code("-1"), found_code("-9")]
 }
 
+type Copies = Int where 0 <= it <= 120
+type Oldest = Int where 89 <= it <= 96
+
+test "whichever codes are at the ends, each is found just if it spikes above the real values" (
+  copies: [Copies; 5],
+  oldest: Oldest,
+  has_outliers: Bool,
+) {
+  // There are always two below zero, since a lone one would be far from the rest.
+  codes: List<(Str, Size)> = [
+    ("-1", copies[0] + 1),
+    ("-9", copies[1] + 1),
+    ("97", copies[2]),
+    ("98", copies[3]),
+    ("99", copies[4]),
+  ]
+
+  var values = numbers(0, oldest, 10) + codes.flat_map(((code, count)) => times(count, code))
+  if has_outliers { values.extend(["-450", "450"]) }
+
+  // It takes 23 records to be four standard deviations above 10.
+  expect flagged(values).sorted() == codes.filter(code => code.1 >= 23).map(code => Text(code.0))
+}
+
 test "in the midst of other numbers, those with a pattern are still each other's neighbors" {
   var temperatures = List<Text>()
   for at, count in [2, 5, 20, 200, 300, 200, 20, 5, 2] {
