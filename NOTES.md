@@ -1,7 +1,9 @@
 # Notes
 
 ## Open questions
-None.
+- **Should a steep climb to 99 be spared?** It isn't, since the numbers with a pattern at an end aren't
+  each other's neighbors, and so can't show a slope. With 90 to 96 once each, three 97s, twenty 98s and
+  130 99s, the last two are suspects. They may be survey codes, but may be honest oxygen saturations.
 
 ## Rules that must always hold
 1. A value is never flagged just because it's common.
@@ -88,6 +90,9 @@ None.
   such as 9.99.
 - A spike's neighbors are the five nearest values on each side that aren't outliers or suspects
   already, each in its most common spelling.
+- Numbers that have a pattern, and sit together at either end of a column, outliers aside, aren't each
+  other's neighbors. They're still the neighbors of every other value, outliers included. They sit together
+  if no other number lies between them, and a number has the pattern of its most common spelling.
 - January 1 and the days that it's compared with only count dates that have no time, or are at
   midnight exactly.
 - At most five values at each end of a column can be far from the rest. More are a second population.

@@ -184,6 +184,11 @@ English.
 **An ordinary-looking value that fills most of a column may be missed,** such as a front desk's phone
 number in over half of the records. So may three codes beside yes and no.
 
+**Codes in the midst of other numbers can hide each other,** as 98 and 99 do among ages that run to 110,
+since there they may be honest temperatures. At either end of a column, outliers aside, numbers that have
+a pattern aren't each other's neighbors. So both are found among ages that stop at 95, and so are -1 and
+-9 below 0. But real counts that climb steeply through 97, 98 and 99, and stop there, can be flagged too.
+
 **With thousands of small sources, some get suspects of their own by chance.**
 
 The whole table is kept in memory. A million records of eight columns take about four seconds to

@@ -33,6 +33,14 @@ internal fn patterns_in(profile: Profile, scale: Scale) -> List<Finding> {
   findings
 }
 
+// Whether the point is a number that has a pattern, in its most common spelling.
+internal fn may_be_code(profile: Profile, scale: Scale, at: Size) -> Bool {
+  require at < scale.points.size
+  proved require scale.is_of(profile)
+
+  scale.kind is :numbers and shape_at(scale, at, profile.value(scale.points[at].ids[0])) is not none
+}
+
 fn finding(id: Size, shape: Shape) -> Finding {
   Finding { id, evidence: Evidence { sign: :pattern(shape.pattern), strength: shape.strength } }
 }

@@ -5,6 +5,7 @@ import ./exactness { is_exact_spike }
 import ./outliers { Ordinary }
 import ./profile { Profile }
 import ./scale { Scale, reach }
+import ./shapes { may_be_code }
 
 // `doubted` has the ids of the values that are suspects already. They and the outliers aren't used
 // as neighbors, or two disguises side by side would hide each other.
@@ -29,11 +30,13 @@ internal fn spikes_in(
     if not doubted.has(scale.points[at].ids[0]) { trusted.push(at) }
   }
 
+  runs = codes_at_ends(profile, scale, ordinary)
   var findings = List<Finding>()
   for at, point in scale.points {
     if profile.count(point.ids[0]) < min_repeats { continue }
-    below = trusted[..trusted.partition_point(other => other < at)].last_items(reach)
-    above = trusted[trusted.partition_point(other => other <= at)..].first_items(reach)
+    own = runs.first_where(run => run.first <= at < run.end) else Run { first: at, end: at + 1 }
+    below = trusted[..trusted.partition_point(other => other < own.first)].last_items(reach)
+    above = trusted[trusted.partition_point(other => other < own.end)..].first_items(reach)
 
     // In a column of a few choices, one of them is often the usual answer.
     if below.size + above.size < reach { continue }
@@ -63,6 +66,20 @@ internal fn spikes_in(
   }
 
   findings
+}
+
+// The points in `first..end`, which aren't each other's neighbors.
+data Run { first: Size, end: Size }
+
+// Returns the numbers with a pattern that sit together at each end of the ordinary points, as a
+// survey's 98 and 99 do. Further in, they may be honest temperatures.
+fn codes_at_ends(profile: Profile, scale: Scale, ordinary: Ordinary) -> [Run; 2] {
+  proved require scale.is_of(profile) and ordinary.is_part_of(scale)
+
+  var low = ordinary.first, high = ordinary.end
+  while low < high and may_be_code(profile, scale, low) { low += 1 }
+  while low < high and may_be_code(profile, scale, high - 1) { high -= 1 }
+  [Run { first: ordinary.first, end: low }, Run { first: high, end: ordinary.end }]
 }
 
 // Counts often climb toward one end of a scale, and the top of that slope isn't a spike.

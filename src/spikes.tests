@@ -19,9 +19,22 @@ test "a spike that's a little way from the rest is a suspect" {
   expect flagged(numbers(18, 90) + times(5, "120")) == ["120"]
 }
 
+// Returns the numbers from `first` on, with these counts.
+fn counted_from(first: Int, counts: [Size]) -> List<Text> {
+  var values = List<Text>()
+  for at, count in counts { values.append(times(count, "{first + at}")) }
+  values
+}
+
+const steep: List<Size> = [1, 1, 1, 1, 1, 1, 1, 3, 20, 130]
+
 test "the top of a slope isn't a spike" {
-  values = numbers(90, 96) + times(3, "97") + times(20, "98") + times(130, "99")
-  expect flagged(values).is_empty()
+  expect flagged(counted_from(each(68, 79), steep)).is_empty()  // These end at 77 and 88.
+  expect flagged(counted_from(90, [50, 65, 85, 110, 143, 186, 242, 314, 408, 530])).is_empty()
+}
+
+test "a climb that only starts among the codes at an end is taken for codes" {
+  expect flagged(counted_from(90, steep)) == ["99", "98"]
 }
 
 test "the usual answer among a few choices isn't a spike" {
@@ -82,12 +95,15 @@ test "whichever codes are at the ends, each is found just if it spikes above the
 }
 
 test "in the midst of other numbers, those with a pattern are still each other's neighbors" {
-  var temperatures = List<Text>()
-  for at, count in [2, 5, 20, 200, 300, 200, 20, 5, 2] {
-    temperatures.append(times(count, "{94 + at}"))
-  }
+  expect flagged(counted_from(94, [2, 5, 20, 200, 300, 200, 20, 5, 2])).is_empty()
+  expect flagged(numbers(18, 110, 10) + numbers(98, 99, 100)).is_empty()
+}
 
-  expect flagged(temperatures).is_empty()
+test "only numbers are codes, and zero isn't one where 1 comes next" {
+  expect flagged(times(10, "-9") + numbers(-1, 0, 100) + numbers(1, 89, 10)).is_empty()
+
+  items = numbers(1, 9).map(n => "item {n}")
+  expect flagged(items + times(100, "na") + times(100, "nil")).is_empty()
 }
 
 test "text spikes above its alphabetical neighbors, other disguises aside" {
