@@ -1,8 +1,24 @@
-import ./columns { column, flagged, numbers, times, verdicts }
+import ./columns { column, flagged, numbers, reports, times, verdicts }
 
 test "a pattern of digits is a suspect where numbers are sparse, even if it's used once" {
-  phones: List<Text> = List.filled_by(50, n => "{2_120_000_000 + n * 104_729_331}")
-  expect flagged(phones + ["5555555555"]) == ["5555555555"]
+  sparse: List<Text> = List.filled_by(50, n => "{2_120_000_000 + n * 104_729_331}")
+  expect flagged(sparse + ["5555555555"]) == ["5555555555"]
+}
+
+fn phones() -> List<Text> { List.filled_by(790, n => "1-{200 + n}-555-{n.zero_pad(4)}") }
+
+fn found_nines(shown: Str) -> Text {
+  """
+    value = "{shown}" in 100 records (score 3)
+      - repeats the same keys
+      - spikes above 5 of its neighbors, which have at most 1 record each
+    """
+}
+
+test "nines are found with en dashes or no-break spaces between them" {
+  expect reports(phones() + times(100, "999–999–9999")) == [found_nines("999–999–9999")]
+  expect reports(phones() + times(100, "999\u{a0}999\u{a0}9999"))
+    == [found_nines(`999\u{A0}999\u{A0}9999`)]
 }
 
 test "the same pattern is no suspect among serial numbers" {

@@ -1,0 +1,21 @@
+// Phones and word processors put in curly apostrophes, long dashes and special spaces by
+// themselves.
+
+import disguised { find_suspects }
+import ../src/columns { column, reports, times }
+
+fn placeholder(value: Str, records: Int) -> Text {
+  "value = \"{value}\" in {records} records (score 2)\n  - is a placeholder word"
+}
+
+test "a placeholder is found however it's typeset, and is still a value of its own" {
+  answers = ["Yes", "No", "Sometimes"].flat_map(answer => times(100, answer))
+  unsure = times(20, "Unknown…") + times(10, "Don't know")
+  original = answers + times(90, "Don’t know") + unsure
+  expect reports(original)
+    == [placeholder("Don’t know", 90), placeholder("Unknown…", 20), placeholder("Don't know", 10)]
+
+  cleaned = column(original).clean([find_suspects(column(original))[0].confirm()])
+  expect cleaned.dataset == column(answers + times(90, "") + unsure)
+  expect cleaned.dataset.restore(cleaned.changes) == column(original)
+}
