@@ -77,6 +77,49 @@ test "case and surrounding spaces make no difference" (value: Text) {
   expect shape_of(" {value.upper_ascii()} ") == shape_of(value)
 }
 
+// Each plain mark, and every character that's typeset for it.
+const typeset: List<(Text, Text)> = [
+  ("'", "\u{2018}\u{2019}"),
+  ("-", "\u{2010}\u{2011}\u{2012}\u{2013}\u{2014}\u{2015}"),
+  ("...", "\u{2026}"),
+  (" ", "\t\n\u{b}\u{c}\r\u{85}\u{a0}\u{1680}\u{2028}\u{2029}\u{202f}\u{205f}\u{3000}"),
+  (" ", "\u{2000}\u{2001}\u{2002}\u{2003}\u{2004}\u{2005}\u{2006}\u{2007}\u{2008}\u{2009}\u{200a}"),
+]
+
+// Tries each mark between the two parts.
+fn expect_same_when_typeset(before: Str, after: Str) {
+  for (plain, chars) in typeset {
+    for char in chars.chars {
+      expect shape_of("{before}{char}{after}") == shape_of("{before}{plain}{after}")
+    }
+  }
+}
+
+test "a typeset mark is as good as the plain one, anywhere in a value with any pattern" {
+  value = each(
+    "",
+    "??",
+    "Unknown",
+    "N/A",
+    "NA",
+    "test@test.com",
+    "+19999999999",
+    "abcd",
+    "asdf",
+    "1",
+    "99",
+    "9.99",
+    "Ann",
+  )
+  for at in 0..=value.size { expect_same_when_typeset(value[..at], value[at..]) }
+}
+
+test "that's so in any text" (before: Text, after: Text) { expect_same_when_typeset(before, after) }
+
+test "other scripts and symbols still have no pattern, even beside a typeset mark" {
+  expect shape_of(each("N’Añ", "李—unknown", "999–999–9999€", "…\u{200b}")) is none
+}
+
 test "default dates are weak" {
   default =
     Date.parse(each("1984-01-01", "9999-12-31", "1899-12-30", "1969-12-31")) else panic("a date")
