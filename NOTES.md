@@ -86,6 +86,10 @@
   is missed, and `1980-01-01-05:00` is five in the morning, with no zone.
 - Any number or word after a time counts as its zone, except AM, PM, h, hr, hrs, hours, o'clock, noon,
   midnight and Uhr.
+- A value has the pattern that it would have with `'` for U+2018 and U+2019, `-` for U+2010 to U+2015,
+  three dots for `…`, and a plain space for any of Unicode's white space. That includes tabs and line breaks,
+  but not U+200B. It's still another value, and not a spelling. Nor is it read as a number or a date, so
+  `1980–01–01` with en dashes "isn't a date", and isn't January 1.
 - Zero has no pattern where the next value up is 1, since it's then an ordinary count. Nor does a price
   such as 9.99.
 - A spike's neighbors are the five nearest values on each side that aren't outliers or suspects

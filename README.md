@@ -158,6 +158,9 @@ Strong evidence scores 2 and weak evidence 1. A suspect needs 2, and something b
 | A spike above its neighbors | 40 pulses of 99, beside 10 each of 98 and 100 | never |
 | A spike on January 1 | too many over all years together | never |
 
+Curly apostrophes, long dashes, `…` and special spaces don't hide a pattern, so `Don’t know` is found just
+as `Don't know` is. They're still two values, with a suspect each, and `–1` with an en dash isn't a number.
+
 Where a suspect's text shows your data, a line feed, carriage return, tab, backslash and double quote
 are written as `\n`, `\r`, `\t`, `\\` and `\"`. Any other control character, any format character and
 any space but the plain one is written by its code, as in `\u{A0}` or `\u{200B}`. The suspect's fields

@@ -54,11 +54,8 @@ const counting = "012345678901234567890"
 const home_row = ascii_set("sdfghjkl")
 
 internal fn shape_of(value: Str) -> Shape? {
-  text = unicode.trim(value).lower_ascii()
+  text = try plainly_typed(unicode.trim(value))
   if text.chars.all(is_filler) { return strong(:no_content) }
-
-  // Dropping the letters of another script could leave something that looks like a pattern.
-  if not text.is_ascii() { return none }
   if text is "n/a" | "#n/a" | "n.a." | `n\a` | `\n` { return strong(:placeholder_word) }
 
   // An e-mail address is judged by the part that its owner chose.
@@ -85,9 +82,30 @@ internal fn shape_of_date(date: Date) -> Shape? {
   }
 }
 
+// Returns the value in lower case, with plain apostrophes, dashes, dots and spaces. Returns none if
+// that isn't ASCII, since dropping the letters of another script could leave what looks like a
+// pattern.
+fn plainly_typed(value: Str) -> Text? {
+  if value.bytes.all(byte => byte is ' '..='~') { return value.lower_ascii() }
+
+  var text = ""
+  for char in value.chars {
+    match char {
+      '\u{2018}' | '\u{2019}' => text.add("'")
+      '\u{2010}'..='\u{2015}' => text.add("-")
+      '…' => text.add("...")
+      _ if char.is_space() => text.add(" ")
+      '\u{0}'..='\u{7f}' => text.push_char(char.lower_ascii())
+      else => return none
+    }
+  }
+
+  text
+}
+
 // Other symbols, such as $ or +, are often real ratings or signs.
 fn is_filler(char: Char) -> Bool {
-  char is ' ' | '-' | '.' | ',' | '?' | '_' | '/' | '\\' | '#' | '*' | '(' | ')' | '–' | '—' | '…'
+  char is ' ' | '-' | '.' | ',' | '?' | '_' | '/' | '\\' | '#' | '*' | '(' | ')'
 }
 
 // Returns the letters and digits, without what separates them.

@@ -2,7 +2,7 @@
 // themselves.
 
 import disguised { find_suspects }
-import ../src/columns { column, reports, times }
+import ../src/columns { column, numbers, reports, times, verdicts }
 
 fn placeholder(value: Str, records: Int) -> Text {
   "value = \"{value}\" in {records} records (score 2)\n  - is a placeholder word"
@@ -18,4 +18,13 @@ test "a placeholder is found however it's typeset, and is still a value of its o
   cleaned = column(original).clean([find_suspects(column(original))[0].confirm()])
   expect cleaned.dataset == column(answers + times(90, "") + unsure)
   expect cleaned.dataset.restore(cleaned.changes) == column(original)
+}
+
+test "a typeset number or date isn't read as one" {
+  expect verdicts(column(numbers(0, 89) + ["–99"]))
+    == [`–99: is a number that programs use for "missing"; isn't a number, unlike 90 records`]
+
+  days = numbers(10, 28).map(day => "1980-02-{day}")
+  expect verdicts(column(days + times(5, "1980–01–01")))
+    == ["1980–01–01: isn't a date, unlike 19 records"]
 }
