@@ -21,6 +21,17 @@ test "nines are found with en dashes or no-break spaces between them" {
     == [found_nines(`999\u{A0}999\u{A0}9999`)]
 }
 
+test "nines are found after a country code that has no plus" {
+  nines = each("1-999-999-9999", "1 (999) 999-9999", "44 9999 999999")
+  expect reports(phones() + times(100, nines)) == [found_nines(nines)]
+}
+
+test "that's so among numbers too, where a round amount isn't a suspect" {
+  bare = phones().map(phone => phone.replace("-", ""))
+  expect reports(bare + times(100, "19999999999")) == [found_nines("19999999999")]
+  expect flagged(each(bare, phones()) + ["10000000000"]).is_empty()
+}
+
 test "the same pattern is no suspect among serial numbers" {
   expect flagged(numbers(1_234_560, 1_234_570) + numbers(1_111_100, 1_111_111)).is_empty()
 }
