@@ -24,6 +24,38 @@ test "long repetitions are strong" {
   expect shape_of(value) == strong(:repetition)
 }
 
+type CountryCode = Int where 1 <= it <= 999
+type Length = Int where 9 <= it <= 14
+
+// Writes a phone number in each of the usual ways, without a plus.
+fn dialed(code: Int, digits: Str) -> Text {
+  (area, exchange, line) = (digits[..3], digits[3..6], digits[6..])
+  gap = each("", " ", "-", ".", "\u{a0}")
+  each(
+    "{code}{gap}{digits}",
+    "{code}{gap}{area}{gap}{exchange}{gap}{line}",
+    "{code} ({area}) {exchange}{gap}{line}",
+    "({code}){gap}{digits}",
+  )
+}
+
+test "nine or more nines after any country code are a strong repetition, with or without a plus" (
+  code: CountryCode,
+  length: Length,
+) {
+  expect shape_of(each("", "+") + dialed(code, "9".repeat(length))) == strong(:repetition)
+}
+
+test "no other digits are found after a country code without its plus" (length: Length) {
+  digits = each("0".repeat(length), "8".repeat(length), "234567890123456"[..length])
+  expect shape_of(dialed(44, digits)) is none
+  expect shape_of("+44 {digits}") is not none
+}
+
+test "nor are eight nines, or nines after what can't be a country code" {
+  expect shape_of(each("45 9999 9999", "1234 999 999 999", "-1999999999", "$1,999,999,999")) is none
+}
+
 test "short repetitions are weak" {
   expect shape_of(each("999", "-9999.0", "999.9", "11111", "121212", "AAA", "hahaha"))
     == weak(:repetition)
