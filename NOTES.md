@@ -90,6 +90,8 @@
   three dots for `…`, and a plain space for any of Unicode's white space. That includes tabs and line breaks,
   but not U+200B. It's still another value, and not a spelling. Nor is it read as a number or a date, so
   `1980–01–01` with en dashes "isn't a date", and isn't January 1.
+- A country code without a `+` is the first one to three digits of a value that starts with a digit or `(`.
+  So `1999999999` and `1.999999999` have the pattern of nines, and `-1999999999` and `$1,999,999,999` don't.
 - Zero has no pattern where the next value up is 1, since it's then an ordinary count. Nor does a price
   such as 9.99.
 - A spike's neighbors are the five nearest values on each side that aren't outliers or suspects

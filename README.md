@@ -192,6 +192,10 @@ since there they may be honest temperatures. At either end of a column, outliers
 a pattern aren't each other's neighbors. So both are found among ages that stop at 95, and so are -1 and
 -9 below 0. But real counts that climb steeply through 97, 98 and 99, and stop there, can be flagged too.
 
+**After a country code with no `+`, only nine or more nines are a pattern,** as in `1-999-999-9999`. So a
+round amount such as `10000000000` has none, but nor has `1-000-000-0000` or `1-555-555-5555`. With the `+`,
+those are found too.
+
 **With thousands of small sources, some get suspects of their own by chance.**
 
 The whole table is kept in memory. A million records of eight columns take about four seconds to

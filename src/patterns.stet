@@ -171,7 +171,14 @@ fn shape_of_digits(text: Str) -> Shape? {
     }
   }
 
-  none
+  // Without a +, only nines will do, or a round amount such as 10000000000 would have a pattern.
+  may_start_with_code = number.bytes.first() is some('0'..='9' | '(')
+  if may_start_with_code and are_nines_after_code(digits) { strong(:repetition) } else { none }
+}
+
+// Whether they're a code of one to three digits, and then nine or more nines.
+fn are_nines_after_code(digits: [u8]) -> Bool {
+  digits.size >= 10 and digits[min(3, digits.size - 9)..].all(digit => digit == '9')
 }
 
 fn shape_of_digit_run(digits: [u8]) -> Shape? {
