@@ -1,4 +1,4 @@
-import ./columns { column, flagged, times, verdicts }
+import ./columns { column, flagged, numbers, reports, times, verdicts }
 
 // One birthday on each of the first 20 days of January, in each year from 1950 to 1959.
 fn birthdays() -> List<Text> {
@@ -49,4 +49,28 @@ test "the sentence says how many records it left out for having a time" {
 test "January 1 is found where a narrow space comes before AM, as Java and browsers write it" {
   values = birthdays() + new_years() + new_years()
   expect flagged(values.map(date => "{date}, 12:00:00\u{202f}AM")).size == new_years().size
+}
+
+fn with_three_at(time: Str) -> List<Text> {
+  numbers(2, 31).map(day => "1980-01-{day.pad_start(2, '0')}")
+    + numbers(1981, 2000).map(year => "{year}-01-01")
+    + times(3, "1990-01-01 {time}")
+}
+
+test "12:00 midnight is counted with January 1" {
+  expected = """
+    value = "1990-01-01 12:00 midnight" in 3 records (score 2)
+      - is January 1, or another date that programs default to
+      - January 1 has 23 records over all years, and the next 10 days in use have at most 1 each
+    """
+  found = reports(with_three_at("12:00 midnight"))
+  expect found.size == 21 and found[0] == expected
+}
+
+test "12:00 noon is left out" {
+  counts =
+    "January 1 has 20 records over all years, and the next 10 days in use have at most 1 each, "
+      + "leaving out the column's 3 records with a time other than midnight"
+  found = reports(with_three_at("12:00 noon"))
+  expect found.size == 20 and found.all(report => report.ends_with(counts))
 }
