@@ -51,12 +51,39 @@ test "every hour of a twelve-hour clock is read, however its mark is spelled and
     == "1980-04-03 +{hour * 3600 + 300}"
 }
 
+// A word that's added to `clock_words` fails this until its hour is given here.
+table hour_of_twelve(word: Str) -> Int? {
+  "a" or "am" or "midnight"    => 0
+  "p" or "pm" or "m" or "noon" => 12
+  "clock" or "h" or "hours" or "hr" or "hrs" or "o" or "uhr" => 12
+  else                         => none
+}
+
+test "every word that's known after a time gives 12:00 its meaning, however it's written" {
+  space = each("", " ", "\u{a0}")
+  (time, zone) = (each("12:00", "12:00:00.000"), each("", " EST"))
+  for word in clock_words {
+    hour = hour_of_twelve(word) else panic("what does {word} mean?")
+    for written in [word, word.upper_ascii(), word[..1].upper_ascii() + word[1..]] {
+      expect shown("3/4/1980 {time}{space}{written}{zone}") == "1980-04-03 +{hour * 3600}"
+    }
+  }
+}
+
 test "a mark doesn't move an hour that's past twelve" {
   expect shown("3/4/1980 13:01 {each("A", "AM", "PM")}") == "1980-04-03 +46860"
 }
 
 test "no zone changes the hour of a twenty-four-hour clock" (hour: Hour) {
-  zone = each("Z", " AMT", " PMST", " Europe/Amsterdam", "[America/Lima]", " (hora de España)")
+  zone = each(
+    "Z",
+    " AMT",
+    " PMST",
+    " Europe/Amsterdam",
+    "[America/Lima]",
+    " (hora de España)",
+    " Midnightsun",
+  )
   expect shown("3/4/1980 {hour}:05{zone}") == "1980-04-03 +{hour * 3600 + 300}"
 }
 

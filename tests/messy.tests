@@ -141,7 +141,7 @@ fn Writer.stamp(edit self, year: Int, month: Int, day: Int, ms: Int) -> Text {
     (time, zone) = match @rng.below(3) {
       0 => ("{hour.zero_pad(2)}:{rest}", "Z")
       1 => ("{hour}:{rest}", " Europe/Amsterdam")
-      else => ("{(hour + 11) % 12 + 1}:{rest} {if hour < 12 { "AM" } else { "PM" }}", " +01:00")
+      else => ("{(hour + 11) % 12 + 1}:{rest} {mark_at(ms, year)}", " +01:00")
     }
 
     text += " {time}"
@@ -153,4 +153,11 @@ fn Writer.stamp(edit self, year: Int, month: Int, day: Int, ms: Int) -> Text {
 
   @stamps[text] = Stamp { date, ms }
   text
+}
+
+// In even years, twelve o'clock is written with a word.
+fn mark_at(ms: Int, year: Int) -> Str {
+  if year % 2 == 0 and ms == 0 { return "midnight" }
+  if year % 2 == 0 and ms == 43_200_000 { return "noon" }
+  if ms < 43_200_000 { "AM" } else { "PM" }
 }
