@@ -84,6 +84,7 @@
 - A time is taken as it's written, whatever its zone. AM and PM are known in any case, with or without
   dots, after any kind of space, and as a bare A or P. So a local January 1 that was stored in UTC
   is missed, and `1980-01-01-05:00` is five in the morning, with no zone.
+- `12:00 midnight`, in any capitals, is `12:00 AM`, at the start of its day. `12:00 noon` is noon.
 - Any number or word after a time counts as its zone, except AM, PM, h, hr, hrs, hours, o'clock, noon,
   midnight and Uhr.
 - A value has the pattern that it would have with `'` for U+2018 and U+2019, `-` for U+2010 to U+2015,

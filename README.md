@@ -178,8 +178,9 @@ English.
 - Numbers are read as in `42`, `-3.5`, `+.5` and `1.2e-3`. With a unit, a thousands separator or a
   decimal comma they're text, so `99,999` is a suspect even among similar amounts.
 - Dates are read as in `1980-04-03`, `1980/4/3`, `19800403`, `3/4/1980`, `3.4.80`, `3 Apr 1980`,
-  `03-APR-1980` and `April 3, 1980`. A time may follow, as in `T13:01:00.5Z` or `1:01 PM EST`.
-  `Feb 3rd, 1980`, `1980-02` and `1980-01-01Z` aren't dates, so among dates five of one make a suspect.
+  `03-APR-1980` and `April 3, 1980`. A time may follow, as in `T13:01:00.5Z`, `1:01 PM EST` or
+  `12:00 midnight`. `Feb 3rd, 1980`, `1980-02` and `1980-01-01Z` aren't dates, so among dates five of one
+  make a suspect.
 - A whole column has `03/04/80` read in one order, day or month first, even where its sources differ.
   American firsts of the month can then be taken for days in January.
 - Two-digit years stand for 1969 to 2068. So a birthday in `68` is in 2068, and is far from the rest.

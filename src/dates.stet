@@ -100,9 +100,9 @@ fn Scanner.time_on(edit self, date: Date) -> DateTime? {
   if hour >= 24 or minute >= 60 or second > 60 { return none }
 
   fraction = @fraction()
-  if hour == 12 and @has_mark("a", "am") {
+  if hour == 12 and @has_mark("a", ["am", "midnight"]) {
     hour = 0
-  } else if hour < 12 and @has_mark("p", "pm") {
+  } else if hour < 12 and @has_mark("p", ["pm"]) {
     hour += 12
   }
 
@@ -118,15 +118,16 @@ fn Scanner.fraction(edit self) -> [u8] {
   written[..(written.find_last_where(digit => digit != '0') else -1) + 1]
 }
 
-// Looks for AM or PM as a whole word, so Amsterdam isn't in the morning. Anything but a letter may
-// set it off, such as a no-break space. The initial will do if it comes first, or is dotted.
-fn Scanner.has_mark(self, initial: Str, mark: Str) -> Bool {
+// Looks for a mark such as AM as a whole word, so Amsterdam isn't in the morning. Anything but a
+// letter may set it off, such as a no-break space. The initial will do if it comes first, or is
+// dotted.
+fn Scanner.has_mark(self, initial: Str, marks: [Str]) -> Bool {
   var is_first = true
   for at, byte in @rest {
     if not byte.is_letter() or (at > 0 and @rest[at - 1].is_letter()) { continue }
     end = @rest.skip(at, letters)
     word = @rest[at..end]
-    if word.equals_no_case_ascii(mark) { return true }
+    if marks.any(mark => word.equals_no_case_ascii(mark)) { return true }
     is_dotted = @rest[end..].first_items(2).equals_no_case_ascii(".m")
     if word.equals_no_case_ascii(initial) and (is_first or is_dotted) { return true }
     is_first = false
