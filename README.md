@@ -242,8 +242,9 @@ Of cleaning:
   the wrong length or an unknown source column.
 - `confirm` names its suspect's column, just its spellings, and any source that you gave. If you gave
   none, cleaning the table that was searched blanks just the records in the suspect's count. If you gave
-  a source in which it counts records, it blanks just those, and as many as it shows for that source.
-  In any batch, that confirmation spares each spelling that you declared legitimate there.
+  a source in which it counts records, and the table has a source column, it blanks just those records,
+  and as many as it shows for that source. In any batch, that confirmation spares each spelling that you
+  declared legitimate there.
 - `clean` blanks every confirmed cell and changes no other. A confirmation for one source leaves the
   other sources' records as they were, and none blanks a source that it spares. It only fails for a
   confirmation that names an unknown column or the source column, or that names or spares a source when
@@ -273,7 +274,8 @@ No call panics or runs forever, whatever data it's given.
 ## What's only tested
 - Which values are found, which evidence they get and how strong it is. That includes the choice of a
   spike's neighbors, a range's ends and the days after January 1. The tests use examples of each kind
-  of evidence, and made-up registers with and without disguises, of up to a million records.
+  of evidence, and made-up registers with and without disguises, of up to a million records. They also
+  draw codes at a column's ends, typeset marks inside values, and nines after country codes.
 - That a source's own suspects, their evidence and the sources where a suspect stands out are just what
   the ordinary search finds in that source's records, and that declaring a value legitimate in a source
   leaves the evidence as it was. The tests run the ordinary search on each source of random tables.
