@@ -1,26 +1,20 @@
 # Notes
 
-## Open questions
-- **Should a steep climb to 99 be spared?** It isn't, since the numbers with a pattern at an end aren't
-  each other's neighbors, and so can't show a slope. With 90 to 96 once each, three 97s, twenty 98s and
-  130 99s, the last two are suspects. They may be survey codes, but may be honest oxygen saturations.
-
 ## Rules that must always hold
 1. A value is never flagged just because it's common.
 2. A value that I declared legitimate is never flagged. If I named a source, it's never flagged there.
-3. Nothing is blanked unless I confirmed it, and everything that I confirmed is blanked.
-4. A confirmation that I limited to one source leaves every other source's records alone.
-5. The change list gives me back exactly the data that I started with.
-6. Every count that I'm shown as evidence is exact, and its sentence says what it leaves out.
-7. No suspect or changed cell is listed twice, and a source is at most once in each of a suspect's lists.
-8. No data of mine makes the package panic.
-9. A value is never put back into a record that disagrees with the one it was taken from.
-10. Every confirmation either matches a filled cell or is listed as unmatched, never both.
-11. A source's own suspect has just the count and evidence that its source's records would give alone.
-12. Confirming a suspect without naming a source blanks exactly the records in its count.
-13. The counts of a suspect's spellings are exact, and add up to its count.
-14. Restoring gives each cell back in the spelling that it had.
-15. Confirming a suspect for a source in which it counts records blanks exactly those records.
+3. Nothing is blanked unless I confirmed it, and everything that I confirmed is blanked. A confirmation
+   that I limited to one source leaves every other source's records alone.
+4. Confirming a suspect blanks exactly the records in its count. If I name a source in which it counts
+   records, it blanks exactly those.
+5. Every confirmation either matches a filled cell or is listed as unmatched, never both.
+6. The change list gives me back exactly the data that I started with, each cell in the spelling that it had.
+7. A value is never put back into a record that disagrees with the one it was taken from.
+8. Every count that I'm shown is exact, and a sentence of evidence says what its count leaves out. The
+   counts of a suspect's spellings add up to its count.
+9. A source's own suspect has just the count and evidence that its source's records would give alone.
+10. No suspect or changed cell is listed twice, and a source is at most once in each of a suspect's lists.
+11. No data of mine makes the package panic.
 
 ## Other rules
 - A spike alone is frequency alone. It supports other evidence, and never makes a suspect by itself.
