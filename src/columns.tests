@@ -1,8 +1,8 @@
-// Helpers that build columns for tests.
+// Helpers that build columns for tests, and write out what's found in them.
 
 import ./dataset { Dataset }
 import ./profile { Profile, profile_of }
-import ./suspects
+import ./suspects { Suspect }
 
 pub fn times(count: Size, value: Str) -> List<Text> { List.filled(count, Text(value)) }
 
@@ -24,11 +24,16 @@ pub fn verdicts(dataset: Dataset) -> List<Text> {
   })
 }
 
+pub fn suspects_among(values: [Text]) -> List<Suspect> { suspects.find(column(values), []) }
+
 pub fn flagged(values: [Text]) -> List<Text> {
-  suspects.find(column(values), []).map(suspect => suspect.value)
+  suspects_among(values).map(suspect => suspect.value)
 }
 
 // Returns all that a reviewer reads of each suspect.
-pub fn reports(values: [Text]) -> List<Text> {
-  suspects.find(column(values), []).map(suspect => "{suspect}")
+pub fn texts(found: [Suspect]) -> List<Text> { found.map(suspect => "{suspect}") }
+
+// Returns what a reviewer should read of a suspect in a `column`, given its sentences of evidence.
+pub fn expected_text(shown: Str, evidence: [Text], records: Int, score: Int) -> Text {
+  "value = \"{shown}\" in {records} records (score {score})\n  - {evidence.join("\n  - ")}"
 }

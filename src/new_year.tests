@@ -1,4 +1,4 @@
-import ./columns { column, flagged, numbers, reports, times, verdicts }
+import ./columns { column, flagged, numbers, suspects_among, texts, times, verdicts }
 
 // One birthday on each of the first 20 days of January, in each year from 1950 to 1959.
 fn birthdays() -> List<Text> {
@@ -63,7 +63,7 @@ test "12:00 midnight is counted with January 1" {
       - is January 1, or another date that programs default to
       - January 1 has 23 records over all years, and the next 10 days in use have at most 1 each
     """
-  found = reports(with_three_at("12:00 midnight"))
+  found = texts(suspects_among(with_three_at("12:00 midnight")))
   expect found.size == 21 and found[0] == expected
 }
 
@@ -71,6 +71,6 @@ test "12:00 noon is left out" {
   counts =
     "January 1 has 20 records over all years, and the next 10 days in use have at most 1 each, "
       + "leaving out the column's 3 records with a time other than midnight"
-  found = reports(with_three_at("12:00 noon"))
+  found = texts(suspects_among(with_three_at("12:00 noon")))
   expect found.size == 20 and found.all(report => report.ends_with(counts))
 }

@@ -1,4 +1,4 @@
-import ./columns { column, flagged, numbers, reports, times, verdicts }
+import ./columns { column, expected_text, flagged, numbers, suspects_among, texts, times, verdicts }
 
 test "a pattern of digits is a suspect where numbers are sparse, even if it's used once" {
   sparse: List<Text> = List.filled_by(50, n => "{2_120_000_000 + n * 104_729_331}")
@@ -7,28 +7,28 @@ test "a pattern of digits is a suspect where numbers are sparse, even if it's us
 
 fn phones() -> List<Text> { List.filled_by(790, n => "1-{200 + n}-555-{n.zero_pad(4)}") }
 
-fn found_nines(shown: Str) -> Text {
-  """
-    value = "{shown}" in 100 records (score 3)
-      - repeats the same keys
-      - spikes above 5 of its neighbors, which have at most 1 record each
-    """
-}
+const spiking_nines: List<Text> = [
+  "repeats the same keys",
+  "spikes above 5 of its neighbors, which have at most 1 record each",
+]
 
 test "nines are found with en dashes or no-break spaces between them" {
-  expect reports(phones() + times(100, "999–999–9999")) == [found_nines("999–999–9999")]
-  expect reports(phones() + times(100, "999\u{a0}999\u{a0}9999"))
-    == [found_nines(`999\u{A0}999\u{A0}9999`)]
+  expect texts(suspects_among(phones() + times(100, "999–999–9999")))
+    == [expected_text("999–999–9999", spiking_nines, records: 100, score: 3)]
+  expect texts(suspects_among(phones() + times(100, "999\u{a0}999\u{a0}9999")))
+    == [expected_text(`999\u{A0}999\u{A0}9999`, spiking_nines, records: 100, score: 3)]
 }
 
 test "nines are found after a country code that has no plus" {
   nines = each("1-999-999-9999", "1 (999) 999-9999", "44 9999 999999")
-  expect reports(phones() + times(100, nines)) == [found_nines(nines)]
+  expect texts(suspects_among(phones() + times(100, nines)))
+    == [expected_text(nines, spiking_nines, records: 100, score: 3)]
 }
 
 test "that's so among numbers too, where a round amount isn't a suspect" {
   bare = phones().map(phone => phone.replace("-", ""))
-  expect reports(bare + times(100, "19999999999")) == [found_nines("19999999999")]
+  expect texts(suspects_among(bare + times(100, "19999999999")))
+    == [expected_text("19999999999", spiking_nines, records: 100, score: 3)]
   expect flagged(each(bare, phones()) + ["10000000000"]).is_empty()
 }
 

@@ -1,4 +1,4 @@
-import ./columns { column, flagged, numbers, reports, times, verdicts }
+import ./columns { column, expected_text, flagged, numbers, suspects_among, texts, times, verdicts }
 
 test "a spike at a value with a pattern is a suspect" {
   expect verdicts(column(numbers(50, 110, 10) + times(40, "99"))) == [
@@ -51,23 +51,21 @@ test "two spellings of a number don't hide each other" {
   expect flagged(values) == ["99", "99.0"]
 }
 
-fn found_code(code: Str) -> Text {
-  """
-    value = "{code}" in 100 records (score 2)
-      - is a number that programs use for "missing"
-      - spikes above 5 of its neighbors, which have at most 10 records each
-    """
-}
+const spiking_code: List<Text> = [
+  `is a number that programs use for "missing"`,
+  "spikes above 5 of its neighbors, which have at most 10 records each",
+]
 
 test "two codes at the top of a column don't hide each other, even below an outlier" {
   ages = numbers(18, 95, 10) + times(each(0, 1), "450")
-  expect reports(ages + numbers(98, 99, 100)) == [found_code("98"), found_code("99")]
+  expect texts(suspects_among(ages + numbers(98, 99, 100)))
+    == ["98", "99"].map(code => expected_text(code, spiking_code, records: 100, score: 2))
   expect flagged(ages + numbers(98, 99, 10)).is_empty()
 }
 
 test "nor do two at the bottom" {
-  expect reports(numbers(0, 89, 10) + times(100, "-1") + times(100, "-9"))
-    == [found_code("-1"), found_code("-9")]
+  expect texts(suspects_among(numbers(0, 89, 10) + times(100, "-1") + times(100, "-9")))
+    == ["-1", "-9"].map(code => expected_text(code, spiking_code, records: 100, score: 2))
 }
 
 type Copies = Int where 0 <= it <= 120

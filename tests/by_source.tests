@@ -1,7 +1,8 @@
 // The search by source, on a register where pooling hides one site's habit.
 
 import disguised { Dataset, SourceSize, Suspect, find_suspects, find_suspects_by_source }
-import ./sites { adults, ages, blanked_in, children, real_in, register, sites, texts }
+import ../src/columns { numbers, texts, times }
+import ./sites { adults, blanked_in, children, real, register, rows_of, sites }
 
 const childrens_own = """
   age = "99" in 6 records of "kids" (score 3)
@@ -37,8 +38,10 @@ test "a source's own suspect is confirmed for that source, unless another is nam
 }
 
 test "only a declaration that covers its source removes an own suspect" {
-  expect find_suspects_by_source(sites(), [real_in("home")]) == find_suspects_by_source(sites())
-  expect find_suspects_by_source(sites(), [real_in(each("kids", none))]).suspects.is_empty()
+  expect find_suspects_by_source(sites(), [real("99", "home", "age")])
+    == find_suspects_by_source(sites())
+  expect find_suspects_by_source(sites(), [real("99", each("kids", none), "age")]).suspects
+    .is_empty()
 }
 
 test "a suspect of the whole table is listed once, with the sources where it stands out" {
@@ -52,7 +55,7 @@ test "a suspect of the whole table is listed once, with the sources where it sta
 }
 
 test "where it stands out comes before where it's legitimate" {
-  declared = [real_in("home"), real_in("hospice")]
+  declared = [real("99", "home", "age"), real("99", "hospice", "age")]
   ending = """
     used by "kids" (30 of 90)
       stands out within "kids"
@@ -61,7 +64,8 @@ test "where it stands out comes before where it's legitimate" {
   found = find_suspects_by_source(sites(30), declared).suspects
   expect texts(found) == [`age = "99" in 30 records ` + evidence_of_thirty + "\n  " + ending]
   expect found[0].confirm() == find_suspects(sites(30), declared)[0].confirm()
-  expect find_suspects_by_source(sites(30), declared + [real_in("kids")]).suspects.is_empty()
+  expect find_suspects_by_source(sites(30), declared + [real("99", "kids", "age")]).suspects
+    .is_empty()
 }
 
 test "the sources where it stands out are in the order of those that use it" {
@@ -75,30 +79,31 @@ test "the source's name breaks the last tie" {
 }
 
 test "a source needs 30 records to be judged alone" {
-  found = found_in(ages("kids", 1, 12, 2) + ages("kids", 99, 99, 6) + adults())
+  found = found_in(rows_of("kids", numbers(1, 12, 2) + times(6, "99")) + adults())
   expect found.map(suspect => (suspect.value, suspect.score)) == [("99", 3)]
 
-  fewer = ages("kids", 1, 12, 2) + ages("kids", 99, 99, 5) + adults()
+  fewer = rows_of("kids", numbers(1, 12, 2) + times(5, "99")) + adults()
   search = find_suspects_by_source(register(fewer))
   expect search.suspects.is_empty()
   expect search.too_small == [SourceSize { source: "kids", records: 29 }]
 }
 
 test "the sources that are too small are listed by name" {
-  rows = ages("b", 20, 22, 1) + adults() + ages("c", 20, 20, 1) + ages("", 20, 21, 1)
+  rows =
+    rows_of("b", numbers(20, 22)) + adults() + rows_of("c", ["20"]) + rows_of("", numbers(20, 21))
   expect find_suspects_by_source(register(rows)).too_small
       .map(small => (small.source, small.records))
     == [("", 2), ("b", 3), ("c", 1)]
 }
 
 test "a value that's only common in one source isn't a suspect" {
-  expect texts(found_in(sites().rows + ages("town", 50, 50, 500))) == [childrens_own]
+  expect texts(found_in(sites().rows + rows_of("town", times(500, "50")))) == [childrens_own]
 }
 
 test "the search is refused without a source column, or for an unknown column" {
   expect find_suspects_by_source(Dataset.new(["site", "age"], sites().rows)) fails :no_source_column
   expect find_suspects_by_source(Dataset.from_csv("site\n", "site"), [
-    real_in(none),
+    real("99", none, "age"),
   ]) fails :unknown_column("age")
 }
 
@@ -109,6 +114,6 @@ test "both kinds of suspect are ranked together" {
       used by "town" (6 of 1286)
       stands out within "town"
     """
-  rows = sites().rows + List.filled(6, [Text("town"), "\u{200b}"])
+  rows = sites().rows + rows_of("town", times(6, "\u{200b}"))
   expect texts(found_in(rows)) == [childrens_own, invisible]
 }

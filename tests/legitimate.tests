@@ -1,10 +1,11 @@
 // A value can be legitimate in one source, and a disguise in the others.
 
 import disguised { Dataset, DatasetError, Legitimate, Suspect, find_suspects }
-import ./sites { ages, blanked_in, real_in, register, sites, texts }
+import ../src/columns { texts }
+import ./sites { blanked_in, real, register, rows_of, sites }
 
 fn outside_care() -> Suspect {
-  find_suspects(sites(30), [real_in("hospice"), real_in("home")])[0]
+  find_suspects(sites(30), [real("99", "hospice", "age"), real("99", "home", "age")])[0]
 }
 
 test "a source where the value is legitimate is left out of the count, but not the evidence" {
@@ -15,17 +16,19 @@ test "a source where the value is legitimate is left out of the count, but not t
       used by "kids" (30 of 90)
       legitimate in "home" (20 of 500), which the evidence still counts
     """
-  home = Legitimate { value: "99", source: "home", column: each(none, "age") }
-  expect texts(find_suspects(sites(30), [home, real_in("hospice"), real_in("town")])) == [expected]
+  home = real("99", "home", each(none, "age"))
+  declared = [home, real("99", "hospice", "age"), real("99", "town", "age")]
+  expect texts(find_suspects(sites(30), declared)) == [expected]
 }
 
 test "a suspect with no record left isn't listed" {
-  expect find_suspects(sites(30), [real_in("home"), real_in("hospice"), real_in("kids")]).is_empty()
+  declared = ["home", "hospice", "kids"].map(site => real("99", site, "age"))
+  expect find_suspects(sites(30), declared).is_empty()
 }
 
 test "a declaration for another column or value leaves the source in" {
-  other = Legitimate { ..real_in("home"), value: "98" }
-  elsewhere = Legitimate { ..real_in("home"), column: "site" }
+  other = real("98", "home", "age")
+  elsewhere = real("99", "home", "site")
   expect find_suspects(sites(30), [other, elsewhere]) == find_suspects(sites(30))
 }
 
@@ -48,8 +51,8 @@ test "the sources that were left out are shown heaviest first, and then by name"
 test "confirming spares the declared sources, in a later batch too" {
   expect blanked_in(sites(30), outside_care()) == List.filled(30, Text("kids"))
 
-  in_care = ages("home", 99, 99, 1) + ages("hospice", 99, 99, 1)
-  expect blanked_in(register(in_care + ages("town", 99, 99, 1)), outside_care()) == ["town"]
+  in_care = rows_of("home", ["99"]) + rows_of("hospice", ["99"])
+  expect blanked_in(register(in_care + rows_of("town", ["99"])), outside_care()) == ["town"]
   expect register(in_care).clean([outside_care().confirm()]).unmatched == [outside_care().confirm()]
 }
 
@@ -59,6 +62,6 @@ test "naming a source confirms it there, even if it was declared" {
 
 test "naming a source is refused when there's no source column" {
   unsourced = Dataset.new(["site", "age"], sites().rows)
-  expect find_suspects(unsourced, [real_in("home")]) fails :no_source_column
+  expect find_suspects(unsourced, [real("99", "home", "age")]) fails :no_source_column
   expect "{DatasetError.no_source_column}" == "the dataset has no source column"
 }

@@ -2,15 +2,13 @@
 
 import disguised { Confirmation, Dataset, Legitimate, Spelling, Suspect }
 import disguised { find_suspects, find_suspects_by_source }
-import ./sites { ages, blanked_in, register, texts }
+import ../src/columns { numbers, texts, times }
+import ./sites { blanked_in, real, register, rows_of }
 
 // Each entry is a site, a value and a number of records.
-fn rows_of(entries: [(Str, Str, Size)]) -> List<List<Text>> {
-  entries.flat_map(((site, value, copies)) => List.filled(copies, [Text(site), Text(value)]))
-}
-
 fn ages_and(entries: [(Str, Str, Size)]) -> Dataset {
-  register(ages("north", 20, 59, 1) + ages("south", 30, 69, 1) + rows_of(entries))
+  added = entries.flat_map(((site, value, copies)) => rows_of(site, times(copies, value)))
+  register(rows_of("north", numbers(20, 59)) + rows_of("south", numbers(30, 69)) + added)
 }
 
 fn not_applicable() -> Dataset {
@@ -49,9 +47,9 @@ test "a confirmation that's written by hand is for one spelling" {
 
 test "a later batch loses just the spellings that the suspect gave" {
   confirmation = find_suspects(not_applicable())[0].confirm(each(none, "south"))
-  cleaned = register(rows_of([("south", "n/a", 1), ("south", "n/A", 1)])).clean([confirmation])
+  cleaned = register(rows_of("south", ["n/a", "n/A"])).clean([confirmation])
   expect cleaned.dataset.rows == [["south", ""], ["south", "n/A"]] and cleaned.unmatched.is_empty()
-  expect register(rows_of([("south", "n/A", 1)])).clean([confirmation]).unmatched == [confirmation]
+  expect register(rows_of("south", ["n/A"])).clean([confirmation]).unmatched == [confirmation]
 }
 
 test "a spelling that isn't a suspect by itself is taken in" {
@@ -97,8 +95,6 @@ test "only the case of A to Z makes a spelling" {
   expect suspect.count == 6 and written(suspect) == ["refusé 5", "REFUSé 1"]
 }
 
-fn real(value: Str, source: Str? = none) -> Legitimate { Legitimate { value, source } }
-
 test "a legitimate spelling isn't taken in, and another may lead" {
   without_second = find_suspects(not_applicable(), [real("n/a", each(none, "south"))])
   expect without_second.map(written) == [["N/A 3", "N/a 1"]]
@@ -130,7 +126,7 @@ test "a source that declares one spelling keeps just that one, in a later batch 
   expect both_in_both().clean([suspect.confirm()]).dataset
     == ages_and([("north", "", 5), ("south", "N/A", 3), ("south", "", 2)])
 
-  later = register(rows_of([("west", "N/A", 1), ("west", "n/a", 1)]))
+  later = register(rows_of("west", ["N/A", "n/a"]))
   expect later.clean([suspect.confirm()]).dataset.rows == [["west", ""], ["west", "n/a"]]
   expect both_in_both().clean([suspect.confirm("south")]).dataset
     == ages_and([("north", "N/A", 4), ("north", "n/a", 1), ("south", "N/A", 3), ("south", "", 2)])
@@ -159,9 +155,9 @@ test "naming a source where it counts records blanks just those, in a later batc
   expect dataset.clean([in_south]).dataset
     == ages_and([("north", "n/a", 4), ("south", "n/a", 2), ("south", "", 1)])
 
-  later = register(rows_of([("south", "n/a", 1), ("south", "N/A", 1)]))
+  later = register(rows_of("south", ["n/a", "N/A"]))
   expect later.clean([in_south]).dataset.rows == [["south", "n/a"], ["south", ""]]
-  expect register(rows_of([("south", "n/a", 1)])).clean([in_south]).unmatched == [in_south]
+  expect register(rows_of("south", ["n/a"])).clean([in_south]).unmatched == [in_south]
 }
 
 test "naming a source where it counts no record overrides the declaration" {
@@ -189,7 +185,7 @@ test "the text doesn't say that the evidence counts another spelling's legitimat
 
 // The ages from "west" aren't numbers, so the whole table's column is text.
 fn with_west(entries: [(Str, Str, Size)]) -> Dataset {
-  years = ages("west", 20, 59, 1).map(row => [row[0], "{row[1]} years"].list())
+  years = rows_of("west", numbers(20, 59).map(age => "{age} years"))
   register(ages_and(entries).rows + years)
 }
 

@@ -2,18 +2,16 @@
 // themselves.
 
 import disguised { find_suspects }
-import ../src/columns { column, numbers, reports, times, verdicts }
-
-fn placeholder(value: Str, records: Int) -> Text {
-  "value = \"{value}\" in {records} records (score 2)\n  - is a placeholder word"
-}
+import ../src/columns { column, expected_text, numbers, suspects_among, texts, times, verdicts }
 
 test "a placeholder is found however it's typeset, and is still a value of its own" {
   answers = ["Yes", "No", "Sometimes"].flat_map(answer => times(100, answer))
   unsure = times(20, "Unknown…") + times(10, "Don't know")
   original = answers + times(90, "Don’t know") + unsure
-  expect reports(original)
-    == [placeholder("Don’t know", 90), placeholder("Unknown…", 20), placeholder("Don't know", 10)]
+  expect texts(suspects_among(original))
+    == [("Don’t know", 90), ("Unknown…", 20), ("Don't know", 10)].map(
+      ((value, records)) => expected_text(value, ["is a placeholder word"], records, score: 2)
+    )
 
   cleaned = column(original).clean([find_suspects(column(original))[0].confirm()])
   expect cleaned.dataset == column(answers + times(90, "") + unsure)
