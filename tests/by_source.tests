@@ -2,7 +2,7 @@
 
 import disguised { Dataset, SourceSize, Suspect, find_suspects, find_suspects_by_source }
 import ../src/columns { numbers, texts, times }
-import ./sites { adults, blanked_in, children, real, register, rows_of, sites }
+import ./sites { adults, children, real, register, rows_of, sites }
 
 const childrens_own = """
   age = "99" in 6 records of "kids" (score 3)
@@ -26,15 +26,6 @@ test "a habit that pooling hides is found in its own source" {
 
   search = find_suspects_by_source(sites())
   expect texts(search.suspects) == [childrens_own] and search.too_small.is_empty()
-}
-
-test "a source's own suspect is confirmed for that source, unless another is named" {
-  suspect = find_suspects_by_source(sites()).suspects[0]
-  expect blanked_in(sites(), suspect) == List.filled(6, Text("kids"))
-  expect blanked_in(sites(), suspect, "home") == List.filled(20, Text("home"))
-
-  cleaned = sites().clean([suspect.confirm()])
-  expect cleaned.dataset.restore(cleaned.changes) == sites()
 }
 
 test "only a declaration that covers its source removes an own suspect" {

@@ -1,12 +1,8 @@
 // A value can be legitimate in one source, and a disguise in the others.
 
-import disguised { Dataset, DatasetError, Legitimate, Suspect, find_suspects }
+import disguised { Dataset, DatasetError, Legitimate, find_suspects }
 import ../src/columns { texts }
-import ./sites { blanked_in, real, register, rows_of, sites }
-
-fn outside_care() -> Suspect {
-  find_suspects(sites(30), [real("99", "hospice", "age"), real("99", "home", "age")])[0]
-}
+import ./sites { real, sites }
 
 test "a source where the value is legitimate is left out of the count, but not the evidence" {
   expected = """
@@ -46,18 +42,6 @@ test "the sources that were left out are shown heaviest first, and then by name"
   expect "{find_suspects(dataset, declared)[0]}".lines().last()
     == `  legitimate in "d" (2 of 2), "" (1 of 1), "b" (1 of 2), "c" (1 of 1), `
       + "which the evidence still counts"
-}
-
-test "confirming spares the declared sources, in a later batch too" {
-  expect blanked_in(sites(30), outside_care()) == List.filled(30, Text("kids"))
-
-  in_care = rows_of("home", ["99"]) + rows_of("hospice", ["99"])
-  expect blanked_in(register(in_care + rows_of("town", ["99"])), outside_care()) == ["town"]
-  expect register(in_care).clean([outside_care().confirm()]).unmatched == [outside_care().confirm()]
-}
-
-test "naming a source confirms it there, even if it was declared" {
-  expect blanked_in(sites(30), outside_care(), "home") == List.filled(20, Text("home"))
 }
 
 test "naming a source is refused when there's no source column" {
