@@ -1,5 +1,6 @@
-import ./columns { verdicts }
+import ./columns { texts, verdicts }
 import ./dataset { Dataset }
+import ./suspects
 
 fn pairs(count: Size, pair: fn(Int) -> (Text, Text)) -> List<List<Text>> {
   List.filled_by(count, n => {
@@ -42,6 +43,31 @@ test "a phone number that strangers share is a suspect where the others are uniq
   expect found.size == 1
   expect found[0].starts_with("212-407-8163: has 6 different values of town in the 6 records")
   expect found[0].contains("while 100 of 100 other values are used only once")
+}
+
+// Of 800 people, the last hundred share a phone number.
+fn contacts() -> List<List<Text>> {
+  pairs(800, n => {
+    ("Person {n}", if n < 700 { "{200 + n}-555-{n.zero_pad(4)}" } else { "212-407-8163" })
+  })
+}
+
+fn contacts_in(towns: Size) -> Dataset {
+  var rows = contacts()
+  for n, edit row in rows { row.push("Town {n % towns}") }
+  Dataset.new(["name", "phone", "town"], rows)
+}
+
+test "a shared phone number is missed if its companions are each used once, or are fewer than five" {
+  expect verdicts(Dataset.new(["name", "phone"], contacts())).is_empty()
+  expect verdicts(contacts_in(towns: 4)).is_empty()
+
+  expected = """
+    phone = "212-407-8163" in 100 records (score 3)
+      - has 10 different values of town in the 100 records where that isn't blank, while 700 of 700 other values are used only once
+      - spikes above 10 of its neighbors, which have at most 1 record each
+    """
+  expect texts(suspects.find(contacts_in(towns: 10), [])) == [expected]
 }
 
 test "a regular customer isn't a suspect for buying varied things" {

@@ -1,4 +1,4 @@
-import ./columns { column, flagged, numbers, times, verdicts }
+import ./columns { column, expected_text, flagged, numbers, suspects_among, texts, times, verdicts }
 
 fn ages() -> List<Text> { numbers(18, 90, 10) }
 
@@ -73,6 +73,16 @@ test "five values at one end can be far from the rest, and six can't" {
   expect flagged(ages() + numbers(451, 456, 10)).is_empty()
   expect flagged(ages() + numbers(-455, -451, 10)).size == 5
   expect flagged(ages() + numbers(-456, -451, 10)).is_empty()
+}
+
+test "typos count toward those five" {
+  values = numbers(20, 69, 10) + times(40, "450") + numbers(1950, 1953)
+  evidence: List<Text> = [
+    "is far from the 500 records that lie between 20 and 69",
+    "spikes above 5 of its neighbors, which have at most 10 records each",
+  ]
+  expect texts(suspects_among(values)) == [expected_text("450", evidence, records: 40, score: 3)]
+  expect flagged(values + ["1954"]).is_empty()
 }
 
 test "the top of a price list isn't a suspect" {

@@ -54,6 +54,13 @@ test "a word that keeps turning up among numbers is a suspect, and a typo or a r
   expect verdicts(column(values)) == ["ask later: isn't a number, unlike 100 records"]
 }
 
+test "among numbers, text with any digit is only weak evidence" {
+  ages = numbers(20, 69, 10)
+  expect flagged(ages + times(100, "#DIV/0!")).is_empty()
+  expect texts(suspects_among(ages + times(100, "#VALUE!")))
+    == [expected_text("#VALUE!", ["isn't a number, unlike 500 records"], records: 100, score: 2)]
+}
+
 test "two weak signs add up" {
   expect verdicts(column(numbers(1, 100) + ["NA"]))
     == ["NA: is a placeholder word; isn't a number, unlike 100 records"]

@@ -68,6 +68,12 @@ test "nor do two at the bottom" {
     == ["-1", "-9"].map(code => expected_text(code, spiking_code, records: 100, score: 2))
 }
 
+test "a code with no pattern hides the one beside it" {
+  values = numbers(0, 89, 10) + times(100, "-9")
+  expect suspects_among(values).map(suspect => (suspect.value, suspect.score)) == [("-9", 3)]
+  expect flagged(values + times(100, "-8")).is_empty()
+}
+
 type Copies = Int where 0 <= it <= 120
 type Oldest = Int where 89 <= it <= 96
 

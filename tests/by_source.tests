@@ -87,6 +87,22 @@ test "the sources that are too small are listed by name" {
     == [("", 2), ("b", 3), ("c", 1)]
 }
 
+test "a suspect that no other source has says so" {
+  dataset = register(
+    rows_of("north", numbers(20, 59) + times(5, "ask later"))
+      + rows_of("", numbers(20, 59).map(age => "{age} years"))
+      + rows_of("west", ["41"])
+  )
+  expected = """
+    age = "ask later" in 5 records of "north" (score 2)
+      - isn't a number, unlike 40 records
+      judged on that source's 45 records alone; other sources have it in 0 records
+    """
+  search = find_suspects_by_source(dataset)
+  expect find_suspects(dataset).is_empty() and texts(search.suspects) == [expected]
+  expect search.too_small == [SourceSize { source: "west", records: 1 }]
+}
+
 test "a value that's only common in one source isn't a suspect" {
   expect texts(found_in(sites().rows + rows_of("town", times(500, "50")))) == [childrens_own]
 }

@@ -1,6 +1,7 @@
 // What confirming a suspect blanks, with and without naming a source.
 
-import disguised { Confirmation, Dataset, Suspect, find_suspects, find_suspects_by_source }
+import disguised { Confirmation, Dataset, Legitimate, SparedSpelling, Suspect }
+import disguised { find_suspects, find_suspects_by_source }
 import ./sites { ages_and, asked_later, both_in_both, not_applicable, real, register, rows_of }
 import ./sites { sites, written }
 
@@ -74,9 +75,8 @@ test "naming a source doesn't confirm a legitimate spelling that wasn't taken in
   expect blanked_in(not_applicable(), suspect, "south") == ["south"]
 }
 
-// Returns the one suspect of either search, given that "n/a" is real in the south.
-fn despite_south(dataset: Dataset) -> Suspect {
-  declared = [real("n/a", "south")]
+// Returns the one suspect of either search.
+fn only_suspect(dataset: Dataset, declared: [Legitimate]) -> Suspect {
   found = if each(true, false) {
     find_suspects_by_source(dataset, declared).suspects
   } else {
@@ -89,7 +89,7 @@ fn despite_south(dataset: Dataset) -> Suspect {
 
 test "naming a source where it counts records blanks just those, in a later batch too" {
   dataset = ages_and([("north", "n/a", 4), ("south", "n/a", 2), ("south", "N/A", 1)])
-  suspect = despite_south(dataset)
+  suspect = only_suspect(dataset, [real("n/a", "south")])
   expect "{suspect}".contains(`used by "north" (4 of 44), "south" (1 of 43)`)
   expect blanked_in(dataset, suspect, "north") == List.filled(4, Text("north"))
 
@@ -104,9 +104,32 @@ test "naming a source where it counts records blanks just those, in a later batc
 
 test "naming a source where it counts no record overrides the declaration" {
   dataset = ages_and([("north", "n/a", 4), ("south", "n/a", 2)])
-  expect blanked_in(dataset, despite_south(dataset), "south") == ["south", "south"]
+  expect blanked_in(dataset, only_suspect(dataset, [real("n/a", "south")]), "south")
+    == ["south", "south"]
 }
 
 test "that's so for a declaration that names its column too" {
   expect blanked_in(sites(30), outside_care(), "home") == List.filled(20, Text("home"))
+}
+
+fn both_in_north() -> Dataset { ages_and([("north", "N/A", 3), ("north", "n/a", 2)]) }
+
+test "sources with no record aren't shown, but are spared, for one spelling or for all" {
+  declared = [real("N/A", "west"), real("n/a", "west"), real("n/a", "east")]
+  suspect = only_suspect(both_in_north(), declared)
+  expect suspect.count == 5 and not "{suspect}".contains("legitimate in")
+  expect suspect.confirm().spared == ["west"]
+  expect suspect.confirm().spared_spellings == [SparedSpelling { value: "n/a", source: "east" }]
+
+  later = register(["west", "east", "north"].flat_map(site => rows_of(site, ["N/A", "n/a"])))
+  expect later.clean([suspect.confirm()]).dataset.rows
+    == rows_of("west", ["N/A", "n/a"]) + rows_of("east", ["", "n/a"]) + rows_of("north", ["", ""])
+  expect blanked_in(later, suspect, "east") == ["east", "east"]
+}
+
+test "a confirmation that both names a source and spares it is unmatched" {
+  confirmation = Confirmation { column: "age", value: "N/A", source: "north", spared: ["north"] }
+  cleaned = both_in_north().clean([confirmation])
+  expect cleaned.dataset == both_in_north() and cleaned.changes.is_empty()
+  expect cleaned.unmatched == [confirmation]
 }

@@ -1,7 +1,7 @@
 // A suspect takes in the values that differ from it only in their capitals.
 
 import disguised { Legitimate, Spelling, find_suspects, find_suspects_by_source }
-import ../src/columns { texts }
+import ../src/columns { column, texts, times }
 import ./sites { ages_and, asked_later, both_in_both, not_applicable, real, with_west, written }
 
 test "three spellings are one suspect" {
@@ -67,6 +67,18 @@ test "a legitimate spelling isn't taken in, and another may lead" {
 
   expect find_suspects(not_applicable(), [real("N/A", each(none, "north"))]).map(written)
     == [["n/a 2", "N/a 1"]]
+}
+
+test "a real value is taken in as a spelling until it's declared" {
+  others = ["US", "GB", "FR", "DE", "IT", "ES", "JP", "CN", "BR", "ZA"]
+  countries = column(others.flat_map(code => times(20, code)) + times(100, "na") + times(6, "NA"))
+  [both] = find_suspects(countries) else panic("there's one")
+  expect (both.value, both.count, both.score) == ("na", 106, 2)
+  expect "{both}".contains(`written "na" (100), "NA" (6)`)
+
+  [alone] = find_suspects(countries, [Legitimate { value: "NA" }]) else panic("there's one")
+  expect alone.value == "na" and alone.count == 100 and alone.evidence == both.evidence
+  expect not "{alone}".contains("written")
 }
 
 test "a spelling without evidence goes when its leader is legitimate" {
