@@ -5,11 +5,6 @@ part of suspects
 // A source needs this many records to be judged alone.
 const min_source_records = 30
 
-pub data SourceSize { source: Text, records: Int }
-
-// The suspects are ranked. The sources that were too small to judge alone are in order of name.
-pub data SourceSearch { suspects: List<Suspect>, too_small: List<SourceSize> }
-
 // A source's own suspect, before other sources' records of it are counted. It's in the column of
 // `profiles[at]`, and the source has `held` records of any spelling, legitimate or not.
 data Own { suspect: Suspect, at: Size, held: Int }
