@@ -15,39 +15,49 @@ pub fn Suspect.confirm(self, source: Str? = none) -> Confirmation {
   claim if source is some(named) {
     result.source == source
       and result.spared.is_empty()
-      and are_spared_in(named, result.spared_spellings, self)
+      and are_spared_in_named(named, result.spared_spellings, self)
   } else {
     result.source == @owner?.source
       and result.spared == @spared
-      and are_spared_spellings(result.spared_spellings, self)
+      and are_spared_in_mixed(result.spared_spellings, self)
   }
 
   other_spellings = @spellings.map(spelling => spelling.value).filter(value => value != @value)
-  confirmation = Confirmation { column: @column, value: @value, source, other_spellings }
   if source is some(named) {
-    return Confirmation { ..confirmation, spared_spellings: @spared_in(named) }
+    spared_spellings = @spared_in_named_source(named)
+    return Confirmation {
+      column: @column,
+      value: @value,
+      source,
+      other_spellings,
+      spared_spellings,
+    }
   }
 
   Confirmation {
-    ..confirmation,
+    column: @column,
+    value: @value,
     source: @owner?.source,
     spared: @spared,
-    spared_spellings: @spared_spellings(),
+    other_spellings,
+    spared_spellings: @spared_in_mixed_sources(),
   }
 }
 
-// Returns the spellings that are legitimate in this source, unless it counts no record there.
-fn Suspect.spared_in(self, source: Text) -> List<SparedSpelling> {
-  claim are_spared_in(source, result, self)
+// Returns the spellings that are legitimate in the source that the user named. If the suspect
+// counts no record there, naming it overrides the declarations, so none is spared.
+fn Suspect.spared_in_named_source(self, source: Text) -> List<SparedSpelling> {
+  claim are_spared_in_named(source, result, self)
 
   real = @spellings.filter(spelling => spelling.spared.has(source))
   if real.is_empty() or not @sources.any(use => use.source == source) { return [] }
   real.map(spelling => SparedSpelling { value: spelling.value, source })
 }
 
-// Returns the sources where only some of its spellings are legitimate, with each of those.
-fn Suspect.spared_spellings(self) -> List<SparedSpelling> {
-  claim are_spared_spellings(result, self)
+// Returns the legitimate spellings of each mixed source, which is one where only some of them are.
+// `spared` already covers the sources where they all are.
+fn Suspect.spared_in_mixed_sources(self) -> List<SparedSpelling> {
+  claim are_spared_in_mixed(result, self)
 
   spared_for_all = Set.of(@spared)
   var listed = List<SparedSpelling>()

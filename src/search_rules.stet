@@ -370,14 +370,14 @@ spec fn from_source(dataset: Dataset, rows: [List<Text>], source: Text) -> Int {
 }
 
 // Whether they're just the spellings and sources that the suspect spares apart from `spared`.
-spec fn are_spared_spellings(listed: [SparedSpelling], suspect: Suspect) -> Bool {
+spec fn are_spared_in_mixed(listed: [SparedSpelling], suspect: Suspect) -> Bool {
   every one: SparedSpelling {
     listed.has(one) == (not suspect.spared.has(one.source) and is_spared_by(suspect.spellings, one))
   }
 }
 
 // Whether they're just what a confirmation for this source spares.
-spec fn are_spared_in(source: Text, listed: [SparedSpelling], suspect: Suspect) -> Bool {
+spec fn are_spared_in_named(source: Text, listed: [SparedSpelling], suspect: Suspect) -> Bool {
   every one: SparedSpelling {
     listed.has(one)
       == (one.source == source

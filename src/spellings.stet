@@ -4,7 +4,8 @@ import ./evidence { Evidence, points_of, score }
 import ./profile { Profile }
 
 // One way that a suspect is written, and how many of its records are written so. It was declared
-// legitimate in the `spared` sources, which are in order of name, and aren't counted.
+// legitimate in the `spared` sources, which are in order of name, and aren't counted. They're kept
+// here, as well as in `Suspect.spared`, since a source may declare one spelling and not the rest.
 pub data Spelling { value: Text, count: Int, spared: List<Text> = [] }
 
 // Returns what all the spellings of a value have in common.

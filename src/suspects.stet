@@ -48,7 +48,9 @@ pub data Suspect {
   legitimate_in: List<SourceUse> = [],
 
   // Every source where all its spellings were declared legitimate, by name, including those that
-  // don't hold it.
+  // don't hold it. A declaration is for one spelling, so each `Spelling` has its own list, and this
+  // is what those have in common. A confirmation spares these sources outright, and any others
+  // spelling by spelling.
   spared: List<Text> = [],
 
   // The first is `value`, and the rest are heaviest first. Their counts add up to `count`.
