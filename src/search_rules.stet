@@ -1,4 +1,5 @@
-// The terms that the claims about suspects are written in.
+// The terms that the claims about the ordinary search and its counting are written in, and the
+// lemmas that prove them. The search by source builds on these.
 
 part of suspects
 
@@ -367,29 +368,6 @@ spec fn holding_from(
 
 spec fn from_source(dataset: Dataset, rows: [List<Text>], source: Text) -> Int {
   rows.count(row => dataset.source_in(row) == source)
-}
-
-// Whether they're just the spellings and sources that the suspect spares apart from `spared`.
-spec fn are_spared_in_mixed(listed: [SparedSpelling], suspect: Suspect) -> Bool {
-  every one: SparedSpelling {
-    listed.has(one) == (not suspect.spared.has(one.source) and is_spared_by(suspect.spellings, one))
-  }
-}
-
-// Whether they're just what a confirmation for this source spares.
-spec fn are_spared_in_named(source: Text, listed: [SparedSpelling], suspect: Suspect) -> Bool {
-  every one: SparedSpelling {
-    listed.has(one)
-      == (one.source == source
-        and lists_source(suspect, source)
-        and is_spared_by(suspect.spellings, one))
-  }
-}
-
-spec fn is_spared_by(spellings: [Spelling], one: SparedSpelling) -> Bool {
-  any spelling in spellings {
-    spelling.value == one.value and spelling.spared.has(one.source)
-  }
 }
 
 // Whether they're those of the group whose usage has a count, with that count.

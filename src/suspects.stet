@@ -3,7 +3,7 @@
 
 part search, search_rules, counting, by_source, by_source_rules
 part wording
-part confirming
+part confirming, confirming_rules
 
 import ./dataset { Confirmation, Dataset, DatasetError, SparedSpelling }
 import ./declared { Declared, Legitimate, can_apply, is_declared }
