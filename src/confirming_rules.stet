@@ -75,7 +75,7 @@ spec fn is_counted(
   column: Int,
   legitimate: [Legitimate],
 ) -> Bool {
-  holds_one(cells, dataset, column, suspect.spellings, legitimate, false)
+  holds_one(cells, dataset, column, suspect.spellings, legitimate, :counted)
     and lists_source(suspect, dataset.source_in(cells))
     and (named is none or named == dataset.source_in(cells))
 }
@@ -220,14 +220,14 @@ proof fn counts_sources(
     })
   } else {
     prove every cells in dataset.rows {
-      not holds_one(cells, dataset, column, suspect.spellings, legitimate, false)
-        or counted_from(
+      not holds_one(cells, dataset, column, suspect.spellings, legitimate, :counted)
+        or records_from(
           dataset,
           column,
           suspect.spellings,
           legitimate,
           dataset.source_in(cells),
-          false,
+          :counted,
         ) > 0
     }
   }

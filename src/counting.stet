@@ -128,12 +128,12 @@ fn joint_usage(
     usage = usages[spellings[done].value]
     prove every source: Text {
       (usage.by_source.get(source) else 0) + (joint.by_source.get(source) else 0)
-        == counted_from(dataset, column, spellings[..done + 1], legitimate, source, false)
+        == records_from(dataset, column, spellings[..done + 1], legitimate, source, :counted)
     }
 
     prove every source: Text {
       (usage.left_out.get(source) else 0) + (joint.left_out.get(source) else 0)
-        == counted_from(dataset, column, spellings[..done + 1], legitimate, source, true)
+        == records_from(dataset, column, spellings[..done + 1], legitimate, source, :left_out)
     }
 
     joint.spared.retain(source => usage.spared.has(source))

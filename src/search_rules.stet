@@ -98,10 +98,10 @@ spec fn has_exact_counts(
     and suspect.count == counted_in_all(dataset, column, suspect.spellings, legitimate)
     and are_all_spellings(suspect.spellings, lowered(suspect.value), dataset, column, legitimate)
     and are_exact_uses(suspect.sources, dataset, source => {
-      counted_from(dataset, column, suspect.spellings, legitimate, source, false)
+      records_from(dataset, column, suspect.spellings, legitimate, source, :counted)
     })
     and are_exact_uses(suspect.legitimate_in, dataset, source => {
-      counted_from(dataset, column, suspect.spellings, legitimate, source, true)
+      records_from(dataset, column, suspect.spellings, legitimate, source, :left_out)
     })
 }
 
@@ -217,11 +217,11 @@ spec fn is_joint_usage(
     and (every _, count in usage.left_out { count > 0 })
     and (every source: Text {
       (usage.by_source.get(source) else 0)
-        == counted_from(dataset, column, spellings, legitimate, source, false)
+        == records_from(dataset, column, spellings, legitimate, source, :counted)
     })
     and every source: Text {
       (usage.left_out.get(source) else 0)
-        == counted_from(dataset, column, spellings, legitimate, source, true)
+        == records_from(dataset, column, spellings, legitimate, source, :left_out)
     }
 }
 
@@ -255,18 +255,25 @@ spec fn are_taken_in(
     }
 }
 
-// Whether the record holds one of the spellings, and it is or isn't legitimate in its source.
+// A record is left out of a suspect's count if its spelling is legitimate in its source.
+spec type Standing = counted | left_out
+
+spec fn standing_of(legitimate: [Legitimate], column: Text, value: Text, source: Text) -> Standing {
+  if is_declared(legitimate, column, value, source) { :left_out } else { :counted }
+}
+
+// Whether the record holds one of the spellings, and has this standing.
 spec fn holds_one(
   row: [Text],
   dataset: Dataset,
   column: Int,
   spellings: [Spelling],
   legitimate: [Legitimate],
-  is_real: Bool,
+  standing: Standing,
 ) -> Bool {
   row.get(column) is some(cell)
     and gives(spellings, cell)
-    and is_real == is_declared(legitimate, name_of(column, dataset), cell, dataset.source_in(row))
+    and standing == standing_of(legitimate, name_of(column, dataset), cell, dataset.source_in(row))
 }
 
 spec fn counted_in_all(
@@ -275,20 +282,20 @@ spec fn counted_in_all(
   spellings: [Spelling],
   legitimate: [Legitimate],
 ) -> Int {
-  dataset.rows.count(row => holds_one(row, dataset, column, spellings, legitimate, false))
+  dataset.rows.count(row => holds_one(row, dataset, column, spellings, legitimate, :counted))
 }
 
-spec fn counted_from(
+spec fn records_from(
   dataset: Dataset,
   column: Int,
   spellings: [Spelling],
   legitimate: [Legitimate],
   source: Text,
-  is_real: Bool,
+  standing: Standing,
 ) -> Int {
   dataset.rows.count(row => {
     dataset.source_in(row) == source
-      and holds_one(row, dataset, column, spellings, legitimate, is_real)
+      and holds_one(row, dataset, column, spellings, legitimate, standing)
   })
 }
 
@@ -306,8 +313,8 @@ proof fn first_usage(
 
   one_more_spelling(dataset, column, spellings, 0, legitimate)
   prove counted_in_all(dataset, column, spellings[..0], legitimate) == 0
-  prove every source: Text, is_real: Bool {
-    counted_from(dataset, column, spellings[..0], legitimate, source, is_real) == 0
+  prove every source: Text, standing: Standing {
+    records_from(dataset, column, spellings[..0], legitimate, source, standing) == 0
   }
 }
 
@@ -327,10 +334,10 @@ proof fn one_more_spelling(
   claim counted_in_all(dataset, column, after, legitimate)
     == counted_in_all(dataset, column, before, legitimate)
       + holding_undeclared(dataset, dataset.rows, column, value, legitimate)
-  claim every source: Text, is_real: Bool {
-    counted_from(dataset, column, after, legitimate, source, is_real)
-      == counted_from(dataset, column, before, legitimate, source, is_real)
-        + if is_real == is_declared(legitimate, name_of(column, dataset), value, source) {
+  claim every source: Text, standing: Standing {
+    records_from(dataset, column, after, legitimate, source, standing)
+      == records_from(dataset, column, before, legitimate, source, standing)
+        + if standing == standing_of(legitimate, name_of(column, dataset), value, source) {
           holding_from(dataset, dataset.rows, column, value, source)
         } else {
           0
