@@ -5,9 +5,15 @@ part of suspects
 // A source needs this many records to be judged alone.
 const min_source_records = 30
 
-// A source's own suspect, before other sources' records of it are counted. It's in the column of
-// `profiles[at]`, and the source has `held` records of any spelling, legitimate or not.
-data Own { suspect: Suspect, at: Size, held: Int }
+// A candidate that one source has by itself, and that source's use of it. It's in the column of
+// `profiles[at]`, and the source has `held` records of any spelling, legitimate or not. It can't be
+// a suspect until other sources' records of it are counted.
+data Own { candidate: Candidate, use: SourceUse, at: Size, held: Int }
+
+// A value in a column, whatever its spelling.
+data ValueKey { column: Text, folded: Text }
+
+fn key_of(column: Str, value: Str) -> ValueKey { ValueKey { column, folded: folded(value) } }
 
 pub fn find_by_source(dataset: Dataset, legitimate: [Legitimate]) -> SourceSearch
     fails DatasetError {
@@ -31,13 +37,13 @@ pub fn find_by_source(dataset: Dataset, legitimate: [Legitimate]) -> SourceSearc
   var own = List<Own>()
   for source, rows in groups {
     invariant every one in own {
-      one.suspect.owner is some(owner)
-        and not _rest.has(owner.source)
-        and is_own_among(one, profiles, dataset, legitimate)
+      not _rest.has(one.use.source)
+        and one.indexes(profiles)
+        and one.is_true_of(dataset, legitimate)
     }
 
     if rows.size < min_source_records { continue }
-    own.append(own_suspects(proof_only(dataset), profiles, source, rows, declared))
+    own.append(own_candidates(proof_only(dataset), profiles, source, rows, declared))
   }
 
   whole = pooled(dataset, profiles, declared, source_sizes)
@@ -89,7 +95,7 @@ fn too_small_among(source_sizes: Map<Text, Int>, dataset: ProofOnly<Dataset>) ->
 
 // Returns what the ordinary search would find in this source's rows. The profiles are the whole
 // table's.
-fn own_suspects(
+fn own_candidates(
   dataset: ProofOnly<Dataset>,
   profiles: [Profile],
   source: Str,
@@ -101,7 +107,7 @@ fn own_suspects(
 
   claim are_apart(result)
   claim every one in result {
-    one.suspect.owner?.source == source and is_own_among(one, profiles, dataset, declared.given)
+    one.use.source == source and one.indexes(profiles) and one.is_true_of(dataset, declared.given)
   }
 
   own_profiles = profiles.map(profile => profile.within(rows))
@@ -110,26 +116,27 @@ fn own_suspects(
   }
 
   prove profiles.all_distinct(profile => profile.name)
-  var suspects = List<Own>()
+  var own = List<Own>()
   for at, profile in own_profiles {
-    invariant every one in suspects {
+    invariant every one in own {
       one.at < at
-        and one.suspect.owner?.source == source
-        and is_own_among(one, profiles, dataset, declared.given)
+        and one.use.source == source
+        and one.indexes(profiles)
+        and one.is_true_of(dataset, declared.given)
     }
 
-    invariant are_apart(suspects)
+    invariant are_apart(own)
 
     found = doubted_in(own_profiles, at, declared, proof_only(dataset.only(source)))
-    suspects.append(own_suspects_in(dataset, at, profile, source, found, declared))
+    own.append(own_candidates_in(dataset, at, profile, source, found, declared))
   }
 
-  suspects
+  own
 }
 
-// Makes one suspect of the source's spellings of each value in `found`. The profile is of that
+// Makes one candidate of the source's spellings of each value in `found`. The profile is of that
 // source alone.
-fn own_suspects_in(
+fn own_candidates_in(
   dataset: ProofOnly<Dataset>,
   at: Size,
   profile: Profile,
@@ -142,98 +149,40 @@ fn own_suspects_in(
   claim are_apart(result)
   claim every one in result {
     one.at == at
-      and one.suspect.column == profile.name
-      and is_own(one, source, dataset, declared.given)
+      and one.candidate.column == profile.name
+      and one.use.source == source
+      and one.is_true_of(dataset, declared.given)
   }
 
   groups = spellings_in(profile, found.keys())
   var own = List<Own>()
   for key, group in groups {
     invariant are_apart(own)
-    invariant every one in own { not _rest.has(lowered(one.suspect.value)) }
+    invariant every one in own { not _rest.has(lowered(one.candidate.value)) }
     invariant every one in own {
       one.at == at
-        and one.suspect.column == profile.name
-        and is_own(one, source, dataset, declared.given)
+        and one.candidate.column == profile.name
+        and one.use.source == source
+        and one.is_true_of(dataset, declared.given)
     }
 
-    spellings =
-      own_spellings(group, proof_only(key), profile, source, found, declared) else continue
-    suspect = own_suspect_of(dataset, profile, source, spellings, found, declared.given)
+    undeclared = group.filter(spelling => {
+      not declared.has(profile.name, spelling.value, none)
+        and not declared.has(profile.name, spelling.value, source)
+    })
+
+    prove are_own_spellings(undeclared, key, profile.cells, profile.name, source, declared.given)
+    candidate = candidate_of(profile.name, undeclared, found) else continue
+    prove are_own_spellings(
+      candidate.spellings, key, profile.cells, profile.name, source, declared.given,
+    )
     proof group_is_whole(group, key, profile.cells)
-    own.push(Own { suspect, at, held: records_of(group, profile.cells) })
+    count = records_of(candidate.spellings, profile.cells)
+    use = SourceUse { source, count, records: profile.row_ids.size }
+    own.push(Own { candidate, use, at, held: records_of(group, profile.cells) })
   }
 
   own
-}
-
-// Returns those that aren't legitimate in the source, unless none of them can lead.
-fn own_spellings(
-  group: [Spelling],
-  key: ProofOnly<Text>,
-  profile: Profile,
-  source: Str,
-  found: Map<Text, List<Evidence>>,
-  declared: Declared,
-) -> List<Spelling>? {
-  proved require is_group(group, key, profile.cells)
-  proved require every _, evidence in found { points_of(evidence) > 0 }
-
-  claim if result is some(led) {
-    led.size > 0
-      and found.has(led[0].value)
-      and is_rest_in_order(led)
-      and are_own_spellings(led, key, profile.cells, profile.name, source, declared.given)
-  }
-
-  undeclared = group.filter(spelling => {
-    not declared.has(profile.name, spelling.value, none)
-      and not declared.has(profile.name, spelling.value, source)
-  })
-
-  prove are_own_spellings(undeclared, key, profile.cells, profile.name, source, declared.given)
-  leader_first(undeclared, found)
-}
-
-fn own_suspect_of(
-  dataset: ProofOnly<Dataset>,
-  profile: Profile,
-  source: Str,
-  spellings: [Spelling],
-  found: Map<Text, List<Evidence>>,
-  legitimate: ProofOnly<List<Legitimate>>,
-) -> Suspect {
-  require spellings.size > 0
-  proved require can_judge(profile, found, source, dataset)
-  proved require found.has(spellings[0].value)
-    and is_rest_in_order(spellings)
-    and are_own_spellings(
-      spellings,
-      lowered(spellings[0].value),
-      profile.cells,
-      profile.name,
-      source,
-      legitimate,
-    )
-
-  claim result.column == profile.name and result.value == spellings[0].value
-  claim result.owner is some(owner)
-    and owner.source == source
-    and is_sound_within(result, owner, dataset, legitimate)
-
-  value = spellings[0].value
-  count = records_of(spellings, profile.cells)
-  records = profile.row_ids.size
-  Suspect {
-    column: profile.name,
-    value,
-    count,
-    score: score(found[value]),
-    evidence: found[value],
-    sources: [SourceUse { source, count, records }],
-    owner: Owner { source, records, elsewhere: 0 },
-    spellings,
-  }
 }
 
 // A source's own suspect isn't listed if it's the whole table's too, in any spelling. That one
@@ -247,21 +196,61 @@ fn merged(
 ) -> List<Suspect> {
   proved require has_no_repeats(whole) and are_apart(own) and are_profiles_of(profiles, dataset)
   proved require every suspect in whole { is_sound(suspect, dataset, legitimate) }
-  proved require every one in own { is_own_among(one, profiles, dataset, legitimate) }
+  proved require every one in own {
+    one.indexes(profiles) and one.is_true_of(dataset, legitimate)
+  }
 
   claim every suspect in result { is_sound_by_source(suspect, dataset, legitimate) }
   claim has_no_overlaps(result)
 
-  standing_out = Set.of(own.map(one => one.suspect.key()))
-  prove every key in standing_out {
-    key.2 is some(source) and from_source(dataset, dataset.rows, source) >= 30
+  standing_out = sources_standing_out(whole, own)
+  marked = whole.map(suspect => {
+    sources = standing_out[key_of(suspect.column, suspect.value)]
+    with_standing_out(suspect, sources, dataset, legitimate)
+  })
+
+  own.retain(one => not standing_out.has(key_of(one.candidate.column, one.candidate.value)))
+  marked + with_elsewhere(own, profiles, dataset, legitimate)
+}
+
+// Returns, for each suspect of the whole table, the sources whose own it would have been.
+fn sources_standing_out(whole: [Suspect], own: [Own]) -> Map<ValueKey, Set<Text>> {
+  claim every suspect in whole {
+    result.has(ValueKey { column: suspect.column, folded: lowered(suspect.value) })
   }
 
-  marked = whole.map(suspect => with_standing_out(suspect, standing_out, dataset, legitimate))
+  claim every _, sources in result {
+    every source in sources {
+      any one in own { one.use.source == source }
+    }
+  }
 
-  listed = Set.of(marked.map(suspect => (suspect.column, folded(suspect.value))))
-  own.retain(one => not listed.has((one.suspect.column, folded(one.suspect.value))))
-  marked + with_elsewhere(own, profiles, dataset, legitimate)
+  var standing_out = Map.of(whole, suspect => (key_of(suspect.column, suspect.value), Set<Text>()))
+  for one in own {
+    key = key_of(one.candidate.column, one.candidate.value)
+    if edit standing_out.get(key) is some(sources) { sources.add(one.use.source) }
+  }
+
+  standing_out
+}
+
+fn with_standing_out(
+  take suspect: Suspect,
+  standing_out: Set<Text>,
+  dataset: ProofOnly<Dataset>,
+  legitimate: ProofOnly<List<Legitimate>>,
+) -> Suspect {
+  proved require is_sound(suspect, dataset, legitimate)
+  proved require every source in standing_out { from_source(dataset, dataset.rows, source) >= 30 }
+
+  claim result.column == old suspect.column
+    and result.value == old suspect.value
+    and result.owner is none
+  claim is_sound_by_source(result, dataset, legitimate)
+
+  suspect.stands_out_in =
+    suspect.sources.filter(use => standing_out.has(use.source)).map(use => use.source)
+  suspect
 }
 
 // This comes last, so that a column's values are read once, and not once for each source.
@@ -272,75 +261,52 @@ fn with_elsewhere(
   legitimate: ProofOnly<List<Legitimate>>,
 ) -> List<Suspect> {
   proved require are_profiles_of(profiles, dataset)
-  proved require every one in own { is_own_among(one, profiles, dataset, legitimate) }
+  proved require every one in own {
+    one.indexes(profiles) and one.is_true_of(dataset, legitimate)
+  }
 
   claim result.size == own.size and every at, suspect in result {
-    is_same_own(suspect, own[at].suspect) and is_sound_by_source(suspect, dataset, legitimate)
+    own[at].is_listed_as(suspect) and is_sound_by_source(suspect, dataset, legitimate)
   }
 
-  prove every one in own { one.suspect.value != "" }
+  prove every one in own { one.candidate.value != "" }
   totals = List.filled_by(profiles.size, at => totals_for(own, at, profiles[at]))
   prove every one in own {
-    totals[one.at].get(lowered(one.suspect.value))
-      == in_any_spelling(lowered(one.suspect.value), profiles[one.at].cells)
+    totals[one.at].get(lowered(one.candidate.value))
+      == in_any_spelling(lowered(one.candidate.value), profiles[one.at].cells)
   }
 
-  own.map(one => one.among(totals[one.at][folded(one.suspect.value)], dataset, legitimate))
+  own.map(one => one.to_suspect(totals[one.at][folded(one.candidate.value)], dataset, legitimate))
 }
 
 // Counts the whole table's records of the suspects in one column.
 fn totals_for(own: [Own], at: Size, profile: Profile) -> Map<Text, Int> {
-  proved require every one in own { one.suspect.value != "" }
+  proved require every one in own { one.candidate.value != "" }
 
   claim every one in own {
     one.at != at
-      or result.get(lowered(one.suspect.value))
-        == in_any_spelling(lowered(one.suspect.value), profile.cells)
+      or result.get(lowered(one.candidate.value))
+        == in_any_spelling(lowered(one.candidate.value), profile.cells)
   }
 
-  records_in(profile, own.filter(one => one.at == at).map(one => one.suspect.value))
+  records_in(profile, own.filter(one => one.at == at).map(one => one.candidate.value))
 }
 
-// Returns the suspect, given the whole table's number of records in any spelling.
-fn Own.among(
+// Makes the source's own suspect, given the whole table's number of records in any spelling.
+fn Own.to_suspect(
   self,
   total: Int,
   dataset: ProofOnly<Dataset>,
   legitimate: ProofOnly<List<Legitimate>>,
 ) -> Suspect {
-  proved require @suspect.owner is some(owner) and is_own(self, owner.source, dataset, legitimate)
+  proved require @is_true_of(dataset, legitimate)
   proved require total
-    == in_any_spelling(lowered(@suspect.value), dataset.cells_in(@suspect.column))
+    == in_any_spelling(lowered(@candidate.value), dataset.cells_in(@candidate.column))
 
-  claim is_same_own(result, @suspect) and is_sound_by_source(result, dataset, legitimate)
+  claim @is_listed_as(result) and is_sound_by_source(result, dataset, legitimate)
 
-  owner = @suspect.owner else panic("a source's own suspect has an owner")
-  spec column = dataset.columns.find_where(name => name == @suspect.column) else 0
-  proof counts_within(dataset, owner.source, column, lowered(@suspect.value))
-  Suspect { ..@suspect, owner: Owner { ..owner, elsewhere: total - @held } }
+  spec column = dataset.columns.find_where(name => name == @candidate.column) else 0
+  proof counts_within(dataset, @use.source, column, lowered(@candidate.value))
+  owner = Owner { source: @use.source, records: @use.records, elsewhere: total - @held }
+  suspect_of(@candidate, @use.count, [@use], owner)
 }
-
-fn with_standing_out(
-  take suspect: Suspect,
-  standing_out: Set<(Text, Text, Text?)>,
-  dataset: ProofOnly<Dataset>,
-  legitimate: ProofOnly<List<Legitimate>>,
-) -> Suspect {
-  proved require is_sound(suspect, dataset, legitimate)
-  proved require every key in standing_out {
-    key.2 is some(source) and from_source(dataset, dataset.rows, source) >= 30
-  }
-
-  claim result.column == old suspect.column
-    and result.value == old suspect.value
-    and result.owner is none
-  claim is_sound_by_source(result, dataset, legitimate)
-
-  value = folded(suspect.value)
-  suspect.stands_out_in = suspect.sources
-    .filter(use => standing_out.has((suspect.column, value, use.source)))
-    .map(use => use.source)
-  suspect
-}
-
-fn Suspect.key(self) -> (Text, Text, Text?) { (@column, folded(@value), @owner?.source) }

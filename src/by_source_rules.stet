@@ -2,12 +2,17 @@
 
 part of suspects
 
+// What holds of any suspect that this search lists, whether it's a source's own or the whole
+// table's.
 pub spec fn is_sound_by_source(
   suspect: Suspect,
   dataset: Dataset,
   legitimate: [Legitimate],
 ) -> Bool {
-  if suspect.owner is some(owner) { return is_sound_alone(suspect, owner, dataset, legitimate) }
+  if suspect.owner is some(owner) {
+    return is_sound_for_owner(suspect, owner, dataset, legitimate)
+  }
+
   is_sound(suspect, dataset, legitimate)
     and suspect.stands_out_in.all_distinct(source => source)
     and every source in suspect.stands_out_in {
@@ -16,44 +21,9 @@ pub spec fn is_sound_by_source(
     }
 }
 
-spec fn is_own(own: Own, source: Text, dataset: Dataset, legitimate: [Legitimate]) -> Bool {
-  own.suspect.owner is some(owner)
-    and owner.source == source
-    and is_sound_within(own.suspect, owner, dataset, legitimate)
-    and own.held == in_any_spelling(
-      lowered(own.suspect.value),
-      dataset.only(source).cells_in(own.suspect.column),
-    )
-}
-
-spec fn is_own_among(
-  own: Own,
-  profiles: [Profile],
-  dataset: Dataset,
-  legitimate: [Legitimate],
-) -> Bool {
-  own.suspect.owner is some(owner)
-    and is_own(own, owner.source, dataset, legitimate)
-    and own.at < profiles.size
-    and profiles[own.at].name == own.suspect.column
-}
-
-// What holds of a source's own suspect.
-spec fn is_sound_alone(
-  suspect: Suspect,
-  owner: Owner,
-  dataset: Dataset,
-  legitimate: [Legitimate],
-) -> Bool {
-  is_sound_within(suspect, owner, dataset, legitimate) and any column, name in dataset.columns {
-    name == suspect.column
-      and owner.elsewhere
-        == holding_elsewhere(dataset, column, lowered(suspect.value), owner.source)
-  }
-}
-
-// Its counts are those of that source's records alone.
-spec fn is_sound_within(
+// What holds of a source's own suspect. Apart from `elsewhere`, its counts are those of that
+// source's records alone.
+spec fn is_sound_for_owner(
   suspect: Suspect,
   owner: Owner,
   dataset: Dataset,
@@ -81,8 +51,40 @@ spec fn is_sound_within(
     and suspect.legitimate_in.size == 0
     and suspect.spared.size == 0
     and any column, name in dataset.columns {
-      name == suspect.column and dataset.source_column != column
+      name == suspect.column
+        and dataset.source_column != column
+        and owner.elsewhere
+          == holding_elsewhere(dataset, column, lowered(suspect.value), owner.source)
     }
+}
+
+// Whether its spellings, evidence and counts are those of its source's records alone. That's all
+// that its suspect needs to be sound, apart from the count of other sources' records.
+spec fn Own.is_true_of(self, dataset: Dataset, legitimate: [Legitimate]) -> Bool {
+  Candidate { column, value, evidence, spellings } = @candidate
+  cells = dataset.only(@use.source).cells_in(column)
+  @candidate.is_in_order()
+    and are_own_spellings(spellings, lowered(value), cells, column, @use.source, legitimate)
+    and is_enough(evidence)
+    and are_exact(evidence, value, column, dataset.only(@use.source))
+    and @use.records == from_source(dataset, dataset.rows, @use.source)
+    and @use.records >= 30
+    and @use.count > 0
+    and @use.count == cells.count(cell => gives(spellings, cell))
+    and @use.count == spellings.sum(spelling => spelling.count)
+    and @held == in_any_spelling(lowered(value), cells)
+    and any at, name in dataset.columns { name == column and dataset.source_column != at }
+}
+
+// Whether `at` is the position of its column's profile.
+spec fn Own.indexes(self, profiles: [Profile]) -> Bool {
+  @at < profiles.size and profiles[@at].name == @candidate.column
+}
+
+spec fn Own.is_listed_as(self, suspect: Suspect) -> Bool {
+  suspect.column == @candidate.column
+    and suspect.value == @candidate.value
+    and suspect.owner?.source == @use.source
 }
 
 // Whether they're just the spellings of `key` in the source's cells that aren't legitimate there,
@@ -134,15 +136,9 @@ spec fn can_judge(
     }
 }
 
-spec fn is_same_own(a: Suspect, b: Suspect) -> Bool {
-  a.column == b.column and a.value == b.value and a.owner?.source == b.owner?.source
-}
-
-// No source has two suspects of one value, in any spellings.
+// No source has two candidates of one value, in any spellings.
 spec fn are_apart(own: [Own]) -> Bool {
-  own.all_distinct(
-    one => (one.suspect.column, lowered(one.suspect.value), one.suspect.owner?.source)
-  )
+  own.all_distinct(one => (one.candidate.column, lowered(one.candidate.value), one.use.source))
 }
 
 // A column's value is listed once for the whole table, or else at most once for each source,

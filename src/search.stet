@@ -136,49 +136,43 @@ fn suspects_in(
     unordered = counted(group, usages)
     proof counted_are_taken_in(unordered, group, key, usages, dataset, column, declared.given)
     spec before = unordered
-    spellings = leader_first(unordered, found) else continue
-    proof reordered_are_taken_in(spellings, before, key, dataset, column, declared.given)
-    prove found.has(spellings[0].value)
-    evidence = found[spellings[0].value]
+    candidate = candidate_of(profile.name, unordered, found) else continue
+    proof reordered_are_taken_in(candidate.spellings, before, key, dataset, column, declared.given)
     suspects.push(
-      suspect_of(dataset, column, spellings, evidence, usages, source_sizes, declared.given)
+      with_sources(candidate, usages, source_sizes, proof_only(dataset), column, declared.given)
     )
   }
 
   suspects
 }
 
-fn suspect_of(
-  dataset: Dataset,
-  column: Size,
-  spellings: [Spelling],
-  evidence: [Evidence],
+// Makes the whole table's suspect, by adding up its spellings' records in each source.
+fn with_sources(
+  take candidate: Candidate,
   usages: Map<Text, Usage>,
   source_sizes: Map<Text, Int>,
+  dataset: ProofOnly<Dataset>,
+  column: Size,
   legitimate: ProofOnly<List<Legitimate>>,
 ) -> Suspect {
-  require column < dataset.columns.size, spellings.size > 0
+  proved require dataset.columns.get(column) == candidate.column
   proved require are_source_sizes(source_sizes, dataset)
     and are_usages(usages, dataset, column, legitimate)
-  proved require is_rest_in_order(spellings)
-    and are_taken_in(spellings, lowered(spellings[0].value), dataset, column, legitimate)
-  proved require every spelling in spellings { usages.has(spelling.value) }
+  proved require candidate.is_in_order()
+    and are_taken_in(candidate.spellings, lowered(candidate.value), dataset, column, legitimate)
+  proved require every spelling in candidate.spellings { usages.has(spelling.value) }
 
-  claim result.value == spellings[0].value
-    and is_made_of(result, evidence, dataset, column, legitimate)
+  claim result.value == old candidate.value
+    and is_made_of(result, old candidate.evidence, dataset, column, legitimate)
 
-  usage = joint_usage(spellings, usages, proof_only(dataset), column, legitimate)
-  Suspect {
-    column: dataset.columns[column],
-    value: spellings[0].value,
-    count: usage.count,
-    score: score(evidence),
-    evidence,
-    sources: sources_of(usage.by_source, source_sizes),
+  usage = joint_usage(candidate.spellings, usages, dataset, column, legitimate)
+  suspect_of(
+    candidate,
+    usage.count,
+    sources_of(usage.by_source, source_sizes),
     legitimate_in: sources_of(usage.left_out, source_sizes),
     spared: usage.spared.keys().sorted(),
-    spellings,
-  }
+  )
 }
 
 fn ranked(take suspects: List<Suspect>) -> List<Suspect> {

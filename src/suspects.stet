@@ -1,7 +1,7 @@
 // The types that the searches return. This module's parts find suspects, write their text and
 // confirm them.
 
-part search, search_rules, counting, by_source, by_source_rules
+part search, search_rules, counting, by_source, by_source_rules, candidates
 part wording
 part confirming, confirming_rules
 
