@@ -5,7 +5,7 @@ import ./exactness { is_exact_range }
 import ./patterns { strong_if }
 import ./places { Kind, Place, has_zone, place_of }
 import ./profile { Profile }
-import ./scale { Point, Scale, is_on_scale }
+import ./scale { Point, Scale, Span, is_on_scale }
 
 // More points than this beyond one end are a second population, and not a few disguises.
 const max_outliers = 5
@@ -13,29 +13,27 @@ const max_outliers = 5
 // With fewer points than this, the rest may be a list of codes, whose gaps mean little.
 const min_points_for_strong = 10
 
-// The points in `first..end` are the ordinary ones, and those outside it are far from them.
-internal data Ordinary { first: Size, end: Size }
-
-internal fn ordinary_points(profile: Profile, scale: Scale) -> Ordinary {
+// Returns the ordinary points. Those outside the span are far from them.
+internal fn ordinary_points(profile: Profile, scale: Scale) -> Span {
   proved require scale.is_of(profile)
 
-  claim result.is_part_of(scale)
+  claim result.can_be_ordinary_in(scale)
 
-  if scale.kind is :text { return Ordinary { first: 0, end: scale.points.size } }
+  if scale.kind is :text { return Span { first: 0, end: scale.points.size } }
   middle = grown_from_middle(scale)
   if scale.points.size / 4 >= max_outliers { return middle }
 
   // On a short scale, there can be enough disguises to reach into the middle half.
   cluster = main_cluster(profile, scale)
-  Ordinary { first: max(middle.first, cluster.first), end: min(middle.end, cluster.end) }
+  Span { first: max(middle.first, cluster.first), end: min(middle.end, cluster.end) }
 }
 
 // Starts from the middle, which a few outliers can't distort, and grows it to the first wide gap
 // each way.
-fn grown_from_middle(scale: Scale) -> Ordinary {
+fn grown_from_middle(scale: Scale) -> Span {
   points = scale.points
   margin = min(max_outliers, points.size / 4)
-  if margin == 0 { return Ordinary { first: 0, end: points.size } }
+  if margin == 0 { return Span { first: 0, end: points.size } }
 
   var first = margin, end = points.size - margin
   wide = wide_gap(points[first..end])
@@ -45,28 +43,28 @@ fn grown_from_middle(scale: Scale) -> Ordinary {
   // However near it is, the only negative number in a column of amounts is on the wrong side of 0.
   is_lone_negative = points[0].position.rounded() < 0.0 <= points[1].position.rounded()
   if scale.kind is :numbers and is_lone_negative { first = max(first, 1) }
-  Ordinary { first, end }
+  Span { first, end }
 }
 
 // Returns the narrowest run of points that stands apart from those on each side, or else all of
 // them.
-fn main_cluster(profile: Profile, scale: Scale) -> Ordinary {
+fn main_cluster(profile: Profile, scale: Scale) -> Span {
   proved require scale.is_of(profile)
 
   size = scale.points.size
   for width in 2..size {
     for first in max(size - width - max_outliers, 0)..=min(size - width, max_outliers) {
-      cluster = Ordinary { first, end: first + width }
+      cluster = Span { first, end: first + width }
       if stands_apart(cluster, profile, scale) { return cluster }
     }
   }
 
-  Ordinary { first: 0, end: size }
+  Span { first: 0, end: size }
 }
 
 // A few numbers often fall into clusters by chance. So this one has to have a repeated value, as a
 // scale does, and the gaps around it have to be as wide as all of it.
-fn stands_apart(cluster: Ordinary, profile: Profile, scale: Scale) -> Bool {
+fn stands_apart(cluster: Span, profile: Profile, scale: Scale) -> Bool {
   require cluster.first + 2 <= cluster.end <= scale.points.size
   proved require scale.is_of(profile)
 
@@ -103,8 +101,8 @@ fn wide_gap(points: [Point]) -> F64 {
   max(points[0].distance_to(points[points.size - 1]) / 5.0, 4.0 * gaps[gaps.size * 9 / 10])
 }
 
-internal fn outliers_in(profile: Profile, scale: Scale, ordinary: Ordinary) -> List<Finding> {
-  proved require scale.is_of(profile) and ordinary.is_part_of(scale)
+internal fn outliers_in(profile: Profile, scale: Scale, ordinary: Span) -> List<Finding> {
+  proved require scale.is_of(profile) and ordinary.can_be_ordinary_in(scale)
 
   claim every finding in result {
     finding.id < profile.counts.size
@@ -162,10 +160,4 @@ fn place(profile: Profile, id: Size, kind: Kind) -> Place {
   proved require kind is not :text and is_on_scale(id, profile, kind)
 
   place_of(profile.value(id), kind) else panic("a value on a scale has a place")
-}
-
-// Either all the points are ordinary, or some are and they're numbers or dates.
-internal spec fn Ordinary.is_part_of(self, scale: Scale) -> Bool {
-  (@first == 0 and @end == scale.points.size)
-    or (@first < @end <= scale.points.size and scale.kind is not :text)
 }

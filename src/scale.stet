@@ -14,6 +14,11 @@ internal fn Point.distance_to(self, other: Point) -> F64 { @position.distance_to
 // misfits are the values that aren't of the column's kind.
 internal data Scale { kind: Kind, points: List<Point>, misfits: List<Size> }
 
+// A scale's points in `first..end`.
+internal data Span { first: Size, end: Size }
+
+internal fn Span.has(self, at: Size) -> Bool { @first <= at < @end }
+
 // How many points on each side of a value are its neighbors.
 internal const reach = 5
 
@@ -100,4 +105,10 @@ internal spec fn Point.is_of(self, profile: Profile, kind: Kind) -> Bool {
 internal spec fn is_on_scale(id: Size, profile: Profile, kind: Kind) -> Bool {
   id < profile.counts.size
     and (kind is :text or position_of(profile.counts.keys()[id], kind) is not none)
+}
+
+// Either all the points are ordinary, or some are and they're numbers or dates.
+internal spec fn Span.can_be_ordinary_in(self, scale: Scale) -> Bool {
+  (@first == 0 and @end == scale.points.size)
+    or (@first < @end <= scale.points.size and scale.kind is not :text)
 }
