@@ -49,6 +49,10 @@ const keyboard_rows: List<Text> = [
   "wxcvbn", "qazwsxedc", "1qaz2wsx3edc", "1q2w3e4r5t6y",
 ]
 
+// A country code has one to three digits, and the rest of a phone number usually has nine or more.
+const max_country_code_digits = 3
+const min_national_digits = 9
+
 const alphabet = "abcdefghijklmnopqrstuvwxyz"
 const counting = "012345678901234567890"
 const home_row = ascii_set("sdfghjkl")
@@ -162,23 +166,26 @@ fn shape_of_digits(text: Str) -> Shape? {
   if is_shop_price(number) { return none }
 
   digits = keys_of(number)
-  if shape_of_digit_run(digits) is some(shape) { return shape }
-
-  // A phone number may have a real country code before its made-up digits.
-  if number.starts_with("+") and digits.size >= 10 {
-    for code_size in 1..=3 {
-      if shape_of_digit_run(digits[code_size..]) is some(shape) { return shape }
-    }
-  }
-
-  // Without a +, only nines will do, or a round amount such as 10000000000 would have a pattern.
-  may_start_with_code = number.bytes.first() is some('0'..='9' | '(')
-  if may_start_with_code and are_nines_after_code(digits) { strong(:repetition) } else { none }
+  shape_of_digit_run(digits) else shape_after_country_code(number, digits)
 }
 
-// Whether they're a code of one to three digits, and then nine or more nines.
-fn are_nines_after_code(digits: [u8]) -> Bool {
-  digits.size >= 10 and digits[min(3, digits.size - 9)..].all(digit => digit == '9')
+// A phone number may have a real country code before its made-up digits.
+fn shape_after_country_code(number: Str, digits: [u8]) -> Shape? {
+  if digits.size <= min_national_digits { return none }
+  if number.bytes.first() is not some('+' | '(' | '0'..='9') { return none }
+  for code_size in 1..=max_country_code_digits {
+    national = digits[code_size..]
+
+    // Without a +, only nines will do, or a round amount such as 10000000000 would have a pattern.
+    if not number.starts_with("+") and not is_phone_of_nines(national) { continue }
+    if shape_of_digit_run(national) is some(shape) { return shape }
+  }
+
+  none
+}
+
+fn is_phone_of_nines(national: [u8]) -> Bool {
+  national.size >= min_national_digits and national.all(digit => digit == '9')
 }
 
 fn shape_of_digit_run(digits: [u8]) -> Shape? {
