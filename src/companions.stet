@@ -63,62 +63,110 @@ internal fn varied_companions_in(profiles: [Profile], own: Size, kind: Kind) -> 
 
   groups = repeated_values(profile)
   uniqueness = uniqueness_of(profile, groups.size)
-  var best = Map<Size, Companions>(), has_own_companion = Set<Size>()
+  var accused = Map<Size, Companions>(), excused = Set<Size>()
   for at, other in profiles {
-    invariant every id, found in best { is_true_of(found, id, profile, profiles) }
+    invariant every id, found in accused { is_true_of(found, id, profile, profiles) }
 
-    // A dominated column can't condemn a value, but it can excuse one. It may be dominated by the
+    // A dominated column can't accuse a value, but it can excuse one. It may be dominated by the
     // best customer's name.
     is_telling = not is_dominated(other)
     if at == own or (not is_telling and uniqueness is none) { continue }
+
+    // This is the costly step, so accusing and excusing share it.
     companies = companies_in(other, groups)
-    dependence = dependence_of(companies)
-    for index, company in companies {
-      invariant every id, found in best { is_true_of(found, id, profile, profiles) }
+    if is_telling {
+      keep_best(edit accused, accusations(profile, kind, uniqueness, other, groups, companies))
+    }
 
-      id = groups[index].id
-      if uniqueness is not none
-          and company.is_regular(profile.count(id))
-          and (is_telling or company.has_own(other)) {
-        has_own_companion.add(id)
-      }
-
-      if not is_telling or not company.is_varied() { continue }
-
-      norm = dependence
-        else (if is_identifier(profile.value(id), kind) { uniqueness } else { none })
-        else continue
-      found = Companions {
-        column: other.name,
-        records: company.records,
-        distinct: company.distinct,
-        norm,
-      }
-
-      proof counts_peers(profile, other.cells, groups, companies, index)
-      proof counts_unique_peers(profile, groups, index)
-      prove are_exact_companions(
-        found,
-        value_of(groups[index], profile),
-        profile.cells,
-        other.cells,
-      )
-      if best.get(id) is some(rival) and not is_better(found, rival) { continue }
-      best[id] = found
+    if uniqueness is not none {
+      excuse_regulars(edit excused, other, is_telling, groups, companies)
     }
   }
 
-  // A phone number that comes back with the same name or town each time is a regular customer's.
-  best.retain((id, found) => found.norm is :one_companion(_, _) or not has_own_companion.has(id))
-  best.map((id, found) => {
+  // Being a regular's explains why a value repeats, but not why it breaks a dependence.
+  accused.retain((id, found) => found.norm is :one_companion(_, _) or not excused.has(id))
+  accused.map((id, found) => {
     Finding { id, evidence: Evidence { sign: :varied_companions(found), strength: :strong } }
   })
+}
+
+// Returns, by id, the values whose companions in `other` are varied where they shouldn't be. Either
+// their peers keep to one companion, or they're identifiers whose peers are unique.
+fn accusations(
+  profile: Profile,
+  kind: Kind,
+  uniqueness: Norm?,
+  other: Profile,
+  groups: [Group],
+  companies: [Company],
+) -> Map<Size, Companions> {
+  proved require are_groups_of(groups, profile) and companies.size == groups.size
+  proved require every at, group in groups {
+    describes(companies[at], filled_cells(other.cells, group.rows))
+  }
+
+  proved require uniqueness == uniqueness_of(profile, groups.size)
+
+  claim every id, found in result { is_true_beside(found, id, profile, other) }
+
+  dependence = dependence_of(companies)
+  var accused = Map<Size, Companions>()
+  for index, company in companies {
+    invariant every id, found in accused { is_true_beside(found, id, profile, other) }
+
+    if not company.is_varied() { continue }
+    id = groups[index].id
+    norm = dependence
+      else (if is_identifier(profile.value(id), kind) { uniqueness } else { none })
+      else continue
+    found = Companions {
+      column: other.name,
+      records: company.records,
+      distinct: company.distinct,
+      norm,
+    }
+
+    proof counts_peers(profile, other.cells, groups, companies, index)
+    proof counts_unique_peers(profile, groups, index)
+    prove are_exact_companions(found, value_of(groups[index], profile), profile.cells, other.cells)
+    accused[id] = found
+  }
+
+  accused
+}
+
+// Keeps each value's best accusation, or in a tie, the earlier one.
+fn keep_best(edit accused: Map<Size, Companions>, more: Map<Size, Companions>) {
+  claim every id, found in accused { (old accused).get(id) == found or more.get(id) == found }
+
+  for id, found in more {
+    if accused.get(id) is some(rival) and not is_better(found, rival) { continue }
+    accused[id] = found
+  }
 }
 
 // A broken dependence says more than broken uniqueness, and can't be explained away.
 fn is_better(found: Companions, rival: Companions) -> Bool {
   (found.norm is :one_companion(_, _), found.distinct)
     > (rival.norm is :one_companion(_, _), rival.distinct)
+}
+
+// A phone number that comes back with the same name or town each time is a regular customer's.
+fn excuse_regulars(
+  edit excused: Set<Size>,
+  other: Profile,
+  is_telling: Bool,
+  groups: [Group],
+  companies: [Company],
+) {
+  require companies.size == groups.size
+
+  for at, group in groups {
+    company = companies[at]
+    if company.is_regular(group.rows.size) and (is_telling or company.has_own(other)) {
+      excused.add(group.id)
+    }
+  }
 }
 
 fn repeated_values(profile: Profile) -> List<Group> {

@@ -33,10 +33,13 @@ spec fn are_groups_of(groups: [Group], profile: Profile) -> Bool {
 }
 
 spec fn is_true_of(found: Companions, id: Size, profile: Profile, profiles: [Profile]) -> Bool {
-  id < profile.counts.size and any other in profiles {
-    other.name == found.column
-      and are_exact_companions(found, profile.counts.keys()[id], profile.cells, other.cells)
-  }
+  any other in profiles { is_true_beside(found, id, profile, other) }
+}
+
+spec fn is_true_beside(found: Companions, id: Size, profile: Profile, other: Profile) -> Bool {
+  id < profile.counts.size
+    and other.name == found.column
+    and are_exact_companions(found, profile.counts.keys()[id], profile.cells, other.cells)
 }
 
 // Counting the groups is counting the peers, since a value that isn't repeated has at most one
