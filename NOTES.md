@@ -90,10 +90,10 @@
 - Zero has no pattern where the next value up is 1, since it's then an ordinary count. Nor does a price
   such as 9.99.
 - A spike's neighbors are the five nearest values on each side that aren't outliers or suspects
-  already, each in its most common spelling.
+  already, each in its most common notation.
 - Numbers that have a pattern, and sit together at either end of a column, outliers aside, aren't each
   other's neighbors. They're still the neighbors of every other value, outliers included. They sit together
-  if no other number lies between them, and a number has the pattern of its most common spelling.
+  if no other number lies between them, and a number has the pattern of its most common notation.
 - January 1 and the days that it's compared with only count dates that have no time, or are at
   midnight exactly.
 - At most five values at each end of a column can be far from the rest. More are a second population.

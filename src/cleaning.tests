@@ -130,7 +130,7 @@ test "two changes that disagree about a cell are refused" {
 }
 
 // With so few words, generated cells, sources and confirmations often coincide.
-table Word | spelling: Str {
+table Word | cell: Str {
   blank    | ""
   nines    | "99"
   zero     | "0"
@@ -158,7 +158,7 @@ fn Wish.spared(self) -> List<Word> {
 
 fn dataset_of(records: [(Word, Word, Word)]) -> Dataset {
   rows: List<List<Text>> = records.map(((left, source, right)) => {
-    [Text(left.spelling), Text(source.spelling), Text(right.spelling)]
+    [Text(left.cell), Text(source.cell), Text(right.cell)]
   })
 
   Dataset.new(["left", "source", "right"], rows, "source")
@@ -167,17 +167,14 @@ fn dataset_of(records: [(Word, Word, Word)]) -> Dataset {
 fn Wish.confirmation(self) -> Confirmation {
   var confirmation = Confirmation {
     column: if @is_left { "left" } else { "right" },
-    value: @value.spelling,
-    source: @source?.spelling,
-    spared: @spared().map(word => Text(word.spelling)),
+    value: @value.cell,
+    source: @source?.cell,
+    spared: @spared().map(word => Text(word.cell)),
   }
 
-  if @other_value is some(word) { confirmation.other_spellings.push(word.spelling) }
+  if @other_value is some(word) { confirmation.other_spellings.push(word.cell) }
   if @spared_value_and_source is some((value, source)) {
-    confirmation.spared_spellings.push(SparedSpelling {
-      value: value.spelling,
-      source: source.spelling,
-    })
+    confirmation.spared_spellings.push(SparedSpelling { value: value.cell, source: source.cell })
   }
 
   confirmation
@@ -347,7 +344,7 @@ fn records_of(dataset: Dataset) -> List<(Word, Word, Word)> {
 }
 
 fn word_of(cell: Str) -> Word {
-  Word.all.first_where(word => word.spelling == cell) else panic("every cell is a word")
+  Word.all.first_where(word => word.cell == cell) else panic("every cell is a word")
 }
 
 fn differ(a: Word, b: Word) -> Bool { a != :blank and b != :blank and a != b }

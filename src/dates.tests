@@ -39,7 +39,7 @@ test "AM or PM counts when a zone follows it, and not when it's part of a zone's
 
 type Hour = Int where 0 <= it < 24
 
-test "every hour of a twelve-hour clock is read, however its mark is spelled and set off" (
+test "every hour of a twelve-hour clock is read, however its mark is written and set off" (
   hour: Hour,
   is_upper: Bool,
 ) {

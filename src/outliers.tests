@@ -130,7 +130,7 @@ test "the range has its true ends, among fractions that share a position" {
     == ["450: is far from the 732 records that lie between {low} and {high}"]
 }
 
-test "the range's ends are written in their most common spelling" {
+test "the range's ends are written in their most common notation" {
   values = ages() + times(11, "18.0") + ["90.0"] + times(5, "450")
   expect verdicts(column(values))
     == ["450: is far from the 742 records that lie between 18.0 and 90"]

@@ -5,7 +5,7 @@ import ./dates { DateOrder, read_date }
 
 internal type Kind = numbers | dates(DateOrder) | text
 
-// Places are in the order of their values, and are equal only for two spellings of one value. They
+// Places are in the order of their values, and are equal only for two notations of one value. They
 // hold a number's sign, magnitude and digits, or a date's day, second and fraction.
 internal data Place { major: Int, minor: i128, digits: List<u8> }
 

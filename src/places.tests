@@ -5,7 +5,7 @@ fn position(value: Str) -> Position {
 }
 
 // Writes units / 1000 with its point moved by `shift`, and an exponent that makes up for that.
-fn spelled(units: Int, shift: Int, plus: Str) -> Text {
+fn notation(units: Int, shift: Int, plus: Str) -> Text {
   digits = "{units}".trim_prefix("-").pad_start(8, '0') + "0000"
   point = digits.size - 7 + shift
   sign = if units < 0 { "-" } else { plus }
@@ -15,13 +15,13 @@ fn spelled(units: Int, shift: Int, plus: Str) -> Text {
 
 type Shift = Int where -5 <= it <= 7
 
-test "places are in the order of their numbers, however they're spelled" (
+test "places are in the order of their numbers, whatever their notation" (
   a: Int,
   other: Int,
   shifts: (Shift, Shift),
 ) {
   b = each(other, a, a ^ 1, a / 10)
-  (left, right) = (number(spelled(a, shifts.0, "")), number(spelled(b, shifts.1, "+")))
+  (left, right) = (number(notation(a, shifts.0, "")), number(notation(b, shifts.1, "+")))
   expect (left < right) == (a < b) and (left == right) == (a == b)
 }
 

@@ -4,8 +4,8 @@ import ./dates { DateOrder, read_in_order }
 import ./places { Kind, Position, position_of }
 import ./profile { Profile }
 
-// A position on the scale. It has several values if they're spelled differently, as 0 and 0.0 are,
-// or are too close for a position to tell apart. The most common of them comes first.
+// A position on the scale. It has several values if they're notations of one number or date, as 0
+// and 0.0 are, or are too close for a position to tell apart. The most common of them comes first.
 internal data Point { position: Position, ids: List<Size> } where not ids.is_empty()
 
 internal fn Point.distance_to(self, other: Point) -> F64 { @position.distance_to(other.position) }

@@ -5,7 +5,7 @@ fn in_order(values: [Text]) -> List<List<Text>> {
   scale_of(counted).points.map(point => point.ids.map(id => Text(counted.value(id))))
 }
 
-test "numbers are ordered by size, and spellings of one number share a point" {
+test "numbers are ordered by size, and notations of one number share a point" {
   expect in_order(["10", "0", "9", "", "0.0", "-1", "0.0"]) == [["-1"], ["0.0", "0"], ["9"], ["10"]]
 }
 

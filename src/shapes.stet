@@ -33,7 +33,7 @@ internal fn patterns_in(profile: Profile, scale: Scale) -> List<Finding> {
   findings
 }
 
-// Whether the point is a number that has a pattern, in its most common spelling.
+// Whether the point is a number that has a pattern, in its most common notation.
 internal fn may_be_code(profile: Profile, scale: Scale, at: Size) -> Bool {
   require at < scale.points.size
   proved require scale.is_of(profile)

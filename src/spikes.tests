@@ -46,7 +46,7 @@ test "zero is an ordinary count, but not an ordinary measurement" {
   expect flagged(times(900, "0") + numbers(14, 200)) == ["0"]
 }
 
-test "two spellings of a number don't hide each other" {
+test "two notations of a number don't hide each other" {
   values = numbers(50, 110, 10) + times(40, "99") + times(40, "99.0")
   expect flagged(values) == ["99", "99.0"]
 }
