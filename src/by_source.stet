@@ -52,11 +52,11 @@ pub fn find_by_source(dataset: Dataset, legitimate: [Legitimate]) -> SourceSearc
 }
 
 fn rows_by_source(dataset: Dataset) -> Map<Text, List<Size>> {
-  claim are_groups_of(result, dataset, dataset.rows)
+  claim are_rows_by_source(result, dataset, dataset.rows)
 
   var groups = Map<Text, List<Size>>()
   for at, row in dataset.rows {
-    invariant are_groups_of(groups, dataset, dataset.rows[..at])
+    invariant are_rows_by_source(groups, dataset, dataset.rows[..at])
 
     groups.get_or_insert(dataset.source_of(row), []).push(at)
   }
@@ -66,7 +66,7 @@ fn rows_by_source(dataset: Dataset) -> Map<Text, List<Size>> {
 
 // This saves looking up every record's source again.
 fn sizes_of(groups: Map<Text, List<Size>>, dataset: ProofOnly<Dataset>) -> Map<Text, Int> {
-  proved require are_groups_of(groups, dataset, dataset.rows)
+  proved require are_rows_by_source(groups, dataset, dataset.rows)
 
   claim are_source_sizes(result, dataset) and every _, size in result { size > 0 }
 

@@ -175,7 +175,11 @@ spec fn are_rows_of(positions: [Size], source: Text, dataset: Dataset, rows: [Li
       == rows.filter(row => dataset.source_in(row) == source)
 }
 
-spec fn are_groups_of(groups: Map<Text, List<Size>>, dataset: Dataset, rows: [List<Text>]) -> Bool {
+spec fn are_rows_by_source(
+  groups: Map<Text, List<Size>>,
+  dataset: Dataset,
+  rows: [List<Text>],
+) -> Bool {
   (every source, positions in groups {
     positions.size > 0 and are_rows_of(positions, source, dataset, rows)
   })

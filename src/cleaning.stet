@@ -164,7 +164,7 @@ pub fn Dataset.restore(self, changes: [Change]) -> Dataset fails Conflict {
       }
     }
 
-    column = @column_named(change.column) else fail Conflict { change }
+    column = column_named(change.column, @columns) else fail Conflict { change }
     if change.value.is_empty() or change.row >= rows.size or @source_column == column {
       fail Conflict { change }
     }
@@ -181,7 +181,8 @@ pub fn Dataset.restore(self, changes: [Change]) -> Dataset fails Conflict {
 }
 
 fn Dataset.refusal(self, confirmation: Confirmation) -> CleanError? {
-  column = @column_named(confirmation.column) else return :unknown_column(confirmation.column)
+  column =
+    column_named(confirmation.column, @columns) else return :unknown_column(confirmation.column)
   if @source_column == column { return :is_source_column(confirmation.column) }
   names_a_source = confirmation.source is not none
     or not confirmation.spared.is_empty()
@@ -400,5 +401,3 @@ fn Dataset.disagrees(self, cells: [Text], record: Record) -> Bool {
 
   false
 }
-
-fn Dataset.column_named(self, name: Str) -> Size? { @columns.find_where(column => column == name) }

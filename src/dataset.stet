@@ -69,7 +69,12 @@ pub fn Dataset.new(
   }
 
   if rows.find_where(row => row.size != columns.size) is some(row) { fail :wrong_cell_count(row) }
-  source: Size? = if source_column is some(name) { position_of(name, columns) } else { none }
+  source: Size? = if source_column is some(name) {
+    column_named(name, columns) else fail :unknown_column(name)
+  } else {
+    none
+  }
+
   Dataset { columns, rows, source_column: source }
 }
 
@@ -131,6 +136,6 @@ internal spec fn Dataset.cells_in(self, name: Text) -> [Text] {
   @rows.map(row => row.get(column) else "")
 }
 
-internal fn position_of(name: Str, columns: [Text]) -> Size fails DatasetError {
-  columns.find_where(column => column == name) else fail :unknown_column(name)
+internal fn column_named(name: Str, columns: [Text]) -> Size? {
+  columns.find_where(column => column == name)
 }

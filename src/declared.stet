@@ -1,6 +1,6 @@
 // The values that the user knows to be real.
 
-import ./dataset { Dataset, DatasetError, position_of }
+import ./dataset { Dataset, DatasetError, column_named }
 
 // A value that's known to be real. Without a column, it's legitimate in all of them, and likewise
 // without a source.
@@ -23,7 +23,10 @@ internal fn Declared.new(legitimate: [Legitimate], dataset: Dataset) -> Declared
     invariant are_sources_in(sources, legitimate[..done]) and can_apply(legitimate[..done], dataset)
 
     // Otherwise the value that it was meant to protect would be flagged.
-    if declared.column is some(name) { _ = position_of(name, dataset.columns) }
+    if declared.column is some(name) and column_named(name, dataset.columns) is none {
+      fail :unknown_column(name)
+    }
+
     if declared.source is not none and dataset.source_column is none { fail :no_source_column }
 
     sources.get_or_insert((declared.value, declared.column), Set()).add(declared.source)
