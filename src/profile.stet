@@ -22,25 +22,7 @@ internal fn profile_of(dataset: Dataset, column: Size) -> Profile {
 
   spec cells = dataset.cells_in(dataset.columns[column])
   prove every at, row in dataset.rows { cells[at] == row[column] }
-
-  var counts = Map<Text, Size>(), row_ids = List<Size?>()
-  for done, row in dataset.rows {
-    invariant are_ids_of(cells[..done], row_ids, counts)
-    invariant are_counts_of(cells[..done], counts)
-    invariant counts.keys() == values_in(cells[..done])
-
-    if row[column].is_empty() {
-      row_ids.push(none)
-      continue
-    }
-
-    id = counts.position_or_insert(row[column], 0)
-    counts.value_at(id) += 1
-    row_ids.push(id)
-  }
-
-  filled = row_ids.count(id => id is not none)
-  Profile { name: dataset.columns[column], counts, row_ids, filled, cells: proof_only(cells) }
+  profile_from(dataset.columns[column], dataset.rows, row => row[column], proof_only(cells))
 }
 
 // Returns the profile that these rows would have by themselves.
@@ -53,26 +35,48 @@ internal fn Profile.within(self, rows: [Size]) -> Profile {
 
   // Fetching them all first lets the waits for memory overlap.
   outer_ids = rows.map(row => @row_ids[row])
+  profile_from(
+    @name,
+    outer_ids,
+    outer => if outer is some(id) { @value(id) } else { "" },
+    proof_only(cells),
+    reserved_values: min(rows.size, @counts.size),
+  )
+}
+
+// Counts the cells that `cell_of` gives for these rows.
+fn profile_from<Row>(
+  name: Str,
+  rows: [Row],
+  cell_of: pure fn(Row) -> Str,
+  cells: ProofOnly<List<Text>>,
+  reserved_values: Size = 0,
+) -> Profile {
+  proved require cells.size == rows.size and every at, row in rows { cell_of(row) == cells[at] }
+
+  claim result.name == name and result.cells == cells
+
   var counts = Map<Text, Size>(), row_ids = List<Size?>()
-  counts.reserve(min(rows.size, @counts.size))
+  counts.reserve(reserved_values)
   row_ids.reserve(rows.size)
-  for done, cell in outer_ids {
+  for done, row in rows {
     invariant are_ids_of(cells[..done], row_ids, counts)
     invariant are_counts_of(cells[..done], counts)
     invariant counts.keys() == values_in(cells[..done])
 
-    outer = cell else {
+    cell = cell_of(row)
+    if cell.is_empty() {
       row_ids.push(none)
       continue
     }
 
-    id = counts.position_or_insert(@value(outer), 0)
+    id = counts.position_or_insert(cell, 0)
     counts.value_at(id) += 1
     row_ids.push(id)
   }
 
   filled = row_ids.count(id => id is not none)
-  Profile { name: @name, counts, row_ids, filled, cells: proof_only(cells) }
+  Profile { name, counts, row_ids, filled, cells }
 }
 
 internal fn Profile.value(self, id: Size) -> Str {
