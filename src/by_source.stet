@@ -110,8 +110,9 @@ fn own_candidates(
     one.use.source == source and one.indexes(profiles) and one.is_true_of(dataset, declared.given)
   }
 
+  spec alone = dataset.only(source)
   own_profiles = profiles.map(profile => profile.within(rows))
-  prove every at, profile in profiles { own_profiles[at].is_from(dataset.only(source)) } by {
+  prove every at, profile in profiles { own_profiles[at].is_from(alone) } by {
     cells_within(dataset, source, rows, profile.name)
   }
 
@@ -127,7 +128,7 @@ fn own_candidates(
 
     invariant are_apart(own)
 
-    found = doubted_in(own_profiles, at, declared, proof_only(dataset.only(source)))
+    found = doubted_in(own_profiles, at, declared, proof_only(alone))
     own.append(own_candidates_in(dataset, at, profile, source, found, declared))
   }
 
@@ -204,12 +205,28 @@ fn merged(
   claim has_no_overlaps(result)
 
   standing_out = sources_standing_out(whole, own)
-  marked = whole.map(suspect => {
-    sources = standing_out[key_of(suspect.column, suspect.value)]
-    with_standing_out(suspect, sources, dataset, legitimate)
-  })
+  var marked = List<Suspect>()
+  for done, suspect in whole {
+    invariant marked.size == done
+    invariant every one in marked { is_sound_by_source(one, dataset, legitimate) }
+    invariant every at, one in marked {
+      one.column == whole[at].column and one.value == whole[at].value and one.owner is none
+    }
 
+    sources = standing_out[key_of(suspect.column, suspect.value)]
+    marked.push(with_standing_out(suspect, sources, dataset, legitimate))
+  }
+
+  prove has_no_repeats(marked)
   own.retain(one => not standing_out.has(key_of(one.candidate.column, one.candidate.value)))
+  prove are_apart(own)
+  prove every one in own {
+    every suspect in marked {
+      suspect.column != one.candidate.column
+        or lowered(suspect.value) != lowered(one.candidate.value)
+    }
+  }
+
   marked + with_elsewhere(own, profiles, dataset, legitimate)
 }
 
