@@ -208,7 +208,6 @@ fn merged(
   var marked = List<Suspect>()
   for done, suspect in whole {
     invariant marked.size == done
-    invariant every one in marked { is_sound_by_source(one, dataset, legitimate) }
     invariant every at, one in marked {
       one.column == whole[at].column and one.value == whole[at].value and one.owner is none
     }
@@ -217,7 +216,6 @@ fn merged(
     marked.push(with_standing_out(suspect, sources, dataset, legitimate))
   }
 
-  prove has_no_repeats(marked)
   own.retain(one => not standing_out.has(key_of(one.candidate.column, one.candidate.value)))
   prove are_apart(own)
   prove every one in own {

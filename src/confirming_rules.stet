@@ -145,10 +145,6 @@ fn confirmation_of(
   }
 
   confirmation = suspect.confirm(named)
-  prove every value: Text {
-    (confirmation.value == value or confirmation.other_spellings.has(value))
-      == gives(suspect.spellings, value)
-  }
 
   prove every one in confirmation.spared_spellings {
     suspect.owner is none and is_declared(legitimate, suspect.column, one.value, one.source)

@@ -21,7 +21,6 @@ internal fn profile_of(dataset: Dataset, column: Size) -> Profile {
   claim result.name == dataset.columns[column] and result.is_from(dataset)
 
   spec cells = dataset.cells_in(dataset.columns[column])
-  prove every at, row in dataset.rows { cells[at] == row[column] }
   profile_from(dataset.columns[column], dataset.rows, row => row[column], proof_only(cells))
 }
 

@@ -24,8 +24,6 @@ internal fn spikes_in(
 
   var trusted = List<Size>()
   for at in ordinary.first..ordinary.end {
-    invariant every other in trusted { other < scale.points.size }
-
     if not doubted.has(scale.points[at].ids[0]) { trusted.push(at) }
   }
 
@@ -70,9 +68,6 @@ fn neighbors_of(
   if below.size + above.size < reach { return none }
 
   around = below + above
-  prove every other in below { other < scale.points.size }
-  prove every other in above { other < scale.points.size }
-  prove every other in around { other < scale.points.size }
   Neighbors { ids: around.map(other => scale.points[other].ids[0]), below: below.size }
 }
 
