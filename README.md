@@ -265,8 +265,8 @@ four or five times as long, which is about 0.2 seconds.
 Stet's prover has checked that these hold for every table:
 - A value isn't flagged where you declared it legitimate, or for a spike alone.
 - The counts in a suspect's fields are exact, for numbers and dates as the package reads them.
-- Confirming a suspect blanks just the records that it counts, unless you name a source where it counts
-  none. Cleaning changes no cell that you didn't confirm.
+- In the table that was searched, `suspect.confirm()` blanks just the records in the suspect's count.
+- Cleaning blanks every cell that you confirmed, and changes no other.
 - Restoring all the changes to the cleaned copy gives back the original.
 - No call panics or runs forever, so long as the table fits in memory.
 
